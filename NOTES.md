@@ -1,0 +1,23 @@
+# Notes
+
+## Open questions about the spec
+- **What differs "only in recursion depth"?** Taken to mean that two stacks are the same once every
+  call to a function that was already on the stack is left out. That covers direct, mutual and nested
+  recursion, and a cycle that stops partway round. So two failures in different functions of one cycle
+  can be forced together, unless their frames carry line numbers. A stack that never entered the cycle
+  has fewer functions, and joins the others by similarity.
+- **Which "two" does a person keep apart?** Taken to mean two failures. Two groups need no decision,
+  since groups are never merged.
+- **What if a person wants to part two stacks that differ only in recursion depth?** The two rules
+  can't both hold, so the request is refused.
+- **Who says that a group is fixed?** A person does. A quiet night isn't taken for a fix.
+- **Does the message affect grouping?** No. The spec groups by stacks, so it's only shown.
+
+## Rules that must always hold
+1. Every failure is in exactly one group.
+2. Failures of different kinds never share a group.
+3. Stacks that differ only in recursion depth always land together.
+4. Adding reports never renumbers a group: a failure that I've seen before gets the number that it had.
+5. Two failures that I chose to keep apart stay apart.
+6. A bug that I marked as fixed is labeled as back when it fails again, and only a group that I
+   haven't seen is labeled as new.
