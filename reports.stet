@@ -1,0 +1,50 @@
+// A failure report, and the signature that identifies it whatever its depth of recursion.
+
+// One failure. The stack starts with the frame that failed, and ends with the outermost caller.
+// Kinds and frames are compared exactly as they're spelled.
+pub data Report { kind: Text, message: Text, stack: List<Text> }
+
+// Failures with the same signature are always in the same group. `calls` has each of the stack's
+// frames once, in the order that they were first entered.
+internal data Signature { kind: Text, calls: List<Text> }
+
+internal fn Report.signature(self) -> Signature {
+  claim result.kind == @kind and result.calls == folded(@stack)
+
+  Signature { kind: @kind, calls: fold_recursion(@stack) }
+}
+
+// Leaves out each call to a function that was already on the stack. Collapsing repeated blocks
+// wouldn't do, since its answer depends on which block is collapsed first. The outermost call is
+// the one that's kept, so it doesn't matter where in a cycle the stack overflowed.
+fn fold_recursion(stack: [Text]) -> List<Text> {
+  claim result == folded(stack)
+
+  var calls = List<Text>(), entered = Set<Str>()
+  for at, frame in reverse stack {
+    invariant calls == folded(stack[at..])
+    invariant every name: Str { entered.has(name) == stack[at..].has(name) }
+
+    if entered.add(frame) { calls.push(frame) }
+  }
+
+  calls
+}
+
+pub spec fn folded(stack: [Text]) -> [Text] {
+  frame = stack.first() else return []
+  callers = stack[1..]
+  if callers.has(frame) { folded(callers) } else { folded(callers) + [frame] }
+}
+
+// Frames that only repeat ones further out make no difference, wherever they are in a stack.
+pub proof fn repeats_are_ignored(inner: [Text], repeats: [Text], outer: [Text]) {
+  require every frame in repeats { outer.has(frame) }
+
+  claim folded(inner + repeats + outer) == folded(inner + outer)
+}
+
+// Folding can't force together two stacks that went through different functions.
+pub proof fn no_frame_is_lost(stack: [Text], frame: Text) {
+  claim folded(stack).has(frame) == stack.has(frame)
+}

@@ -1,0 +1,23 @@
+fn signature_of(frames: Str) -> Signature {
+  Report { kind: "Error", message: "", stack: frames.words().map(frame => "{frame}") }.signature()
+}
+
+test "a signature lists calls in the order that they were first entered" {
+  expect signature_of("leaf walk walk walk main").calls == ["main", "walk", "leaf"]
+  expect signature_of("").calls.is_empty()
+}
+
+test "mutual and nested recursion are folded" {
+  expect signature_of("leaf odd even odd even main") == signature_of("leaf odd even main")
+  expect signature_of("leaf a a b a a a b a b main") == signature_of("leaf a b main")
+}
+
+test "an overflow has one signature wherever in the cycle it stops" {
+  expect signature_of(each("a b c a b c main", "b c a b c main", "c a b c main"))
+    == signature_of("a b c main")
+}
+
+test "the order of calls matters, and so do the frames between two calls of a wrapper" {
+  expect signature_of("a b main") != signature_of("b a main")
+  expect signature_of("leaf wrap save wrap main") != signature_of("leaf wrap load wrap main")
+}
