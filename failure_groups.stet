@@ -2,6 +2,64 @@
 
 pub module
 
-import ./reports
+import ./reports { Signature }
 
 pub type Report = reports.Report
+
+// Groups are numbered from 1 in the order that they were made. None is ever removed or merged.
+pub type GroupId = Int where it >= 1
+
+// What's remembered of a group. The example is the failure that it was made for.
+pub data KnownGroup { id: GroupId, example: Report }
+
+// The failures of one run that probably have the same cause.
+pub data Group {
+  id: GroupId,
+  // Positions in the run's list of reports, in rising order.
+  members: List<Size>,
+}
+
+// The groups from earlier runs, and which of them each stack that has been seen is in.
+pub type History { pub readonly groups: List<KnownGroup>, homes: Map<Signature, GroupId> }
+  claim every at, group in @groups { group.id == at + 1 }, "must number its groups from 1"
+  claim every signature, id in @homes {
+    id <= @groups.size and @groups[id - 1].example.kind == signature.kind
+  },
+    "must have each stack in a group of its kind"
+
+pub fn History.new() -> History {
+  claim result.groups.is_empty() and result.homes.is_empty()
+
+  History { groups: [], homes: Map() }
+}
+
+// Returns the group of a failure that has been seen before, at any depth of recursion.
+pub fn History.group_of(self, report: Report) -> GroupId? {
+  claim result == @homes.get(report.signature())
+
+  @homes.get(report.signature())
+}
+
+// Puts each of a run's failures in a group, and returns the groups that got any.
+pub fn History.add_run(edit self, run: [Report]) -> List<Group> {
+  for report in run {
+    if @group_of(report) is none { @start_group(report) }
+  }
+
+  ids = run.map(report => @group_of(report) else panic("every report was placed"))
+  var groups = List<Group>()
+  for id, members in members_by_group(ids) { groups.push(Group { id, members }) }
+  groups
+}
+
+fn History.start_group(edit self, example: Report) {
+  id = @groups.size + 1
+  @groups.push(KnownGroup { id, example })
+  @homes[example.signature()] = id
+}
+
+fn members_by_group(ids: [GroupId]) -> Map<GroupId, List<Size>> {
+  var members = Map<GroupId, List<Size>>()
+  for position, id in ids { members.get_or_insert(id, []).push(position) }
+  members
+}

@@ -1,6 +1,6 @@
-fn signature_of(frames: Str) -> Signature {
-  Report { kind: "Error", message: "", stack: frames.words().map(frame => "{frame}") }.signature()
-}
+import ./samples { failure }
+
+fn signature_of(stack: Str) -> Signature { failure(stack).signature() }
 
 test "a signature lists calls in the order that they were first entered" {
   expect signature_of("leaf walk walk walk main").calls == ["main", "walk", "leaf"]
