@@ -50,6 +50,13 @@ internal fn Profile.new(stack: [Text], framework: Set<Text>) -> Profile {
   Profile { frames, total }
 }
 
+// Adds up a score for each frame, in proportion to its weight.
+internal fn Profile.weighted_sum(self, score: fn(Str) -> Int) -> F64 {
+  var sum = 0.0
+  for frame, mine in @frames { sum += F64(mine.weight) * F64(score(frame)) }
+  sum
+}
+
 // Each frame counts for three fifths of the one before it, and never for nothing.
 fn faded(weight: Int) -> Int { max(weight * 3 / 5, 1) }
 

@@ -2,9 +2,13 @@
 
 pub module
 
-import ./reports { Signature }
+import ./matching
+import ./options
+import ./reports { Signature, distinct_reports }
 
 pub type Report = reports.Report
+pub type Options = options.Options
+pub type Percent = options.Percent
 
 // Groups are numbered from 1 in the order that they were made. None is ever removed or merged.
 pub type GroupId = Int where it >= 1
@@ -41,15 +45,38 @@ pub fn History.group_of(self, report: Report) -> GroupId? {
 }
 
 // Puts each of a run's failures in a group, and returns the groups that got any.
-pub fn History.add_run(edit self, run: [Report]) -> List<Group> {
-  for report in run {
-    if @group_of(report) is none { @start_group(report) }
+pub fn History.add_run(edit self, run: [Report], options: Options = Options {}) -> List<Group> {
+  unseen = distinct_reports(run).filter((signature, _) => not @homes.has(signature)).values()
+  framework = Set<Text>()
+  for founder in matching.founders(unseen, @examples(), framework, options.max_distance()) {
+    @start_group(unseen[founder])
+  }
+
+  examples = @examples()
+  for at, closest in matching.closest_examples(
+    unseen,
+    examples,
+    framework,
+    options.max_distance(),
+  ) {
+    @join(unseen[at], examples[closest].stack)
   }
 
   ids = run.map(report => @group_of(report) else panic("every report was placed"))
   var groups = List<Group>()
   for id, members in members_by_group(ids) { groups.push(Group { id, members }) }
   groups
+}
+
+// The failures that a stack is compared with when it's first seen.
+fn History.examples(self) -> List<Report> { @groups.map(group => group.example) }
+
+// Puts a failure in the group of an example of its kind, unless it has a group already.
+fn History.join(edit self, report: Report, example_stack: [Text]) {
+  if @group_of(report) is not none { return }
+
+  example = Report { ..report, stack: example_stack }
+  @homes[report.signature()] = @group_of(example) else panic("an example has a group")
 }
 
 fn History.start_group(edit self, example: Report) {

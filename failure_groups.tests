@@ -28,3 +28,61 @@ test "a group keeps its number in later runs" {
   expect history.group_of(failure("draw main")) == 2
   expect history.group_of(failure("save main")) is none
 }
+
+// Returns the group of each stack, after they're added as one run.
+fn ids_after(edit history: History, stacks: [Str], options: Options = Options {}) -> List<Int> {
+  run = stacks.map(stack => failure(stack))
+  _ = history.add_run(run, options)
+  run.map(report => history.group_of(report) else panic("it was just added"))
+}
+
+fn land_together(first: Str, second: Str, options: Options = Options {}) -> Bool {
+  var history = History.new()
+  ids = ids_after(edit history, [first, second], options)
+  ids[0] == ids[1]
+}
+
+test "the frames near the failure decide" {
+  expect land_together("a b c d e f g h i main", "a b c p q r s t u v w start")
+  expect land_together("a b c main", "helper a b c main")
+  expect land_together("a test_one main", "a test_two main")
+  expect not land_together("a b c d e f g h i main", "x b c d e f g h i main")
+  expect not land_together("a b c d e", "e d c b a")
+  expect not land_together("", "a")
+}
+
+test "a stack that never entered a cycle, or was cut off inside it, joins the others" {
+  expect land_together("leaf walk main", "leaf walk a b c d walk a b c d walk main")
+  expect land_together("walk main", "walk visit walk main")
+  expect land_together("a b c a b c a", each("b c a b c a b", "c a b c a b c"))
+}
+
+test "the caller can ask for more or less similarity" {
+  expect not land_together("a b c d", "a b c x", Options { min_similarity: 100 })
+  expect land_together("a b b b", "a b", Options { min_similarity: 100 })
+  expect land_together("a b c", "x b c", Options { min_similarity: 60 })
+  expect not land_together("a b c", "x b c", Options { min_similarity: 61 })
+  expect land_together("a", "", Options { min_similarity: 0 })
+}
+
+test "a stack between two groups joins the nearer, or else the older, and they aren't merged" {
+  var history = History.new()
+  expect ids_after(edit history, ["a c d", "b c d"]) == [1, 2]
+  expect ids_after(edit history, ["b a c d"]) == [2]
+  expect ids_after(edit history, ["c d"]) == [1]
+  expect ids_after(edit history, ["a c d", "b c d"], Options { min_similarity: 0 }) == [1, 2]
+}
+
+test "a group is built around a typical stack" {
+  var history = History.new()
+  stacks = ["alloc a b c t1", "copy a b c t2", "a b c t3"]
+  expect ids_after(edit history, stacks) == [1, 1, 1]
+  expect history.groups[0].example == failure("a b c t3")
+}
+
+test "small changes don't add up to carry a group away" {
+  var history = History.new()
+  expect ids_after(edit history, ["a b c"]) == [1]
+  expect ids_after(edit history, ["x a b c"]) == [1]
+  expect ids_after(edit history, ["y x a b c"]) == [2]
+}

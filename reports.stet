@@ -14,6 +14,36 @@ internal fn Report.signature(self) -> Signature {
   Signature { kind: @kind, calls: fold_recursion(@stack) }
 }
 
+// Returns one report for each signature. Which one doesn't depend on the order of the run.
+internal fn distinct_reports(run: [Report]) -> Map<Signature, Report> {
+  var distinct = Map<Signature, Report>()
+  for report in run {
+    edit kept = distinct.get_or_insert_by(report.signature(), () => report)
+    if report.comes_before(kept) { kept = report }
+  }
+
+  distinct
+}
+
+// An order for breaking ties, which puts shallow stacks first since they're easier to read.
+internal fn Report.comes_before(self, other: Report) -> Bool {
+  (@stack.size, @stack[..], @kind[..], @message[..])
+    < (other.stack.size, other.stack[..], other.kind[..], other.message[..])
+}
+
+// Each frame that's in some of the reports, and how many of them it's in.
+internal fn frame_counts(reports: [Report]) -> Map<Str, Int> {
+  var counts = Map<Str, Int>(), counted = Set<Str>()
+  for report in reports {
+    counted.clear()
+    for frame in report.stack {
+      if counted.add(frame) { counts.increment(frame) }
+    }
+  }
+
+  counts
+}
+
 // Leaves out each call to a function that was already on the stack. Collapsing repeated blocks
 // wouldn't do, since its answer depends on which block is collapsed first. The outermost call is
 // the one that's kept, so it doesn't matter where in a cycle the stack overflowed.

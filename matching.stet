@@ -1,0 +1,66 @@
+// Decides which failures belong together. A stack is compared with each group's examples and not
+// with all of its members, so that a chain of small differences can't join two bugs.
+import ./alignment { Profile }
+import ./reports { Report, frame_counts }
+
+// Picks the reports that need groups of their own, so that every report is within `max_distance` of
+// one of them or of an example. Returns their positions.
+internal fn founders(
+  reports: [Report],
+  examples: [Report],
+  framework: Set<Text>,
+  max_distance: F64,
+) -> List<Size> {
+  var rivals = Map<Str, List<Profile>>(), chosen = List<Size>()
+  for example in examples {
+    rivals.get_or_insert(example.kind, []).push(Profile(example.stack, framework))
+  }
+
+  // A group that's built around an odd stack would leave out half of its bug's failures.
+  for position in most_typical_first(reports, framework) {
+    profile = Profile(reports[position].stack, framework)
+    edit same_kind = rivals.get_or_insert(reports[position].kind, [])
+    if same_kind.any(rival => profile.distance_within(rival, max_distance) is not none) { continue }
+    same_kind.push(profile)
+    chosen.push(position)
+  }
+
+  chosen
+}
+
+// Returns, for each report, the position of the nearest example of its kind. There has to be one
+// within `max_distance`. A tie goes to the earlier example.
+internal fn closest_examples(
+  reports: [Report],
+  examples: [Report],
+  framework: Set<Text>,
+  max_distance: F64,
+) -> List<Size> {
+  profiles = examples.map(example => Profile(example.stack, framework))
+  reports.map(report => {
+    profile = Profile(report.stack, framework)
+    var closest: Size? = none, limit = max_distance
+    for position, example in reverse examples {
+      if example.kind != report.kind { continue }
+      limit = profile.distance_within(profiles[position], limit) else continue
+      closest = position
+    }
+
+    closest else panic("each report is near an example")
+  })
+}
+
+// Returns the reports' positions, starting with the one that has most in common with the others.
+internal fn most_typical_first(reports: [Report], framework: Set<Text>) -> List<Size> {
+  counts = frame_counts(reports)
+  scores = reports.map(report => {
+    Profile(report.stack, framework).weighted_sum(frame => counts[frame] - 1)
+  })
+
+  var positions = List<Size>.filled_by(reports.size, position => position)
+  positions.sort_with((a, b) => {
+    if scores[a] == scores[b] { reports[a].comes_before(reports[b]) } else { scores[a] > scores[b] }
+  })
+
+  positions
+}
