@@ -2,6 +2,7 @@
 
 pub module
 
+import ./framework { find_framework }
 import ./matching
 import ./options
 import ./reports { Signature, distinct_reports }
@@ -46,8 +47,9 @@ pub fn History.group_of(self, report: Report) -> GroupId? {
 
 // Puts each of a run's failures in a group, and returns the groups that got any.
 pub fn History.add_run(edit self, run: [Report], options: Options = Options {}) -> List<Group> {
-  unseen = distinct_reports(run).filter((signature, _) => not @homes.has(signature)).values()
-  framework = Set<Text>()
+  distinct = distinct_reports(run)
+  framework = @framework_among(distinct.values(), options)
+  unseen = distinct.filter((signature, _) => not @homes.has(signature)).values()
   for founder in matching.founders(unseen, @examples(), framework, options.max_distance()) {
     @start_group(unseen[founder])
   }
@@ -70,6 +72,12 @@ pub fn History.add_run(edit self, run: [Report], options: Options = Options {}) 
 
 // The failures that a stack is compared with when it's first seen.
 fn History.examples(self) -> List<Report> { @groups.map(group => group.example) }
+
+// The examples stand in for earlier runs, so that a small run is judged as well as a large one.
+fn History.framework_among(self, reports: [Report], options: Options) -> Set<Text> {
+  examples = @examples()
+  find_framework(distinct_reports(reports + examples).values(), examples, options)
+}
 
 // Puts a failure in the group of an example of its kind, unless it has a group already.
 fn History.join(edit self, report: Report, example_stack: [Text]) {

@@ -45,6 +45,7 @@ fn land_together(first: Str, second: Str, options: Options = Options {}) -> Bool
 test "the frames near the failure decide" {
   expect land_together("a b c d e f g h i main", "a b c p q r s t u v w start")
   expect land_together("a b c main", "helper a b c main")
+  expect land_together("a b c d e f g h i main", "helper a b c p q r s t u v w start")
   expect land_together("a test_one main", "a test_two main")
   expect not land_together("a b c d e f g h i main", "x b c d e f g h i main")
   expect not land_together("a b c d e", "e d c b a")
@@ -84,5 +85,6 @@ test "small changes don't add up to carry a group away" {
   var history = History.new()
   expect ids_after(edit history, ["a b c"]) == [1]
   expect ids_after(edit history, ["x a b c"]) == [1]
-  expect ids_after(edit history, ["y x a b c"]) == [2]
+  expect ids_after(edit history, ["y x a b c"]) == [1]
+  expect ids_after(edit history, ["z y x a b c"]) == [2]
 }

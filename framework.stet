@@ -1,0 +1,114 @@
+// Finds the frames that appear everywhere, and so say nothing about a failure's cause.
+//
+// Counting isn't enough. When one bug causes most of a night's failures, its own frames are in most
+// of the stacks too, and discounting them would leave a group for each test that it broke. So for
+// the common frames at the top of a stack, this also looks at what's under them. Under an assertion
+// helper are the frames of separate bugs, and under a bug are just its many callers.
+import ./options { Options }
+import ./reports { Report, frame_counts }
+
+// Two stacks that share a frame are more likely to share a bug than a framework.
+const fewest_stacks_for_common = 3
+
+// More paths than this under a frame are taken for the callers of one bug, provided that enough
+// other stacks show that the frame isn't everywhere.
+const most_likely_causes = 100
+const enough_other_stacks = 10
+
+// One stray stack can't leave a common bug with fewer frames than this to be known by.
+const fewest_own_frames = 3
+
+// How the stacks go on from a frame that's the last of the common ones at their top.
+type Fork { stack_count: Int = 0, paths: Map<(Str, Str), Int> = Map() }
+
+// `reports` has one report for each signature, and `examples` has the known groups' examples.
+internal fn find_framework(reports: [Report], examples: [Report], options: Options) -> Set<Text> {
+  counts = frame_counts(reports)
+  common = Set.of(counts.filter((_, count) => is_common(count, reports.size)).keys())
+  stacks = reports.map(report => Set.of(report.stack).keys())
+  own_counts = own_top_frames(stacks, common, counts)
+
+  // A quarter is enough to spare a frame, since a bug often fails in some helper that it calls.
+  var framework = Set<Text>()
+  for frame in common {
+    if (own_counts.get(frame) else 0) * 4 < counts[frame] { framework.add(frame) }
+  }
+
+  // A group has one example however large it is, so here a plain count can be trusted.
+  for frame, count in frame_counts(examples) {
+    if is_common(count, examples.size) { framework.add(frame) }
+  }
+
+  for frame, _ in counts {
+    if options.declares_framework(frame) { framework.add(frame) }
+  }
+
+  framework.retain(frame => not options.declares_application(frame))
+  framework
+}
+
+fn is_common(count: Int, stack_count: Int) -> Bool {
+  count >= fewest_stacks_for_common and count * 2 > stack_count
+}
+
+// Counts, for each common frame, the stacks in which it seems to be the bug's own: it's at the top,
+// and separate causes don't branch off below it.
+fn own_top_frames(stacks: [List<Text>], common: Set<Str>, counts: Map<Str, Int>) -> Map<Str, Int> {
+  forks = forks_into_causes(stacks, common, counts)
+  var own = Map<Str, Int>()
+  for stack in stacks {
+    top = common_top(stack, common)
+    for at, frame in reverse top {
+      if forks.get(frame) is some(fork) and fork.ends_own_frames(top.size - at - 1) { break }
+      own.increment(frame)
+    }
+  }
+
+  own
+}
+
+// Returns the common frames right under which separate causes begin.
+fn forks_into_causes(
+  stacks: [List<Text>],
+  common: Set<Str>,
+  counts: Map<Str, Int>,
+) -> Map<Str, Fork> {
+  var top_counts = Map<Str, Int>()
+  for stack in stacks {
+    for frame in common_top(stack, common) { top_counts.increment(frame) }
+  }
+
+  var forks = Map<Str, Fork>()
+  for stack in stacks {
+    top = common_top(stack, common)
+    edit fork = forks.get_or_insert(top.last() else continue, Fork {})
+    if stack[top.size..] is [first, second, ..] {
+      // One odd frame in the middle of the usual top isn't a branch.
+      if (top_counts.get(second) else 0) * 2 > counts[second] { continue }
+      fork.paths.increment((first, second))
+    }
+
+    fork.stack_count += 1
+  }
+
+  forks.retain((frame, fork) => fork.leads_to_causes(counts, stacks.size - counts[frame]))
+  forks
+}
+
+fn common_top(stack: [Text], common: Set<Str>) -> [Text] {
+  stack[..stack.find_where(frame => not common.has(frame)) else stack.size]
+}
+
+// A cause shows as two frames that mostly go together. A test's name is only one frame, and a
+// helper that many tests call is followed by a different frame each time.
+fn Fork.leads_to_causes(self, counts: Map<Str, Int>, other_stack_count: Int) -> Bool {
+  causes =
+    @paths.filter(((first, second), count) => { count * 2 >= max(counts[first], counts[second]) })
+
+  if causes.size > most_likely_causes and other_stack_count >= enough_other_stacks { return false }
+  causes.values().sum() * 2 > @stack_count
+}
+
+fn Fork.ends_own_frames(self, common_frames_below: Int) -> Bool {
+  @stack_count > 1 or common_frames_below >= fewest_own_frames
+}

@@ -1,0 +1,118 @@
+// Makes up runs whose causes are known, and checks that the groups are exactly those causes.
+import failure_groups { History, Options, Report }
+import random
+
+// What's between a bug's own frames and the test runner.
+type Callers = one_test | helper_and_test | shared_code | private_code
+
+type Bug {
+  name: Text,
+  count: Int,
+  kind: Text = "Error",
+  helper_depth: Int = 0,  // How many frames of an assertion helper are on top.
+  callers: Callers = :one_test,
+}
+
+fn numbered(prefix: Str, count: Int) -> List<Text> { List.filled_by(count, n => "{prefix}{n}") }
+
+// The message names the bug, which the grouping doesn't look at.
+fn Bug.report(self, serial: Int, edit rng: random.Rng) -> Report {
+  var stack = numbered("assert.", @helper_depth)
+  if rng.chance(0.05) { stack.push("inlined{rng.below(20)}") }
+  stack += numbered("{@name}.", 3)
+  for _ in 0..rng.below(4) { stack.push("{@name}.2") }
+
+  test_name = "test_{@name}_{serial}"
+  match @callers {
+    :one_test => {}
+    :helper_and_test => stack.push("{@name}.caller{rng.below(5)}")
+    :shared_code => for _ in 0..2 + rng.below(6) { stack.push("app{rng.below(200)}") }
+    :private_code => stack += numbered("{test_name}.step", 3)
+  }
+
+  Report { kind: @kind, message: @name, stack: stack + [test_name] + numbered("runner.", 12) }
+}
+
+fn night(bugs: [Bug], seed: Int = 1) -> List<Report> {
+  var rng = random.new(seed), run = List<Report>()
+  for bug in bugs {
+    for serial in 0..bug.count { run.push(bug.report(seed * 10_000 + serial, edit rng)) }
+  }
+
+  rng.shuffle(edit run)
+  run
+}
+
+fn bugs_of(counts: [Int], helper_depth: Int, callers: Callers = :one_test) -> List<Bug> {
+  List.filled_by(counts.size, n => Bug { name: "bug{n}", count: counts[n], helper_depth, callers })
+}
+
+fn expect_causes(edit history: History, bugs: [Bug], seed: Int, options: Options = Options {}) {
+  run = night(bugs, seed)
+  groups = history.add_run(run, options)
+  causes = groups.map(group => Set.of(group.members.map(member => run[member].message)).keys())
+  expect causes.sorted() == bugs.map(bug => List.filled(1, bug.name)).sorted()
+}
+
+fn expect_causes_at_first(bugs: [Bug], options: Options = Options {}) {
+  var history = History.new()
+  expect_causes(edit history, bugs, 1, options)
+}
+
+test "six bugs make six groups, with or without an assertion helper on top" {
+  expect_causes_at_first(bugs_of([90, 60, 40, 20, 10, 1], each(0, 8), each(Callers.all)))
+}
+
+test "a bug that floods the run isn't taken for a framework" {
+  expect_causes_at_first(bugs_of([300, 4, 3, 3, 2, 1], each(0, 8), each(Callers.all)))
+}
+
+test "a run with only one bug has one group" {
+  // Callers that no other stack has would look exactly like the separate bugs of the next test.
+  callers: Callers = each(:one_test, :helper_and_test, :shared_code)
+  expect_causes_at_first(bugs_of([200], each(0, 8), callers))
+}
+
+test "a few failures of one bug, from different tests, have one group" {
+  expect_causes_at_first(bugs_of([each(2, 3, 15)], each(0, 8)))
+}
+
+test "a helper is found under which only a few, or very many, bugs failed once each" {
+  expect_causes_at_first(bugs_of(List.filled(each(3, 150), 1), 8))
+}
+
+test "a helper is found that some bugs don't go through" {
+  crashes = [Bug { name: "crash", count: 30 }, Bug { name: "hang", count: 30, kind: "Timeout" }]
+  expect_causes_at_first(bugs_of([30, 30, 30, 30], 8) + crashes)
+}
+
+test "earlier nights show what's framework, when a night couldn't by itself" {
+  var history = History.new()
+  bugs = bugs_of([20, 20, 20, 20], 8)
+  expect_causes(edit history, bugs, 1)
+
+  flood = Bug { name: "flood", count: 200 }
+  expect_causes(edit history, bugs[..2] + [flood, Bug { ..bugs[0], name: "fresh" }], 2)
+  expect history.groups.size == 6
+}
+
+test "the caller can name a helper that too few stacks have" {
+  bugs = bugs_of([10, 10], 8) + [Bug { name: "crash", count: 50 }]
+  expect_causes_at_first(bugs, Options { framework_prefixes: ["assert."] })
+}
+
+test "the caller can name code that looks like a helper" {
+  bugs = bugs_of([50], 0, :private_code)
+  expect_causes_at_first(bugs, Options { application_prefixes: ["bug"] })
+  expect_causes_at_first(bugs, Options { framework_prefixes: [""], application_prefixes: ["bug"] })
+}
+
+test "a stray stack that branches off inside a bug's frames doesn't scatter the bug" {
+  stray = Report { kind: "Error", message: "", stack: numbered("bug0.", 2) + numbered("stray", 2) }
+  var history = History.new()
+  expect history.add_run(night(bugs_of([200], 0, :shared_code)) + [stray]).size <= 2
+}
+
+test "one failure of another bug is noticed beside a flood under the same helper" {
+  expect_causes_at_first(bugs_of([200, 1], 8, each(:one_test, :helper_and_test, :shared_code)))
+}
