@@ -15,11 +15,21 @@ pub type Percent = options.Percent
 pub type GroupId = Int where it >= 1
 
 // What's remembered of a group. The example is the failure that it was made for.
-pub data KnownGroup { id: GroupId, example: Report }
+pub data KnownGroup { id: GroupId, example: Report, is_fixed: Bool = false }
+
+// A group is `new` in the run that makes it, and `back` in its first run since `mark_fixed`.
+pub type Status = new | continuing | back
+
+pub data UnknownGroup { id: Int }
+
+UnknownGroup is Shown {
+  fn text(self) -> Text { "there's no group {@id}" }
+}
 
 // The failures of one run that probably have the same cause.
 pub data Group {
   id: GroupId,
+  status: Status,
   // Positions in the run's list of reports, in rising order.
   members: List<Size>,
 }
@@ -45,8 +55,30 @@ pub fn History.group_of(self, report: Report) -> GroupId? {
   @homes.get(report.signature())
 }
 
-// Puts each of a run's failures in a group, and returns the groups that got any.
+// Puts each of a run's failures in a group. Returns the groups that got any, largest first.
 pub fn History.add_run(edit self, run: [Report], options: Options = Options {}) -> List<Group> {
+  known_count = @groups.size
+  @place(run, options)
+
+  ids = run.map(report => @group_of(report) else panic("every report was placed"))
+  var groups = List<Group>()
+  for id, members in members_by_group(ids) {
+    groups.push(Group { id, status: status_of(@groups[id - 1], known_count), members })
+    @groups[id - 1].is_fixed = false
+  }
+
+  groups.sort_by(group => (-group.members.size, group.id))
+  groups
+}
+
+// Records that a group's bug has been fixed, so that it's labeled `back` if it fails again.
+pub fn History.mark_fixed(edit self, id: Int) fails UnknownGroup {
+  if not 1 <= id <= @groups.size { fail UnknownGroup { id } }
+  @groups[id - 1].is_fixed = true
+}
+
+// Finds a group for each stack that hasn't been seen before.
+fn History.place(edit self, run: [Report], options: Options) {
   distinct = distinct_reports(run)
   framework = @framework_among(distinct.values(), options)
   unseen = distinct.filter((signature, _) => not @homes.has(signature)).values()
@@ -63,11 +95,6 @@ pub fn History.add_run(edit self, run: [Report], options: Options = Options {}) 
   ) {
     @join(unseen[at], examples[closest].stack)
   }
-
-  ids = run.map(report => @group_of(report) else panic("every report was placed"))
-  var groups = List<Group>()
-  for id, members in members_by_group(ids) { groups.push(Group { id, members }) }
-  groups
 }
 
 // The failures that a stack is compared with when it's first seen.
@@ -97,4 +124,8 @@ fn members_by_group(ids: [GroupId]) -> Map<GroupId, List<Size>> {
   var members = Map<GroupId, List<Size>>()
   for position, id in ids { members.get_or_insert(id, []).push(position) }
   members
+}
+
+fn status_of(group: KnownGroup, known_count: Size) -> Status {
+  if group.id > known_count { :new } else if group.is_fixed { :back } else { :continuing }
 }

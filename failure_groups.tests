@@ -88,3 +88,34 @@ test "small changes don't add up to carry a group away" {
   expect ids_after(edit history, ["y x a b c"]) == [1]
   expect ids_after(edit history, ["z y x a b c"]) == [2]
 }
+
+fn statuses(edit history: History, stacks: [Str]) -> List<(Int, Status)> {
+  history.add_run(stacks.map(stack => failure(stack))).map(group => (Int(group.id), group.status))
+}
+
+test "a group is new, then continuing, and back once after it's fixed" {
+  var history = History.new()
+  expect statuses(edit history, ["a b c"]) == [(1, :new)]
+  expect statuses(edit history, ["x y"]) == [(2, :new)]
+  expect statuses(edit history, ["a b c"]) == [(1, :continuing)]
+
+  history.mark_fixed(1)
+  expect statuses(edit history, ["x y"]) == [(2, :continuing)]
+  expect history.groups[0].is_fixed
+  expect statuses(edit history, [each("a b c", "a b d")]) == [(1, :back)]
+  expect statuses(edit history, ["a b c"]) == [(1, :continuing)]
+}
+
+test "only a group that exists can be fixed" {
+  var history = History.new()
+  _ = history.add_run([failure("a")])
+  id = each(Int.min_value(), 0, 2)
+  expect history.mark_fixed(id) fails UnknownGroup { id }
+}
+
+test "the largest group comes first, and then the oldest" {
+  var history = History.new()
+  _ = history.add_run([failure("a"), failure("b"), failure("c")])
+  groups = history.add_run([failure("b"), failure("c"), failure("a"), failure("c")])
+  expect memberships(groups) == [(3, [1, 3]), (1, [2]), (2, [0])]
+}
