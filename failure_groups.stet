@@ -6,10 +6,12 @@ import ./framework { find_framework }
 import ./matching
 import ./options
 import ./reports { Signature, distinct_reports }
+import ./summary
 
 pub type Report = reports.Report
 pub type Options = options.Options
 pub type Percent = options.Percent
+pub type SharedFrame = summary.SharedFrame
 
 // Groups are numbered from 1 in the order that they were made. None is ever removed or merged.
 pub type GroupId = Int where it >= 1
@@ -32,6 +34,10 @@ pub data Group {
   status: Status,
   // Positions in the run's list of reports, in rising order.
   members: List<Size>,
+  // The member that has most in common with the others.
+  representative: Report,
+  // The frames that all of the members have, in the order of the representative's stack.
+  shared_frames: List<SharedFrame>,
 }
 
 // The groups from earlier runs, and which of them each stack that has been seen is in.
@@ -58,12 +64,14 @@ pub fn History.group_of(self, report: Report) -> GroupId? {
 // Puts each of a run's failures in a group. Returns the groups that got any, largest first.
 pub fn History.add_run(edit self, run: [Report], options: Options = Options {}) -> List<Group> {
   known_count = @groups.size
-  @place(run, options)
+  distinct = distinct_reports(run)
+  framework = @framework_among(distinct.values(), options)
+  @place(distinct, framework, options.max_distance())
 
   ids = run.map(report => @group_of(report) else panic("every report was placed"))
   var groups = List<Group>()
   for id, members in members_by_group(ids) {
-    groups.push(Group { id, status: status_of(@groups[id - 1], known_count), members })
+    groups.push(describe(id, status_of(@groups[id - 1], known_count), members, run, framework))
     @groups[id - 1].is_fixed = false
   }
 
@@ -78,21 +86,19 @@ pub fn History.mark_fixed(edit self, id: Int) fails UnknownGroup {
 }
 
 // Finds a group for each stack that hasn't been seen before.
-fn History.place(edit self, run: [Report], options: Options) {
-  distinct = distinct_reports(run)
-  framework = @framework_among(distinct.values(), options)
+fn History.place(
+  edit self,
+  distinct: Map<Signature, Report>,
+  framework: Set<Text>,
+  max_distance: F64,
+) {
   unseen = distinct.filter((signature, _) => not @homes.has(signature)).values()
-  for founder in matching.founders(unseen, @examples(), framework, options.max_distance()) {
+  for founder in matching.founders(unseen, @examples(), framework, max_distance) {
     @start_group(unseen[founder])
   }
 
   examples = @examples()
-  for at, closest in matching.closest_examples(
-    unseen,
-    examples,
-    framework,
-    options.max_distance(),
-  ) {
+  for at, closest in matching.closest_examples(unseen, examples, framework, max_distance) {
     @join(unseen[at], examples[closest].stack)
   }
 }
@@ -128,4 +134,17 @@ fn members_by_group(ids: [GroupId]) -> Map<GroupId, List<Size>> {
 
 fn status_of(group: KnownGroup, known_count: Size) -> Status {
   if group.id > known_count { :new } else if group.is_fixed { :back } else { :continuing }
+}
+
+fn describe(
+  id: GroupId,
+  status: Status,
+  members: [Size],
+  run: [Report],
+  framework: Set<Text>,
+) -> Group {
+  failures = members.map(member => run[member])
+  representative = summary.representative(failures, framework)
+  shared_frames = summary.shared_frames(representative.stack, failures, framework)
+  Group { id, status, members, representative, shared_frames }
 }

@@ -119,3 +119,39 @@ test "the largest group comes first, and then the oldest" {
   groups = history.add_run([failure("b"), failure("c"), failure("a"), failure("c")])
   expect memberships(groups) == [(3, [1, 3]), (1, [2]), (2, [0])]
 }
+
+test "a group shows its most typical failure, and the frames that all of them have" {
+  var history = History.new()
+  typical = failure("check a b b c run main", message: "index 3")
+  run = [
+    failure("check a b x run main", message: "index 1"),
+    failure("check a b b b b c run main", message: "index 2"),
+    typical,
+    failure("check helper a b c main", message: "index 4"),
+  ]
+
+  [group] = history.add_run(run, Options { framework_prefixes: ["check", "run", "main"] }) else {
+    panic("the failures have one cause")
+  }
+
+  expect group.representative == typical
+  expect group.shared_frames.map(frame => (frame.name, frame.is_framework))
+    == [("check", true), ("a", false), ("b", false), ("main", true)]
+}
+
+test "a group is described by this run's failures, and keeps its first example" {
+  var history = History.new()
+  _ = history.add_run([failure("a b c")])
+  group = history.add_run([failure("a b d")])[0]
+  expect group.id == 1 and group.representative == failure("a b d")
+  expect group.shared_frames.map(frame => frame.name) == ["a", "b", "d"]
+  expect history.groups[0].example == failure("a b c")
+}
+
+test "failures with no stack have one group for each kind" {
+  var history = History.new()
+  run = [failure("", message: "b"), failure("", kind: "Timeout"), failure("", message: "a")]
+  groups = history.add_run(run)
+  expect memberships(groups) == [(1, [0, 2]), (2, [1])]
+  expect groups[0].representative.message == "a" and groups[0].shared_frames.is_empty()
+}

@@ -103,7 +103,7 @@ fn common_top(stack: [Text], common: Set<Str>) -> [Text] {
 // helper that many tests call is followed by a different frame each time.
 fn Fork.leads_to_causes(self, counts: Map<Str, Int>, other_stack_count: Int) -> Bool {
   causes =
-    @paths.filter(((first, second), count) => { count * 2 >= max(counts[first], counts[second]) })
+    @paths.filter(((first, second), count) => { count * 2 > max(counts[first], counts[second]) })
 
   if causes.size > most_likely_causes and other_stack_count >= enough_other_stacks { return false }
   causes.values().sum() * 2 > @stack_count
