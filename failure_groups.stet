@@ -28,6 +28,18 @@ UnknownGroup is Shown {
   fn text(self) -> Text { "there's no group {@id}" }
 }
 
+// Why two failures can't be kept apart.
+pub type CantKeepApart = never_seen | same_but_for_recursion
+
+CantKeepApart is Shown {
+  fn text(self) -> Text {
+    match self {
+      :never_seen => "one of the failures hasn't been in any run"
+      :same_but_for_recursion => "the stacks are the same, or differ only in recursion depth"
+    }
+  }
+}
+
 // The failures of one run that probably have the same cause.
 pub data Group {
   id: GroupId,
@@ -41,7 +53,12 @@ pub data Group {
 }
 
 // The groups from earlier runs, and which of them each stack that has been seen is in.
-pub type History { pub readonly groups: List<KnownGroup>, homes: Map<Signature, GroupId> }
+pub type History {
+  pub readonly groups: List<KnownGroup>,
+  // Each pair of failures that a person chose to keep apart.
+  pub readonly kept_apart: List<(Report, Report)>,
+  homes: Map<Signature, GroupId>,
+}
   claim every at, group in @groups { group.id == at + 1 }, "must number its groups from 1"
   claim every signature, id in @homes {
     id <= @groups.size and @groups[id - 1].example.kind == signature.kind
@@ -51,7 +68,7 @@ pub type History { pub readonly groups: List<KnownGroup>, homes: Map<Signature, 
 pub fn History.new() -> History {
   claim result.groups.is_empty() and result.homes.is_empty()
 
-  History { groups: [], homes: Map() }
+  History { groups: [], kept_apart: [], homes: Map() }
 }
 
 // Returns the group of a failure that has been seen before, at any depth of recursion.
@@ -85,6 +102,37 @@ pub fn History.mark_fixed(edit self, id: Int) fails UnknownGroup {
   @groups[id - 1].is_fixed = true
 }
 
+// Records a person's decision that two failures have different causes. If they share a group, each
+// of its stacks goes with the one that it's more like, and the side that lacks the group's example
+// gets a new number. From then on, both failures are examples for stacks that are yet to be seen.
+pub fn History.keep_apart(edit self, first: Report, second: Report, options: Options = Options {})
+    fails CantKeepApart {
+  first_id = @group_of(first) else fail :never_seen
+  second_id = @group_of(second) else fail :never_seen
+  if first.signature() == second.signature() { fail :same_but_for_recursion }
+
+  if first_id == second_id {
+    known = @homes.map((signature, _) => signature.plain_report())
+    @split(first_id, first, second, @framework_among(known, options))
+  }
+
+  @kept_apart.push_unique((first, second))
+}
+
+// Divides a group between two of its failures.
+fn History.split(edit self, id: GroupId, first: Report, second: Report, framework: Set<Text>) {
+  example = @groups[id - 1].example.signature()
+  is_second_staying =
+    matching.nearer_to([example], second.signature(), first.signature(), framework).has(example)
+  (staying, leaving) = if is_second_staying { (second, first) } else { (first, second) }
+
+  members = @homes.filter((signature, home) => home == id).keys()
+  followers = matching.nearer_to(members, leaving.signature(), staying.signature(), framework)
+
+  @start_group(leaving, is_fixed: @groups[id - 1].is_fixed)
+  for follower in followers { @homes[follower] = @groups.size }
+}
+
 // Finds a group for each stack that hasn't been seen before.
 fn History.place(
   edit self,
@@ -104,11 +152,13 @@ fn History.place(
 }
 
 // The failures that a stack is compared with when it's first seen.
-fn History.examples(self) -> List<Report> { @groups.map(group => group.example) }
+fn History.examples(self) -> List<Report> {
+  @groups.map(group => group.example) + @kept_apart.flat_map(((first, second)) => [first, second])
+}
 
 // The examples stand in for earlier runs, so that a small run is judged as well as a large one.
 fn History.framework_among(self, reports: [Report], options: Options) -> Set<Text> {
-  examples = @examples()
+  examples = @groups.map(group => group.example)
   find_framework(distinct_reports(reports + examples).values(), examples, options)
 }
 
@@ -120,9 +170,9 @@ fn History.join(edit self, report: Report, example_stack: [Text]) {
   @homes[report.signature()] = @group_of(example) else panic("an example has a group")
 }
 
-fn History.start_group(edit self, example: Report) {
+fn History.start_group(edit self, example: Report, is_fixed: Bool = false) {
   id = @groups.size + 1
-  @groups.push(KnownGroup { id, example })
+  @groups.push(KnownGroup { id, example, is_fixed })
   @homes[example.signature()] = id
 }
 

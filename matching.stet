@@ -1,7 +1,7 @@
 // Decides which failures belong together. A stack is compared with each group's examples and not
 // with all of its members, so that a chain of small differences can't join two bugs.
 import ./alignment { Profile }
-import ./reports { Report, frame_counts }
+import ./reports { Report, Signature, frame_counts }
 
 // Picks the reports that need groups of their own, so that every report is within `max_distance` of
 // one of them or of an example. Returns their positions.
@@ -47,6 +47,25 @@ internal fn closest_examples(
     }
 
     closest else panic("each report is near an example")
+  })
+}
+
+// Returns the candidates that are nearer to `target` than to `rival`. A tie goes to the rival.
+internal fn nearer_to(
+  candidates: [Signature],
+  target: Signature,
+  rival: Signature,
+  framework: Set<Text>,
+) -> List<Signature> {
+  (target_stack, rival_stack) = (target.calls.reversed(), rival.calls.reversed())
+  (target_profile, rival_profile) =
+    (Profile(target_stack, framework), Profile(rival_stack, framework))
+  candidates.filter(candidate => {
+    if candidate == rival or candidate == target { return candidate == target }
+
+    stack = candidate.calls.reversed()
+    profile = Profile(stack, framework)
+    profile.distance(target_profile) < profile.distance(rival_profile)
   })
 }
 

@@ -14,6 +14,11 @@ internal fn Report.signature(self) -> Signature {
   Signature { kind: @kind, calls: fold_recursion(@stack) }
 }
 
+// Returns a report that has this signature, and no recursion or message.
+internal fn Signature.plain_report(self) -> Report {
+  Report { kind: @kind, message: "", stack: @calls.reversed() }
+}
+
 // Returns one report for each signature. Which one doesn't depend on the order of the run.
 internal fn distinct_reports(run: [Report]) -> Map<Signature, Report> {
   var distinct = Map<Signature, Report>()
