@@ -2,6 +2,9 @@
 
 pub module
 
+part saving
+
+import json { Json }
 import ./framework { find_framework }
 import ./matching
 import ./options
