@@ -129,7 +129,7 @@ fn History.split(edit self, id: GroupId, first: Report, second: Report, framewor
     matching.nearer_to([example], second.signature(), first.signature(), framework).has(example)
   (staying, leaving) = if is_second_staying { (second, first) } else { (first, second) }
 
-  members = @homes.filter((signature, home) => home == id).keys()
+  members = @homes.filter((_, home) => home == id).keys()
   followers = matching.nearer_to(members, leaving.signature(), staying.signature(), framework)
 
   @start_group(leaving, is_fixed: @groups[id - 1].is_fixed)
