@@ -14,7 +14,11 @@ const framework_discount = 1000
 type WeightedFrame { weight: Int, is_framework: Bool }
 
 // A stack that's ready to compare. It has each frame once, starting with the one that failed.
-internal type Profile { frames: Map<Str, WeightedFrame>, total: Int }
+internal type Profile {
+  frames: Map<Str, WeightedFrame>,
+  total: Int,
+  heaviest: List<(Str, Int)>,  // A few frames and their weights, to rule out distant stacks by.
+}
 
 // Discounted frames fade among themselves, and don't make the frames under them count for less.
 internal fn Profile.new(stack: [Text], framework: Set<Text>) -> Profile {
@@ -47,7 +51,8 @@ internal fn Profile.new(stack: [Text], framework: Set<Text>) -> Profile {
     if not is_in_cycle { next_own = faded(next_own) }
   }
 
-  Profile { frames, total }
+  by_weight = frames.map((frame, weighted) => (frame, weighted.weight)).sorted_by(entry => -entry.1)
+  Profile { frames, total, heaviest: by_weight.first_items(4) }
 }
 
 // Adds up a score for each frame, in proportion to its weight.
@@ -74,16 +79,16 @@ internal fn Profile.distance(self, other: Profile) -> F64 {
 
 // Returns the distance if it's no more than the limit. Most pairs are ruled out in a few frames.
 internal fn Profile.distance_within(self, other: Profile, limit: F64) -> F64? {
-  whole = F64(@padded_total(other))
-  var missing = 0
-  for at in 0..min(@frames.size, other.frames.size) {
-    if not other.frames.has(@frames.key_at(at)) { missing += @frames.value_at(at).weight }
-    if not @frames.has(other.frames.key_at(at)) { missing += other.frames.value_at(at).weight }
-    if F64(missing) / whole > limit { return none }
-  }
+  missing = @weight_missing_from(other) + other.weight_missing_from(self)
+  if F64(missing) / F64(@padded_total(other)) > limit { return none }
 
   distance = @distance(other)
   if distance <= limit { distance } else { none }
+}
+
+// This only looks at the heaviest frames, so the true weight may be more.
+fn Profile.weight_missing_from(self, other: Profile) -> Int {
+  @heaviest.sum(((frame, weight)) => if other.frames.has(frame) { 0 } else { weight })
 }
 
 fn Profile.padded_total(self, other: Profile) -> Int {

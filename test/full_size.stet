@@ -1,0 +1,60 @@
+// Groups runs as large as SPEC.md speaks of, checks the answers, and prints how long each took.
+import failure_groups { Group, History, Report, Status }
+import random
+
+const run_size = 4000
+
+data WrongGroups { run_name: Text }
+
+fn numbered(prefix: Str, count: Int) -> List<Text> {
+  List.filled_by(count, n => "org.example.{prefix}.method{n}")
+}
+
+// The message names the bug, which the grouping doesn't look at.
+fn failure(bug: Int, depth: Int, edit rng: random.Rng) -> Report {
+  var stack = numbered("assert", 5)
+  if rng.chance(0.05) { stack.push("org.example.inlined{rng.below(20)}") }
+  stack += numbered("bug{bug}", 4)
+  for _ in 0..rng.below(depth) { stack += numbered("bug{bug}", 4)[2..] }
+  for _ in 0..2 + rng.below(10) { stack.push("org.example.app{rng.below(500)}") }
+  stack.push("org.example.test{rng.below(100_000)}")
+  Report { kind: "AssertionError", message: "{bug}", stack: stack + numbered("runner", 40) }
+}
+
+fn skewed_night(depth: Int, edit rng: random.Rng) -> List<Report> {
+  List.filled_by(run_size, _ => {
+    bug = rng.weighted([70.0, 15.0, 8.0, 4.0, 2.0, 1.0]) else panic("the weights are positive")
+    failure(bug, depth, edit rng)
+  })
+}
+
+fn check(name: Str, edit history: History, run: [Report], bug_count: Int, status: Status) {
+  start = Clock.monotonic()
+  groups = history.add_run(run)
+  Console.print("{name}: {groups.size} groups in {Clock.monotonic() - start}")
+
+  is_right = groups.all(group => group.status == status and has_one_cause(group, run))
+  if groups.size != bug_count or not is_right { fail WrongGroups { run_name: name } }
+}
+
+fn has_one_cause(group: Group, run: [Report]) -> Bool {
+  group.members.all(member => run[member].message == group.representative.message)
+}
+
+fn main() {
+  var rng = random.new(1), history = History.new()
+  check("six bugs", edit history, skewed_night(10, edit rng), 6, :new)
+
+  start = Clock.monotonic()
+  saved = history.to_json()
+  history = History.from_json(saved)
+  Console.print("saved and read {saved.size.with_commas()} bytes in {Clock.monotonic() - start}")
+
+  check("the next night", edit history, skewed_night(10, edit rng), 6, :continuing)
+  check("deep recursion", edit history, skewed_night(500, edit rng), 6, :continuing)
+
+  // This is the slowest kind of run, since each failure is compared with every group.
+  history = History.new()
+  unrelated = List.filled_by(run_size, bug => failure(bug, 10, edit rng))
+  check("a bug for each failure", edit history, unrelated, run_size, :new)
+}
