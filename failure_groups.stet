@@ -75,32 +75,86 @@ pub fn History.new() -> History {
 }
 
 // Returns the group of a failure that has been seen before, at any depth of recursion.
-pub fn History.group_of(self, report: Report) -> GroupId? {
-  claim result == @homes.get(report.signature())
-
-  @homes.get(report.signature())
-}
+pub fn History.group_of(self, report: Report) -> GroupId? { @homes.get(report.signature()) }
 
 // Puts each of a run's failures in a group. Returns the groups that got any, largest first.
 pub fn History.add_run(edit self, run: [Report], options: Options = Options {}) -> List<Group> {
+  // Every failure is in exactly one group, which is the one that's remembered for its signature.
+  claim every position in 0..run.size {
+    any group in result { group.members.has(position) }
+  }
+
+  claim every group in result {
+    every member in group.members { member < run.size and @group_of(run[member]) == group.id }
+  }
+
+  claim every i, a in result {
+    every j, b in result { i == j or a.id != b.id }
+  }
+
+  claim every group in result { not group.members.is_empty() }
+  claim @only_adds_to(old self)
+
+  // Each group is labeled by what was known before the run, and only those that failed stop being
+  // fixed.
+  claim every group in result {
+    match (old @groups).get(group.id - 1) {
+      none => group.status == :new
+      some(known) => group.status == if known.is_fixed { :back } else { :continuing }
+    }
+  }
+
+  claim every at, known in @groups {
+    known.is_fixed
+      == (at < old @groups.size
+        and (old @groups)[at].is_fixed
+        and not any group in result { group.id == known.id })
+  }
+
   known_count = @groups.size
   distinct = distinct_reports(run)
   framework = @framework_among(distinct.values(), options)
   @place(distinct, framework, options.max_distance())
 
   ids = run.map(report => @group_of(report) else panic("every report was placed"))
+  by_group = members_by_group(ids)
   var groups = List<Group>()
-  for id, members in members_by_group(ids) {
+  for id, members in by_group {
+    invariant every done, positions in by_group {
+      _rest.has(done) or any group in groups { group.id == done and group.members == positions }
+    }
+
     groups.push(describe(id, status_of(@groups[id - 1], known_count), members, run, framework))
-    @groups[id - 1].is_fixed = false
   }
 
   groups.sort_by(group => (-group.members.size, group.id))
+  prove every position, id in ids {
+    any group in groups { group.id == id and group.members.has(position) }
+  }
+
+  prove every group in groups { ids.has(group.id) }
+
+  @clear_fixes(ids)
   groups
+}
+
+fn History.clear_fixes(edit self, ids: [GroupId]) {
+  claim @only_adds_to(old self) and @groups.size == old @groups.size
+  claim every at, group in @groups {
+    group.is_fixed == ((old @groups)[at].is_fixed and not ids.has(group.id))
+  }
+
+  for id in ids { @groups[id - 1].is_fixed = false }
 }
 
 // Records that a group's bug has been fixed, so that it's labeled `back` if it fails again.
 pub fn History.mark_fixed(edit self, id: Int) fails UnknownGroup {
+  claim fails == (id < 1 or id > @groups.size)
+  claim @only_adds_to(old self) and @groups.size == old @groups.size
+  claim every at, group in @groups {
+    group.is_fixed == (group.id == id or (old @groups)[at].is_fixed)
+  }
+
   if not 1 <= id <= @groups.size { fail UnknownGroup { id } }
   @groups[id - 1].is_fixed = true
 }
@@ -110,6 +164,13 @@ pub fn History.mark_fixed(edit self, id: Int) fails UnknownGroup {
 // gets a new number. From then on, both failures are examples for stacks that are yet to be seen.
 pub fn History.keep_apart(edit self, first: Report, second: Report, options: Options = Options {})
     fails CantKeepApart {
+  claim fails
+    == ((old self).group_of(first) is none
+      or (old self).group_of(second) is none
+      or first.signature() == second.signature())
+  claim if fails { identical(self, old self) } else { @are_apart(first, second) }
+  claim if (old self).group_of(first) is some(id) { @only_divides(old self, id) }
+
   first_id = @group_of(first) else fail :never_seen
   second_id = @group_of(second) else fail :never_seen
   if first.signature() == second.signature() { fail :same_but_for_recursion }
@@ -124,6 +185,10 @@ pub fn History.keep_apart(edit self, first: Report, second: Report, options: Opt
 
 // Divides a group between two of its failures.
 fn History.split(edit self, id: GroupId, first: Report, second: Report, framework: Set<Text>) {
+  proved require @group_of(first) == id and @group_of(second) == id
+  proved require first.signature() != second.signature()
+  claim @are_apart(first, second) and @only_divides(old self, id)
+
   example = @groups[id - 1].example.signature()
   is_second_staying =
     matching.nearer_to([example], second.signature(), first.signature(), framework).has(example)
@@ -133,7 +198,13 @@ fn History.split(edit self, id: GroupId, first: Report, second: Report, framewor
   followers = matching.nearer_to(members, leaving.signature(), staying.signature(), framework)
 
   @start_group(leaving, is_fixed: @groups[id - 1].is_fixed)
-  for follower in followers { @homes[follower] = @groups.size }
+  for follower in followers {
+    invariant @groups.size == old @groups.size + 1 and @groups[@groups.size - 1].example == leaving
+    invariant @group_of(staying) == id and @group_of(leaving) == @groups.size
+    invariant @only_divides(old self, id)
+
+    @homes[follower] = @groups.size
+  }
 }
 
 // Finds a group for each stack that hasn't been seen before.
@@ -143,13 +214,20 @@ fn History.place(
   framework: Set<Text>,
   max_distance: F64,
 ) {
+  proved require every signature, report in distinct { report.signature() == signature }
+  claim @only_adds_to(old self) and @has_fixes_of(old self)
+
   unseen = distinct.filter((signature, _) => not @homes.has(signature)).values()
   for founder in matching.founders(unseen, @examples(), framework, max_distance) {
+    invariant @only_adds_to(old self) and @has_fixes_of(old self)
+
     @start_group(unseen[founder])
   }
 
   examples = @examples()
   for at, closest in matching.closest_examples(unseen, examples, framework, max_distance) {
+    invariant @only_adds_to(old self) and @has_fixes_of(old self)
+
     @join(unseen[at], examples[closest].stack)
   }
 }
@@ -180,9 +258,14 @@ fn History.start_group(edit self, example: Report, is_fixed: Bool = false) {
 }
 
 fn members_by_group(ids: [GroupId]) -> Map<GroupId, List<Size>> {
-  var members = Map<GroupId, List<Size>>()
-  for position, id in ids { members.get_or_insert(id, []).push(position) }
-  members
+  claim every position, id in ids { result.get(id) is some(members) and members.has(position) }
+  claim every id, members in result {
+    not members.is_empty() and every member in members { member < ids.size and ids[member] == id }
+  }
+
+  var by_group = Map<GroupId, List<Size>>()
+  for position, id in ids { by_group.get_or_insert(id, []).push(position) }
+  by_group
 }
 
 fn status_of(group: KnownGroup, known_count: Size) -> Status {
@@ -196,8 +279,32 @@ fn describe(
   run: [Report],
   framework: Set<Text>,
 ) -> Group {
+  claim result.id == id and result.status == status and result.members == members
+
   failures = members.map(member => run[member])
   representative = summary.representative(failures, framework)
   shared_frames = summary.shared_frames(representative.stack, failures, framework)
   Group { id, status, members, representative, shared_frames }
+}
+
+// Every stack that had a group has the same one, and every group has the example that it had.
+spec fn History.only_adds_to(self, earlier: History) -> Bool {
+  @kept_apart == earlier.kept_apart
+    and (every signature, id in earlier.homes { @homes.get(signature) == id })
+    and @groups.size >= earlier.groups.size
+    and every at, group in earlier.groups { @groups[at].example == group.example }
+}
+
+spec fn History.has_fixes_of(self, earlier: History) -> Bool {
+  every at, group in @groups {
+    group.is_fixed == (at < earlier.groups.size and earlier.groups[at].is_fixed)
+  }
+}
+
+// A stack either has the group that it had, or has left group `id` for one that's new.
+spec fn History.only_divides(self, earlier: History, id: Int) -> Bool {
+  every signature, home in earlier.homes {
+    @homes.get(signature) is some(now)
+      and (now == home or (home == id and now == earlier.groups.size + 1))
+  }
 }

@@ -57,6 +57,10 @@ internal fn nearer_to(
   rival: Signature,
   framework: Set<Text>,
 ) -> List<Signature> {
+  claim every chosen in result {
+    candidates.has(chosen) and (chosen != rival or rival == target)
+  }
+
   (target_stack, rival_stack) = (target.calls.reversed(), rival.calls.reversed())
   (target_profile, rival_profile) =
     (Profile(target_stack, framework), Profile(rival_stack, framework))
