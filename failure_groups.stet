@@ -170,6 +170,8 @@ pub fn History.keep_apart(edit self, first: Report, second: Report, options: Opt
       or first.signature() == second.signature())
   claim if fails { identical(self, old self) } else { @are_apart(first, second) }
   claim if (old self).group_of(first) is some(id) { @only_divides(old self, id) }
+  claim if (old self).are_apart(first, second) { identical(@homes, old @homes) }
+  claim (old @groups).is_prefix_of(@groups)
 
   first_id = @group_of(first) else fail :never_seen
   second_id = @group_of(second) else fail :never_seen
@@ -188,6 +190,7 @@ fn History.split(edit self, id: GroupId, first: Report, second: Report, framewor
   proved require @group_of(first) == id and @group_of(second) == id
   proved require first.signature() != second.signature()
   claim @are_apart(first, second) and @only_divides(old self, id)
+  claim (old @groups).is_prefix_of(@groups)
 
   example = @groups[id - 1].example.signature()
   is_second_staying =

@@ -1,0 +1,73 @@
+// The rules in NOTES.md that take more than one call to state. This file is only here for its
+// proofs, and the package's users can't import it.
+import ./failure_groups { History, Options, Report }
+import ./reports
+
+pub proof fn kinds_never_share_a_group(history: History, a: Report, b: Report) {
+  claim if history.group_of(a) is some(id) and history.group_of(b) == id { a.kind == b.kind }
+}
+
+// One more turn of any cycle, anywhere in the stack, makes no difference. Nor does the message.
+pub proof fn depth_never_parts_stacks(
+  history: History,
+  shallow: Report,
+  deep: Report,
+  inner: [Text],
+  cycle: [Text],
+  outer: [Text],
+) {
+  require shallow.kind == deep.kind
+  require shallow.stack == inner + cycle + outer, deep.stack == inner + cycle + cycle + outer
+
+  claim history.group_of(shallow) == history.group_of(deep)
+
+  reports.repeats_are_ignored(inner, cycle, cycle + outer)
+  prove deep.stack == inner + cycle + (cycle + outer)
+  prove shallow.stack == inner + (cycle + outer)
+}
+
+pub data Night { run: List<Report>, options: Options }
+
+pub fn add_nights(edit history: History, nights: [Night], report: Report) {
+  // A failure that has a number keeps it.
+  claim if (old history).group_of(report) is some(id) { history.group_of(report) == id }
+
+  id = history.group_of(report) else return
+  for night in nights {
+    invariant history.group_of(report) == id
+
+    _ = history.add_run(night.run, night.options)
+  }
+}
+
+pub type Change = add(Night) | mark_fixed(Int) | keep_apart(Report, Report, Options)
+
+pub fn keep_apart_then_change(
+  edit history: History,
+  a: Report,
+  b: Report,
+  options: Options,
+  changes: [Change],
+) {
+  // No later change of any sort undoes a decision.
+  claim if succeeds { are_apart(history, a, b) }
+
+  history.keep_apart(a, b, options)
+  for change in changes {
+    invariant are_apart(history, a, b)
+
+    match change {
+      :add(night) => _ = history.add_run(night.run, night.options)
+      :mark_fixed(id) => history.mark_fixed(id) catch _ {}
+      :keep_apart(first, second, others) => history.keep_apart(first, second, others) catch _ {}
+    }
+  }
+}
+
+spec fn are_apart(history: History, a: Report, b: Report) -> Bool {
+  history.group_of(a) is some(id) and history.group_of(b) is some(other) and id != other
+}
+
+pub proof fn saving_changes_nothing(history: History) {
+  claim if History.from_json(history.to_json()) returns loaded { loaded == history }
+}
