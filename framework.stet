@@ -25,7 +25,10 @@ type Fork { stack_count: Int = 0, paths: Map<(Str, Str), Int> = Map() }
 internal fn find_framework(reports: [Report], examples: [Report], options: Options) -> Set<Text> {
   counts = frame_counts(reports)
   common = Set.of(counts.filter((_, count) => is_common(count, reports.size)).keys())
-  stacks = reports.map(report => Set.of(report.stack).keys())
+  stacks = reports.map(report => {
+    Set.of(report.stack).keys().filter(frame => not options.declares_framework(frame))
+  })
+
   own_counts = own_top_frames(stacks, common, counts)
 
   // A quarter is enough to spare a frame, since a bug often fails in some helper that it calls.

@@ -16,7 +16,7 @@ pub data Options {
 internal fn Options.max_distance(self) -> F64 { F64(100 - @min_similarity) / 100.0 }
 
 internal fn Options.declares_framework(self, frame: Str) -> Bool {
-  @framework_prefixes.any(prefix => frame.starts_with(prefix))
+  @framework_prefixes.any(prefix => frame.starts_with(prefix)) and not @declares_application(frame)
 }
 
 internal fn Options.declares_application(self, frame: Str) -> Bool {

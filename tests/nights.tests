@@ -116,3 +116,12 @@ test "a stray stack that branches off inside a bug's frames doesn't scatter the 
 test "one failure of another bug is noticed beside a flood under the same helper" {
   expect_causes_at_first(bugs_of([200, 1], 8, each(:one_test, :helper_and_test, :shared_code)))
 }
+
+test "a flood is still found under several helpers that the caller has named" {
+  var run = night(bugs_of([200, 5, 5], 0, :shared_code))
+  for at, edit report in run { report.stack.insert(0, "assert.variant{at % 5}") }
+
+  var history = History.new()
+  groups = history.add_run(run, Options { framework_prefixes: ["assert."] })
+  expect groups.map(group => group.members.size) == [200, 5, 5]
+}
