@@ -18,6 +18,9 @@ const enough_other_stacks = 10
 // One stray stack can't leave a common bug with fewer frames than this to be known by.
 const fewest_own_frames = 3
 
+// How many varying frames there may be above a common bug's own.
+const most_leaves = 2
+
 // How the stacks go on from a frame that's the last of the common ones at their top.
 type Fork { stack_count: Int = 0, paths: Map<(Str, Str), Int> = Map() }
 
@@ -26,7 +29,8 @@ internal fn find_framework(reports: [Report], examples: [Report], options: Optio
   counts = frame_counts(reports)
   common = Set.of(counts.filter((_, count) => is_common(count, reports.size)).keys())
   stacks = reports.map(report => {
-    Set.of(report.stack).keys().filter(frame => not options.declares_framework(frame))
+    frames = Set.of(report.stack).keys().filter(frame => not options.declares_framework(frame))
+    copy without_leaves(frames, common)
   })
 
   own_counts = own_top_frames(stacks, common, counts)
@@ -52,6 +56,13 @@ internal fn find_framework(reports: [Report], examples: [Report], options: Optio
 
 fn is_common(count: Int, stack_count: Int) -> Bool {
   count >= fewest_stacks_for_common and count * 2 > stack_count
+}
+
+// A bug may fail in any of several functions that it calls, so a frame or two above its own are
+// passed over. That isn't done to reach a test runner, under which nothing varies.
+fn without_leaves(stack: [Text], common: Set<Str>) -> [Text] {
+  start = stack.first_items(most_leaves + 1).find_where(frame => common.has(frame)) else 0
+  if stack[start..].all(frame => common.has(frame)) { stack } else { stack[start..] }
 }
 
 // Counts, for each common frame, the stacks in which it seems to be the bug's own: it's at the top,

@@ -125,3 +125,14 @@ test "a flood is still found under several helpers that the caller has named" {
   groups = history.add_run(run, Options { framework_prefixes: ["assert."] })
   expect groups.map(group => group.members.size) == [200, 5, 5]
 }
+
+test "a flood that fails in a few different functions has a group for each, and isn't scattered" {
+  var run = night(bugs_of([200], 0, :shared_code))
+  for at, edit report in run {
+    report.stack.retain(frame => not frame.starts_with("inlined"))
+    report.stack.insert(0, "leaf{at % 4}")
+  }
+
+  var history = History.new()
+  expect history.add_run(run).map(group => group.members.size) == [50, 50, 50, 50]
+}
