@@ -21,3 +21,15 @@
 5. Two failures that I chose to keep apart stay apart.
 6. A bug that I marked as fixed is labeled as back when it fails again, and only a group that I
    haven't seen is labeled as new.
+
+## Other rules
+- Failures with no stack make one group for each kind.
+- A group's representative and shared frames come from the current run. Its example is the failure
+  that it was made for, and never changes.
+- A run's new groups are numbered starting with the most typical stack, which is usually the largest
+  bug's. Groups of the same size are listed by number.
+- A stack that's equally near to two groups' examples joins the older.
+- When a group is divided, the side with its example keeps the number. Both sides keep its mark as
+  fixed, and neither is labeled as new, since their failures have been seen before.
+- Both failures of a decision become examples for later stacks, even if they were already apart.
+- A decision can't be taken back. A mark as fixed lasts until the group fails again.
