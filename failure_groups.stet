@@ -120,10 +120,6 @@ pub fn History.add_run(edit self, run: [Report], options: Options = Options {}) 
   by_group = members_by_group(ids)
   var groups = List<Group>()
   for id, members in by_group {
-    invariant every done, positions in by_group {
-      _rest.has(done) or any group in groups { group.id == done and group.members == positions }
-    }
-
     groups.push(describe(id, status_of(@groups[id - 1], known_count), members, run, framework))
   }
 

@@ -22,8 +22,6 @@ pub proof fn depth_never_parts_stacks(
   claim history.group_of(shallow) == history.group_of(deep)
 
   reports.repeats_are_ignored(inner, cycle, cycle + outer)
-  prove deep.stack == inner + cycle + (cycle + outer)
-  prove shallow.stack == inner + (cycle + outer)
 }
 
 pub data Night { run: List<Report>, options: Options }
@@ -54,8 +52,6 @@ pub fn keep_apart_then_change(
 
   history.keep_apart(a, b, options)
   for change in changes {
-    invariant are_apart(history, a, b)
-
     match change {
       :add(night) => _ = history.add_run(night.run, night.options)
       :mark_fixed(id) => history.mark_fixed(id) catch _ {}

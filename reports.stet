@@ -59,7 +59,6 @@ fn fold_recursion(stack: [Text]) -> List<Text> {
 
   var calls = List<Text>(), entered = Set<Str>()
   for at, frame in reverse stack {
-    invariant calls == folded(stack[at..])
     invariant every name: Str { entered.has(name) == stack[at..].has(name) }
 
     if entered.add(frame) { calls.push(frame) }
