@@ -28,7 +28,7 @@
   that it was made for, and never changes.
 - A run's new groups are numbered starting with the most typical stack, which is usually the largest
   bug's. Groups of the same size are listed by number.
-- A stack that's equally near to two groups' examples joins the older.
+- A stack that's equally near to two groups' examples joins the older, even if a decision added one.
 - When a group is divided, the side with its example keeps the number. Both sides keep its mark as
   fixed, and neither is labeled as new, since their failures have been seen before.
 - Both failures of a decision become examples for later stacks, even if they were already apart.

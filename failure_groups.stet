@@ -6,7 +6,7 @@ part saving
 
 import json { Json }
 import ./framework { find_framework }
-import ./matching
+import ./matching { Example }
 import ./options
 import ./reports { Signature, distinct_reports }
 import ./summary
@@ -227,13 +227,23 @@ fn History.place(
   for at, closest in matching.closest_examples(unseen, examples, framework, max_distance) {
     invariant @only_adds_to(old self) and @has_fixes_of(old self)
 
-    @join(unseen[at], examples[closest].stack)
+    @join(unseen[at], examples[closest].report.stack)
   }
 }
 
 // The failures that a stack is compared with when it's first seen.
-fn History.examples(self) -> List<Report> {
-  @groups.map(group => group.example) + @kept_apart.flat_map(((first, second)) => [first, second])
+fn History.examples(self) -> List<Example> {
+  var examples = @groups.map(group => Example { report: group.example, group: group.id })
+  for (first, second) in @kept_apart {
+    examples.push(@as_example(first))
+    examples.push(@as_example(second))
+  }
+
+  examples
+}
+
+fn History.as_example(self, report: Report) -> Example {
+  Example { report, group: @group_of(report) else panic("a decision is about known failures") }
 }
 
 // The examples stand in for earlier runs, so that a small run is judged as well as a large one.

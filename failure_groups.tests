@@ -202,6 +202,13 @@ test "a stack like the failure that stayed stays too, even if the group's exampl
   expect ids_after(edit history, ["a b c x y q", "a b d x y q"]) == [1, 2]
 }
 
+test "a stack that's equally near to both failures of a decision joins the older group" {
+  var history = lumped(["a", "a b c", "a b d"])
+  history.keep_apart(failure("a b c"), failure("a b d"))
+  expect ids_of(history, ["a b c", "a b d"]) == [1, 2]
+  expect ids_after(edit history, ["a b e"]) == [1]
+}
+
 test "failures that are already apart stay where they are, and a decision is recorded once" {
   var history = History.new()
   _ = history.add_run([failure("a"), failure("b")])

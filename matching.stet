@@ -3,17 +3,20 @@
 import ./alignment { Profile }
 import ./reports { Report, Signature, frame_counts }
 
+// A failure that new stacks are compared with, and the number of its group.
+internal data Example { report: Report, group: Int }
+
 // Picks the reports that need groups of their own, so that every report is within `max_distance` of
 // one of them or of an example. Returns their positions.
 internal fn founders(
   reports: [Report],
-  examples: [Report],
+  examples: [Example],
   framework: Set<Text>,
   max_distance: F64,
 ) -> List<Size> {
   var rivals = Map<Str, List<Profile>>(), chosen = List<Size>()
   for example in examples {
-    rivals.get_or_insert(example.kind, []).push(Profile(example.stack, framework))
+    rivals.get_or_insert(example.report.kind, []).push(Profile(example.report.stack, framework))
   }
 
   // A group that's built around an odd stack would leave out half of its bug's failures.
@@ -29,21 +32,25 @@ internal fn founders(
 }
 
 // Returns, for each report, the position of the nearest example of its kind. There has to be one
-// within `max_distance`. A tie goes to the earlier example.
+// within `max_distance`. A tie goes to the older group.
 internal fn closest_examples(
   reports: [Report],
-  examples: [Report],
+  examples: [Example],
   framework: Set<Text>,
   max_distance: F64,
 ) -> List<Size> {
-  profiles = examples.map(example => Profile(example.stack, framework))
+  profiles = examples.map(example => Profile(example.report.stack, framework))
   reports.map(report => {
     profile = Profile(report.stack, framework)
     var closest: Size? = none, limit = max_distance
-    for position, example in reverse examples {
-      if example.kind != report.kind { continue }
-      limit = profile.distance_within(profiles[position], limit) else continue
-      closest = position
+    for position, example in examples {
+      if example.report.kind != report.kind { continue }
+      distance = profile.distance_within(profiles[position], limit) else continue
+      if closest is some(best) and distance == limit and examples[best].group <= example.group {
+        continue
+      }
+
+      (closest, limit) = (position, distance)
     }
 
     closest else panic("each report is near an example")
