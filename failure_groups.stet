@@ -249,7 +249,8 @@ fn History.as_example(self, report: Report) -> Example {
 // The examples stand in for earlier runs, so that a small run is judged as well as a large one.
 fn History.framework_among(self, reports: [Report], options: Options) -> Set<Text> {
   examples = @groups.map(group => group.example)
-  find_framework(distinct_reports(reports + examples).values(), examples, options)
+  decided = @kept_apart.flat_map(((first, second)) => [first, second])
+  find_framework(distinct_reports(reports + examples).values(), examples, decided, options)
 }
 
 // Puts a failure in the group of an example of its kind, unless it has a group already.

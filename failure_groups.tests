@@ -209,6 +209,13 @@ test "a stack that's equally near to both failures of a decision joins the older
   expect ids_after(edit history, ["a b e"]) == [1]
 }
 
+test "a framework's frame is discounted even if only a decision's failure has it" {
+  var history = lumped(["a b", "junit.check x y", "p q"])
+  options = Options { framework_prefixes: ["junit."], min_similarity: 90 }
+  history.keep_apart(failure("junit.check x y"), failure("p q"), options)
+  expect ids_after(edit history, ["x y"], options) == [1]
+}
+
 test "failures that are already apart stay where they are, and a decision is recorded once" {
   var history = History.new()
   _ = history.add_run([failure("a"), failure("b")])

@@ -24,8 +24,14 @@ const most_leaves = 2
 // How the stacks go on from a frame that's the last of the common ones at their top.
 type Fork { stack_count: Int = 0, paths: Map<(Str, Str), Int> = Map() }
 
-// `reports` has one report for each signature, and `examples` has the known groups' examples.
-internal fn find_framework(reports: [Report], examples: [Report], options: Options) -> Set<Text> {
+// `reports` has one report for each signature, and `examples` has the known groups' examples. The
+// failures that were `decided` on aren't counted, but their frames may be declared in the options.
+internal fn find_framework(
+  reports: [Report],
+  examples: [Report],
+  decided: [Report],
+  options: Options,
+) -> Set<Text> {
   counts = frame_counts(reports)
   common = Set.of(counts.filter((_, count) => is_common(count, reports.size)).keys())
   stacks = reports.map(report => {
@@ -47,6 +53,10 @@ internal fn find_framework(reports: [Report], examples: [Report], options: Optio
   }
 
   for frame, _ in counts {
+    if options.declares_framework(frame) { framework.add(frame) }
+  }
+
+  for frame, _ in frame_counts(decided) {
     if options.declares_framework(frame) { framework.add(frame) }
   }
 
