@@ -1,0 +1,224 @@
+// Compares the package with a slow, plain model of where each stack goes, which shares no code with
+// it. The model doesn't guess at frameworks, so each step declares what every frame is.
+import failure_groups { History, Options, Percent, Report }
+import random
+
+// With few names and short stacks, generated stacks overlap, recurse and tie.
+type Name = a | b | c | d | e | f
+type Kind = error | timeout
+type Stack = List<Name> where it.size <= 6
+type Failure { kind: Kind, message: Name, stack: Stack }
+type Run = List<Failure> where it.size <= 8
+type Rules { min_similarity: Percent, framework: List<Name> }
+
+// A `u8` picks one of the stacks so far.
+type Step = add(Run, Rules) | keep_apart(u8, u8, Rules)
+type Steps = List<Step> where it.size <= 12
+
+fn Failure.report(self) -> Report {
+  Report { kind: @kind.name, message: @message.name, stack: @stack.map(name => "{name.name}") }
+}
+
+fn Rules.options(self) -> Options {
+  Options {
+    min_similarity: @min_similarity,
+    framework_prefixes: [""],
+    application_prefixes: Name.all.filter(name => not @framework.has(name)).map(n => "{n.name}"),
+  }
+}
+
+fn Rules.is_framework(self, frame: Str) -> Bool { @framework.any(name => name.name == frame) }
+
+// Keeps only the outermost call of each function.
+fn without_recursion(report: Report) -> Report {
+  var stack = List<Text>()
+  for at, frame in report.stack {
+    if not report.stack[at + 1..].has(frame) { stack.push(frame) }
+  }
+
+  Report { kind: report.kind, message: "", stack }
+}
+
+fn weight_at(depth: Int) -> Int {
+  if depth == 0 { 1 << 36 } else { weight_at(depth - 1) * 3 / 5 }
+}
+
+// Each function of a stack once, from the innermost, with its weight.
+fn Rules.weights(self, stack: [Text]) -> List<(Text, Int)> {
+  var weights = List<(Text, Int)>(), own_above = 0, full_above = 0
+  for at, frame in stack {
+    if stack[..at].has(frame) { continue }
+
+    if @is_framework(frame) {
+      weights.push((frame, weight_at(weights.size).ceil_div(1000)))
+      continue
+    }
+
+    if stack[..at].any(inner => not @is_framework(inner) and stack[at + 1..].has(inner)) {
+      weights.push((frame, weight_at(own_above).ceil_div(8)))
+    } else {
+      weights.push((frame, weight_at(full_above)))
+      full_above += 1
+    }
+
+    own_above += 1
+  }
+
+  weights
+}
+
+// The least weight that has to be left out of two stacks to make them the same.
+fn unmatched(first: [(Text, Int)], second: [(Text, Int)]) -> Int {
+  if first.is_empty() { return second.sum(entry => entry.1) }
+
+  skipping = first[0].1 + unmatched(first[1..], second)
+  at = second.find_where(entry => entry.0 == first[0].0) else return skipping
+  min(skipping, second[..at].sum(entry => entry.1) + unmatched(first[1..], second[at + 1..]))
+}
+
+fn Rules.distance(self, first: Report, second: Report) -> F64 {
+  (mine, theirs) = (@weights(first.stack), @weights(second.stack))
+  meet = first.stack.any(frame => not @is_framework(frame) and second.stack.has(frame))
+  whole = max((mine + theirs).sum(entry => entry.1), if meet { 5 << 36 } else { 1 })
+  F64(unmatched(mine, theirs)) / F64(whole)
+}
+
+fn Rules.are_near(self, first: Report, second: Report) -> Bool {
+  first.kind == second.kind and @distance(first, second) <= F64(100 - @min_similarity) / 100.0
+}
+
+fn shallowest_first(reports: [Report]) -> List<Report> {
+  reports.sorted_by(
+    report => (report.stack.size, report.stack.join(" "), report.kind[..], report.message[..])
+  )
+}
+
+fn Rules.most_typical_first(self, reports: [Report]) -> List<Report> {
+  shallowest_first(reports).sorted_by(report => {
+    -@weights(report.stack).sum(((frame, weight)) => {
+      weight * (reports.count(other => other.stack.has(frame)) - 1)
+    })
+  })
+}
+
+type Model {
+  group_examples: List<Report> = [],
+  decided: List<Report> = [],
+  homes: Map<Report, Int> = Map(),  // Its keys have no recursion.
+  seen: List<Report> = [],
+}
+
+fn Model.group_of(self, report: Report) -> Int { @homes[without_recursion(report)] }
+
+fn Model.start_group(edit self, example: Report) {
+  @group_examples.push(example)
+  @homes[without_recursion(example)] = @group_examples.size
+}
+
+fn Model.near_examples(self, report: Report, rules: Rules) -> List<Report> {
+  (@group_examples + @decided).filter(example => rules.are_near(report, example))
+}
+
+fn Model.add(edit self, run: [Report], rules: Rules) {
+  var unseen = List<Report>()
+  for report in shallowest_first(run) {
+    plain = without_recursion(report)
+    if @homes.has(plain) or unseen.any(other => without_recursion(other) == plain) { continue }
+    unseen.push(report)
+  }
+
+  for report in rules.most_typical_first(unseen) {
+    if @near_examples(report, rules).is_empty() { @start_group(report) }
+  }
+
+  for report in unseen {
+    choices = @near_examples(report, rules)
+      .map(example => { (rules.distance(report, example), @group_of(example)) })
+
+    (_, id) = choices.min_by(choice => choice) else panic("a founder is near to itself")
+    @homes[without_recursion(report)] = id
+  }
+
+  @seen.extend(run)
+}
+
+// A history only remembers a stack without its recursion, so that's how it takes sides.
+fn Rules.prefers(self, member: Report, chosen: Report, other: Report) -> Bool {
+  (plain, near, far) =
+    (without_recursion(member), without_recursion(chosen), without_recursion(other))
+  plain == near or (plain != far and @distance(plain, near) < @distance(plain, far))
+}
+
+fn Model.keep_apart(edit self, first: Report, second: Report, rules: Rules) {
+  @decided += [first, second]
+  id = @group_of(first)
+  if @group_of(second) != id { return }
+
+  is_first_leaving = rules.prefers(@group_examples[id - 1], second, first)
+  (leaving, staying) = if is_first_leaving { (first, second) } else { (second, first) }
+  @start_group(leaving)
+  for member, home in copy @homes {
+    if home == id and rules.prefers(member, leaving, staying) {
+      @homes[member] = @group_examples.size
+    }
+  }
+}
+
+fn expect_agreement(steps: [Step]) {
+  var history = History.new(), model = Model {}
+  for step in steps {
+    match step {
+      :add(failures, rules) => {
+        run = failures.map(failure => failure.report())
+        model.add(run, rules)
+        for group in history.add_run(run, rules.options()) {
+          members = run.filter(report => model.group_of(report) == group.id)
+          expect group.members.map(member => run[member]) == members
+          expect group.representative == rules.most_typical_first(members)[0]
+          expect group.shared_frames.map(frame => (frame.name, frame.is_framework))
+            == rules.weights(group.representative.stack)
+              .filter(((frame, _)) => members.all(member => member.stack.has(frame)))
+              .map(((frame, _)) => (frame, rules.is_framework(frame)))
+        }
+      }
+      :keep_apart(one, other, rules) => {
+        if model.seen.is_empty() { continue }
+        (first, second) =
+          (model.seen[Int(one) % model.seen.size], model.seen[Int(other) % model.seen.size])
+        if without_recursion(first) == without_recursion(second) { continue }
+        model.keep_apart(first, second, rules)
+        history.keep_apart(first, second, rules.options())
+      }
+    }
+
+    expect history.groups.map(group => group.example) == model.group_examples
+    for report in model.seen { expect history.group_of(report) == model.group_of(report) }
+  }
+}
+
+test "each stack goes where the model puts it" (steps: Steps) { expect_agreement(steps) }
+
+// Generated steps seldom divide a large group and then add to it, so these favor that.
+fn busy_step(edit rng: random.Rng) -> Step {
+  rules = Rules {
+    min_similarity: [0, 0, 40, 62, 62, 80][rng.below(6)],
+    framework: Name.all.filter(_ => rng.chance(0.15)),
+  }
+
+  if rng.chance(0.4) {
+    return :keep_apart(u8(rng.below(256)), u8(rng.below(256)), rules)
+  }
+
+  run = List.filled_by(1 + rng.below(4), _ => Failure {
+    kind: if rng.chance(0.1) { :timeout } else { :error },
+    message: Name.all[rng.below(2)],
+    stack: List.filled_by(rng.below(6), _ => Name.all[rng.below(Name.all.size)]),
+  })
+
+  :add(run, rules)
+}
+
+test "each stack goes where the model puts it, after many decisions" (seed: u32) {
+  var rng = random.new(seed)
+  expect_agreement(List.filled_by(16, _ => busy_step(edit rng)))
+}
