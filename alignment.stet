@@ -1,5 +1,7 @@
 // Measures how far apart two stacks are, by lining up their frames.
 
+must not panic
+
 // The weight of the frame that failed. Weights are whole numbers so that their sums are exact.
 const full_weight = 1 << 36
 
@@ -11,23 +13,40 @@ const endless_pair_weight = 5 * full_weight
 const recursion_discount = 8
 const framework_discount = 1000
 
-type WeightedFrame { weight: Int, is_framework: Bool }
+type Weight = Int where 1 <= it <= full_weight
+
+// The weights fade, so even a stack that fills the memory adds up to less than this.
+type Total = Int where 0 <= it <= 16 * full_weight
+
+type WeightedFrame { weight: Weight, is_framework: Bool }
+type Entry = MapEntry<Str, WeightedFrame>
 
 // A stack that's ready to compare. It has each frame once, starting with the one that failed.
 internal type Profile {
   frames: Map<Str, WeightedFrame>,
-  total: Int,
-  heaviest: List<(Str, Int)>,  // A few frames and their weights, to rule out distant stacks by.
+  total: Total,
+  heaviest: List<Entry> where it.size <= 4,  // A few of the frames, to rule out distant stacks by.
+  lighter: ProofOnly<List<Entry>>,
 }
+  claim @total == @frames.entry_list().sum(entry => entry.value.weight)
+  claim is_permutation(@heaviest + @lighter, @frames.entry_list())
 
 // Discounted frames fade among themselves, and don't make the frames under them count for less.
 internal fn Profile.new(stack: [Text], framework: Set<Text>) -> Profile {
+  claim terminates
+  claim every frame, _ in result.frames { stack.has(frame) }
+
   var outermost = Map<Str, Size>()
   for at, frame in stack { outermost[frame] = at }
 
   var frames = Map<Str, WeightedFrame>(), total = 0, cycle_end = 0
-  var next_own = full_weight, next_in_cycle = full_weight, next_any = full_weight
+  var next_own: Weight = full_weight, next_in_cycle: Weight = full_weight
+  var next_any: Weight = full_weight
   for at, frame in stack {
+    invariant total >= 0 and total == frames.entry_list().sum(entry => entry.value.weight)
+    invariant 2 * total + 5 * (next_own + next_in_cycle + next_any)
+      <= 15 * full_weight + 5 * frames.size
+
     if frames.has(frame) { continue }
 
     is_framework = framework.has(frame)
@@ -51,22 +70,31 @@ internal fn Profile.new(stack: [Text], framework: Set<Text>) -> Profile {
     if not is_in_cycle { next_own = faded(next_own) }
   }
 
-  by_weight = frames.map((frame, weighted) => (frame, weighted.weight)).sorted_by(entry => -entry.1)
-  Profile { frames, total, heaviest: by_weight.first_items(4) }
+  by_weight = frames.entry_list().sorted_by(entry => -entry.value.weight)
+  heaviest = by_weight.first_items(4)
+  prove heaviest + by_weight[heaviest.size..] == by_weight
+  Profile { frames, total, heaviest, lighter: proof_only(by_weight[heaviest.size..]) }
 }
 
 // Adds up a score for each frame, in proportion to its weight.
-internal fn Profile.weighted_sum(self, score: fn(Str) -> Int) -> F64 {
+internal inline fn Profile.weighted_sum(self, score: fn(Str) -> Int) -> F64 {
   var sum = 0.0
   for frame, mine in @frames { sum += F64(mine.weight) * F64(score(frame)) }
   sum
 }
 
 // Each frame counts for three fifths of the one before it, and never for nothing.
-fn faded(weight: Int) -> Int { max(weight * 3 / 5, 1) }
+fn faded(weight: Weight) -> Weight { max(weight * 3 / 5, 1) }
 
 // Returns the share of two stacks' weight that can't be lined up, from 0 to 1.
 internal fn Profile.distance(self, other: Profile) -> F64 {
+  claim never panics
+  claim terminates
+  claim 0.0 <= result <= 1.0
+  claim F64(@unshared_weight(other)) / F64(@padded_total(other)) <= result
+
+  proof shared_and_missing(self, other)
+  proof shared_and_missing(other, self)
   unmatched = @total + other.total - @aligned_weight(other)
   if unmatched == 0 { return 0.0 }
 
@@ -79,8 +107,14 @@ internal fn Profile.distance(self, other: Profile) -> F64 {
 
 // Returns the distance if it's no more than the limit. Most pairs are ruled out in a few frames.
 internal fn Profile.distance_within(self, other: Profile, limit: F64) -> F64? {
-  missing = @weight_missing_from(other) + other.weight_missing_from(self)
-  if F64(missing) / F64(@padded_total(other)) > limit { return none }
+  claim terminates
+  claim identical(result, if @distance(other) <= limit { some(@distance(other)) } else { none })
+
+  at_least = @weight_missing_from(other) + other.weight_missing_from(self)
+  proof shared_and_missing(self, other)
+  proof shared_and_missing(other, self)
+  proof rounding_keeps_order(at_least, @unshared_weight(other), @padded_total(other))
+  if F64(at_least) / F64(@padded_total(other)) > limit { return none }
 
   distance = @distance(other)
   if distance <= limit { distance } else { none }
@@ -88,7 +122,12 @@ internal fn Profile.distance_within(self, other: Profile, limit: F64) -> F64? {
 
 // This only looks at the heaviest frames, so the true weight may be more.
 fn Profile.weight_missing_from(self, other: Profile) -> Int {
-  @heaviest.sum(((frame, weight)) => if other.frames.has(frame) { 0 } else { weight })
+  claim 0 <= result <= missing(@frames.entry_list(), other)
+
+  proof shared_and_missing(self, other)
+  prove missing(@heaviest + @lighter, other) == missing(@frames.entry_list(), other)
+  prove missing(@heaviest, other) <= missing(@heaviest + @lighter, other)
+  @heaviest.sum(entry => if other.frames.has(entry.key) { 0 } else { entry.value.weight })
 }
 
 fn Profile.padded_total(self, other: Profile) -> Int {
@@ -98,32 +137,90 @@ fn Profile.padded_total(self, other: Profile) -> Int {
 // Returns the weight, in both stacks, of the heaviest run of frames that they have in the same
 // order. No frame repeats, so that's a heaviest increasing subsequence of the positions in `other`.
 fn Profile.aligned_weight(self, other: Profile) -> Int {
+  claim never panics
+  claim terminates
+  claim 0 <= result <= shared(@frames.entry_list(), other) + shared(other.frames.entry_list(), self)
+
+  spec (ours, theirs) = (@frames.entry_list(), other.frames.entry_list())
+  proof shared_and_missing(self, other)
+  proof shared_and_missing(other, self)
   var heaviest = PrefixMaximums(other.frames.size)
-  for frame, mine in @frames {
-    position = other.frames.position(frame) else continue
-    pair_weight = mine.weight + other.frames.value_at(position).weight
-    heaviest.raise(position, heaviest.before(position) + pair_weight)
+  for at in 0..@frames.size {
+    invariant heaviest.nodes.size == other.frames.size
+    invariant every node, weight in heaviest.nodes {
+      weight <= shared(ours[..at], other) + shared(theirs[..node + 1], self)
+    }
+
+    position = other.frames.position(@frames.key_at(at)) else continue
+    pair_weight = @frames.value_at(at).weight + other.frames.value_at(position).weight
+    earlier = heaviest.before(position)
+    prove earlier <= shared(ours[..at], other) + shared(theirs[..position], self)
+    prove earlier <= 32 * full_weight
+    prove shared(ours[..at + 1], other) == shared(ours[..at], other) + ours[at].value.weight
+    prove shared(theirs[..position + 1], self)
+      == shared(theirs[..position], self) + theirs[position].value.weight
+    prove every node in position..theirs.size {
+      shared(theirs[..position + 1], self) <= shared(theirs[..node + 1], self)
+    }
+
+    heaviest.raise(position, earlier + pair_weight)
   }
 
   heaviest.before(other.frames.size)
 }
 
+// The weight of the frames that the other stack has too, and of those that it lacks.
+spec fn shared(entries: [Entry], other: Profile) -> Int {
+  entries.sum(entry => if other.frames.has(entry.key) { entry.value.weight } else { 0 })
+}
+
+spec fn missing(entries: [Entry], other: Profile) -> Int {
+  entries.sum(entry => if other.frames.has(entry.key) { 0 } else { entry.value.weight })
+}
+
+spec fn Profile.unshared_weight(self, other: Profile) -> Int {
+  missing(@frames.entry_list(), other) + missing(other.frames.entry_list(), self)
+}
+
+proof fn shared_and_missing(profile: Profile, other: Profile) {
+  spec entries = profile.frames.entry_list()
+  claim shared(entries, other) + missing(entries, other) == profile.total
+  claim shared(entries, other) >= 0 and missing(entries, other) >= 0
+}
+
+proof fn rounding_keeps_order(less: Int, more: Int, whole: Int) {
+  require 0 <= less <= more <= whole <= 32 * full_weight, whole > 0
+
+  claim F64(less) / F64(whole) <= F64(more) / F64(whole)
+}
+
 // A Fenwick tree that gives the largest value before a position, or 0 if there's none.
 type PrefixMaximums { nodes: List<Int> }
 
-fn PrefixMaximums.new(size: Size) -> PrefixMaximums {
+inline fn PrefixMaximums.new(size: Size) -> PrefixMaximums {
   PrefixMaximums { nodes: List.filled(size, 0) }
 }
 
 fn PrefixMaximums.raise(edit self, position: Size, value: Int) {
+  claim terminates
+  claim @nodes.size == old @nodes.size
+  claim every node, now in @nodes {
+    now == (old @nodes)[node] or (node >= position and now == value)
+  }
+
   var at: Int = position
   while at < @nodes.size {
+    invariant @nodes.size == old @nodes.size
+
     @nodes[at] = max(@nodes[at], value)
     at |= at + 1
   }
 }
 
 fn PrefixMaximums.before(self, position: Size) -> Int {
+  require position <= @nodes.size
+  claim result >= 0 and (result == 0 or @nodes[..position].has(result))
+
   var largest = 0, end: Int = position
   while end > 0 {
     largest = max(largest, @nodes[end - 1])

@@ -40,15 +40,38 @@ internal fn Report.comes_before(self, other: Report) -> Bool {
 
 // Each frame that's in some of the reports, and how many of them it's in.
 internal fn frame_counts(reports: [Report]) -> Map<Str, Int> {
+  claim every frame: Str { (result.get(frame) else 0) == count_having(reports, frame) }
+  claim every _, count in result { 1 <= count <= reports.size }
+  claim every report in reports {
+    every frame in report.stack { result.has(frame) }
+  }
+
   var counts = Map<Str, Int>(), counted = Set<Str>()
-  for report in reports {
+  for done, report in reports {
+    invariant every name: Str {
+      (counts.get(name) else 0) == count_having(reports[..done], name)
+    }
+
+    invariant every _, count in counts { count >= 1 }
+
     counted.clear()
-    for frame in report.stack {
+    for at, frame in report.stack {
+      invariant every name: Str { counted.has(name) == report.stack[..at].has(name) }
+      invariant every name: Str {
+        (counts.get(name) else 0) == count_having(reports[..done], name) + Int(counted.has(name))
+      }
+
+      invariant every _, count in counts { count >= 1 }
+
       if counted.add(frame) { counts.increment(frame) }
     }
   }
 
   counts
+}
+
+internal spec fn count_having(reports: [Report], frame: Str) -> Int {
+  reports.count(report => report.stack.has(frame))
 }
 
 // Leaves out each call to a function that was already on the stack. Collapsing repeated blocks
