@@ -4,6 +4,9 @@
 // of the stacks too, and discounting them would leave a group for each test that it broke. So for
 // the common frames at the top of a stack, this also looks at what's under them. Under an assertion
 // helper are the frames of separate bugs, and under a bug are just its many callers.
+
+must not panic
+
 import ./options { Options }
 import ./reports { Report, frame_counts }
 
@@ -32,19 +35,27 @@ internal fn find_framework(
   decided: [Report],
   options: Options,
 ) -> Set<Text> {
+  // What the caller has declared always wins over the guesses.
+  claim every frame in result { not options.declares_application(frame) }
+  claim has_declared(result, reports, options) and has_declared(result, decided, options)
+
   counts = frame_counts(reports)
   common = Set.of(counts.filter((_, count) => is_common(count, reports.size)).keys())
   stacks = reports.map(report => {
     frames = Set.of(report.stack).keys().filter(frame => not options.declares_framework(frame))
+    prove every frame in frames { report.stack.has(frame) }
     copy without_leaves(frames, common)
   })
 
+  prove every stack in stacks { are_counted(stack, counts) }
   own_counts = own_top_frames(stacks, common, counts)
 
   // A quarter is enough to spare a frame, since a bug often fails in some helper that it calls.
   var framework = Set<Text>()
-  for frame in common {
-    if (own_counts.get(frame) else 0) * 4 < counts[frame] { framework.add(frame) }
+  for frame, count in counts {
+    if common.has(frame) and (own_counts.get(frame) else 0) < count.ceil_div(4) {
+      framework.add(frame)
+    }
   }
 
   // A group has one example however large it is, so here a plain count can be trusted.
@@ -52,25 +63,36 @@ internal fn find_framework(
     if is_common(count, examples.size) { framework.add(frame) }
   }
 
-  for frame, _ in counts {
-    if options.declares_framework(frame) { framework.add(frame) }
-  }
+  add_declared(edit framework, counts, options)
+  add_declared(edit framework, frame_counts(decided), options)
 
-  for frame, _ in frame_counts(decided) {
-    if options.declares_framework(frame) { framework.add(frame) }
-  }
-
+  prove has_declared(framework, reports, options) and has_declared(framework, decided, options)
   framework.retain(frame => not options.declares_application(frame))
   framework
 }
 
-fn is_common(count: Int, stack_count: Int) -> Bool {
-  count >= fewest_stacks_for_common and count * 2 > stack_count
+fn add_declared(edit framework: Set<Text>, counts: Map<Str, Int>, options: Options) {
+  claim every frame in old framework { framework.has(frame) }
+  claim every frame, _ in counts {
+    if options.declares_framework(frame) { framework.has(frame) }
+  }
+
+  for frame, _ in counts {
+    if options.declares_framework(frame) { framework.add(frame) }
+  }
 }
+
+fn is_common(count: Int, stack_count: Int) -> Bool {
+  count >= fewest_stacks_for_common and is_most_of(count, stack_count)
+}
+
+fn is_most_of(part: Int, whole: Int) -> Bool { part > whole / 2 }
 
 // A bug may fail in any of several functions that it calls, so a frame or two above its own are
 // passed over. That isn't done to reach a test runner, under which nothing varies.
 fn without_leaves(stack: [Text], common: Set<Str>) -> [Text] {
+  claim every frame in result { stack.has(frame) }
+
   start = stack.first_items(most_leaves + 1).find_where(frame => common.has(frame)) else 0
   if stack[start..].all(frame => common.has(frame)) { stack } else { stack[start..] }
 }
@@ -78,6 +100,9 @@ fn without_leaves(stack: [Text], common: Set<Str>) -> [Text] {
 // Counts, for each common frame, the stacks in which it seems to be the bug's own: it's at the top,
 // and separate causes don't branch off below it.
 fn own_top_frames(stacks: [List<Text>], common: Set<Str>, counts: Map<Str, Int>) -> Map<Str, Int> {
+  proved require every stack in stacks { are_counted(stack, counts) }
+  proved require every _, count in counts { count >= 1 }
+
   forks = forks_into_causes(stacks, common, counts)
   var own = Map<Str, Int>()
   for stack in stacks {
@@ -97,40 +122,71 @@ fn forks_into_causes(
   common: Set<Str>,
   counts: Map<Str, Int>,
 ) -> Map<Str, Fork> {
+  proved require every stack in stacks { are_counted(stack, counts) }
+  proved require every _, count in counts { count >= 1 }
+
   var top_counts = Map<Str, Int>()
   for stack in stacks {
     for frame in common_top(stack, common) { top_counts.increment(frame) }
   }
 
   var forks = Map<Str, Fork>()
-  for stack in stacks {
+  for done, stack in stacks {
+    invariant every frame, fork in forks {
+      counts.has(frame) and fork.is_counted(counts) and fork.stack_count <= done
+    }
+
     top = common_top(stack, common)
     edit fork = forks.get_or_insert(top.last() else continue, Fork {})
     if stack[top.size..] is [first, second, ..] {
       // One odd frame in the middle of the usual top isn't a branch.
-      if (top_counts.get(second) else 0) * 2 > counts[second] { continue }
+      if is_most_of(top_counts.get(second) else 0, counts[second]) { continue }
       fork.paths.increment((first, second))
     }
 
     fork.stack_count += 1
   }
 
-  forks.retain((frame, fork) => fork.leads_to_causes(counts, stacks.size - counts[frame]))
-  forks
+  forks.filter((frame, fork) => fork.leads_to_causes(counts, stacks.size - counts[frame]))
 }
 
 fn common_top(stack: [Text], common: Set<Str>) -> [Text] {
+  claim result.is_prefix_of(stack)
+
   stack[..stack.find_where(frame => not common.has(frame)) else stack.size]
 }
 
 // A cause shows as two frames that mostly go together. A test's name is only one frame, and a
 // helper that many tests call is followed by a different frame each time.
 fn Fork.leads_to_causes(self, counts: Map<Str, Int>, other_stack_count: Int) -> Bool {
+  proved require @is_counted(counts)
+
   causes =
-    @paths.filter(((first, second), count) => { count * 2 > max(counts[first], counts[second]) })
+    @paths.filter(((first, second), count) => is_most_of(count, max(counts[first], counts[second])))
 
   if causes.size > most_likely_causes and other_stack_count >= enough_other_stacks { return false }
-  causes.values().sum() * 2 > @stack_count
+  sizes = causes.values()
+  prove every size in sizes { size >= 1 }
+  prove sizes.sum() <= @paths.values().sum()
+  prove every end in 0..=sizes.size { 0 <= sizes[..end].sum() <= @stack_count }
+  is_most_of(sizes.sum(), @stack_count)
+}
+
+internal spec fn has_declared(framework: Set<Text>, reports: [Report], options: Options) -> Bool {
+  every report in reports {
+    every frame in report.stack {
+      if options.declares_framework(frame) { framework.has(frame) }
+    }
+  }
+}
+
+spec fn are_counted(stack: [Text], counts: Map<Str, Int>) -> Bool {
+  every frame in stack { counts.has(frame) }
+}
+
+spec fn Fork.is_counted(self, counts: Map<Str, Int>) -> Bool {
+  @paths.values().sum() <= @stack_count
+    and every path, count in @paths { count >= 1 and counts.has(path.0) and counts.has(path.1) }
 }
 
 fn Fork.ends_own_frames(self, common_frames_below: Int) -> Bool {
