@@ -67,6 +67,10 @@ pub type History {
     id <= @groups.size and @groups[id - 1].example.kind == signature.kind
   },
     "must have each stack in a group of its kind"
+  claim every group in @groups { @homes.get(group.example.signature()) == group.id },
+    "must have each group's example in that group"
+  claim every pair in @kept_apart { have_two_homes(@homes, pair.0, pair.1) },
+    "must have the failures that were kept apart in two groups"
 
 pub fn History.new() -> History {
   claim result.groups.is_empty() and result.homes.is_empty()
@@ -167,15 +171,27 @@ pub fn History.keep_apart(edit self, first: Report, second: Report, options: Opt
   claim if fails { identical(self, old self) } else { @are_apart(first, second) }
   claim if (old self).group_of(first) is some(id) { @only_divides(old self, id) }
   claim if (old self).are_apart(first, second) { identical(@homes, old @homes) }
+  claim if (old self).are_apart(first, second) { @groups == old @groups }
   claim (old @groups).is_prefix_of(@groups)
+
+  // The decision is recorded once, beside the earlier ones.
+  claim if succeeds {
+    @kept_apart
+      == old @kept_apart
+        + if (old @kept_apart).has((first, second)) { [] } else { [(first, second)] }
+  }
+
+  claim if succeeds and not (old self).are_apart(first, second) {
+    framework = (old self).framework_of_all_stacks(options)
+    @divides(old self, first, second, framework) or @divides(old self, second, first, framework)
+  }
 
   first_id = @group_of(first) else fail :never_seen
   second_id = @group_of(second) else fail :never_seen
   if first.signature() == second.signature() { fail :same_but_for_recursion }
 
   if first_id == second_id {
-    known = @homes.map((signature, _) => signature.plain_report())
-    @split(first_id, first, second, @framework_among(known, options))
+    @split(first_id, first, second, @framework_of_all_stacks(options))
   }
 
   @kept_apart.push_unique((first, second))
@@ -186,24 +202,55 @@ fn History.split(edit self, id: GroupId, first: Report, second: Report, framewor
   proved require @group_of(first) == id and @group_of(second) == id
   proved require first.signature() != second.signature()
   claim @are_apart(first, second) and @only_divides(old self, id)
-  claim (old @groups).is_prefix_of(@groups)
+  claim (old @groups).is_prefix_of(@groups) and @kept_apart == old @kept_apart
+  claim @divides(old self, first, second, framework) or @divides(old self, second, first, framework)
 
   example = @groups[id - 1].example.signature()
   is_second_staying =
     matching.nearer_to([example], second.signature(), first.signature(), framework).has(example)
   (staying, leaving) = if is_second_staying { (second, first) } else { (first, second) }
+  prove not matching.prefers(example, leaving.signature(), staying.signature(), framework)
+
+  @move_out(id, leaving, staying, framework)
+}
+
+fn History.move_out(
+  edit self,
+  id: GroupId,
+  leaving: Report,
+  staying: Report,
+  framework: Set<Text>,
+) {
+  proved require @group_of(leaving) == id and @group_of(staying) == id
+  proved require leaving.signature() != staying.signature()
+  proved require not matching.prefers(
+    @groups[id - 1].example.signature(),
+    leaving.signature(),
+    staying.signature(),
+    framework,
+  )
+  claim @are_apart(leaving, staying) and @only_divides(old self, id)
+  claim (old @groups).is_prefix_of(@groups) and @kept_apart == old @kept_apart
+  claim @divides(old self, leaving, staying, framework)
 
   members = @homes.filter((_, home) => home == id).keys()
   followers = matching.nearer_to(members, leaving.signature(), staying.signature(), framework)
+  prove every signature: Signature { members.has(signature) == (@homes.get(signature) == id) }
+  prove followers.has(leaving.signature()) and not followers.has(staying.signature())
+  prove every group in @groups { not followers.has(group.example.signature()) }
 
-  @start_group(leaving, is_fixed: @groups[id - 1].is_fixed)
-  for follower in followers {
-    invariant @groups.size == old @groups.size + 1 and @groups[@groups.size - 1].example == leaving
-    invariant @group_of(staying) == id and @group_of(leaving) == @groups.size
-    invariant @only_divides(old self, id)
+  new_id = @groups.size + 1
+  @groups.push(KnownGroup { id: new_id, example: leaving, is_fixed: @groups[id - 1].is_fixed })
+  move_all(edit @homes, followers, new_id)
+}
 
-    @homes[follower] = @groups.size
+fn move_all(edit homes: Map<Signature, GroupId>, signatures: [Signature], id: GroupId) {
+  claim every signature: Signature {
+    homes.get(signature)
+      == if signatures.has(signature) { some(id) } else { (old homes).get(signature) }
   }
+
+  for signature in signatures { homes[signature] = id }
 }
 
 // Finds a group for each stack that hasn't been seen before.
@@ -220,7 +267,7 @@ fn History.place(
   for founder in matching.founders(unseen, @examples(), framework, max_distance) {
     invariant @only_adds_to(old self) and @has_fixes_of(old self)
 
-    @start_group(unseen[founder])
+    if @group_of(unseen[founder]) is none { @start_group(unseen[founder]) }
   }
 
   examples = @examples()
@@ -253,6 +300,10 @@ fn History.framework_among(self, reports: [Report], options: Options) -> Set<Tex
   find_framework(distinct_reports(reports + examples).values(), examples, decided, options)
 }
 
+fn History.framework_of_all_stacks(self, options: Options) -> Set<Text> {
+  @framework_among(@homes.map((signature, _) => signature.plain_report()), options)
+}
+
 // Puts a failure in the group of an example of its kind, unless it has a group already.
 fn History.join(edit self, report: Report, example_stack: [Text]) {
   if @group_of(report) is not none { return }
@@ -262,9 +313,31 @@ fn History.join(edit self, report: Report, example_stack: [Text]) {
 }
 
 fn History.start_group(edit self, example: Report, is_fixed: Bool = false) {
+  proved require every group in @groups { group.example.signature() != example.signature() }
+  claim @groups == old @groups + [KnownGroup { id: @groups.size, example, is_fixed }]
+  claim @kept_apart == old @kept_apart
+  claim every signature: Signature {
+    @homes.get(signature)
+      == if signature == example.signature() {
+        some(@groups.size)
+      } else {
+        (old @homes).get(signature)
+      }
+  }
+
   id = @groups.size + 1
   @groups.push(KnownGroup { id, example, is_fixed })
   @homes[example.signature()] = id
+}
+
+fn History.are_apart(self, first: Report, second: Report) -> Bool {
+  have_two_homes(@homes, first, second)
+}
+
+fn have_two_homes(homes: Map<Signature, GroupId>, first: Report, second: Report) -> Bool {
+  homes.get(first.signature()) is some(first_id)
+    and homes.get(second.signature()) is some(second_id)
+    and first_id != second_id
 }
 
 fn members_by_group(ids: [GroupId]) -> Map<GroupId, List<Size>> {
@@ -317,4 +390,25 @@ spec fn History.only_divides(self, earlier: History, id: Int) -> Bool {
     @homes.get(signature) is some(now)
       and (now == home or (home == id and now == earlier.groups.size + 1))
   }
+}
+
+// The group that two failures shared has lost just the stacks that are more like `leaving` than
+// `staying`, to one new group that has the same mark.
+spec fn History.divides(
+  self,
+  earlier: History,
+  leaving: Report,
+  staying: Report,
+  framework: Set<Text>,
+) -> Bool {
+  earlier.group_of(staying) is some(id)
+    and @groups.size == earlier.groups.size + 1
+    and @groups[@groups.size - 1].example == leaving
+    and @groups[@groups.size - 1].is_fixed == earlier.groups[id - 1].is_fixed
+    and every signature: Signature {
+      home = earlier.homes.get(signature)
+      is_leaving = home == id
+        and matching.prefers(signature, leaving.signature(), staying.signature(), framework)
+      if is_leaving { @homes.get(signature) == @groups.size } else { @homes.get(signature) == home }
+    }
 }

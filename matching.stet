@@ -64,20 +64,49 @@ internal fn nearer_to(
   rival: Signature,
   framework: Set<Text>,
 ) -> List<Signature> {
-  claim every chosen in result {
-    candidates.has(chosen) and (chosen != rival or rival == target)
+  claim every candidate: Signature {
+    result.has(candidate)
+      == (candidates.has(candidate) and prefers(candidate, target, rival, framework))
   }
 
-  (target_stack, rival_stack) = (target.calls.reversed(), rival.calls.reversed())
+  (target_report, rival_report) = (target.plain_report(), rival.plain_report())
   (target_profile, rival_profile) =
-    (Profile(target_stack, framework), Profile(rival_stack, framework))
-  candidates.filter(candidate => {
-    if candidate == rival or candidate == target { return candidate == target }
+    (Profile(target_report.stack, framework), Profile(rival_report.stack, framework))
+  var chosen = List<Signature>()
+  for at, candidate in candidates {
+    invariant every other: Signature {
+      chosen.has(other)
+        == (candidates[..at].has(other) and prefers(other, target, rival, framework))
+    }
 
-    stack = candidate.calls.reversed()
-    profile = Profile(stack, framework)
-    profile.distance(target_profile) < profile.distance(rival_profile)
-  })
+    report = candidate.plain_report()
+    profile = Profile(report.stack, framework)
+    is_nearer = profile.distance(target_profile) < profile.distance(rival_profile)
+    is_chosen = candidate == target or (candidate != rival and is_nearer)
+    prove is_chosen == prefers(candidate, target, rival, framework)
+    if is_chosen { chosen.push(candidate) }
+  }
+
+  chosen
+}
+
+internal spec fn prefers(
+  candidate: Signature,
+  target: Signature,
+  rival: Signature,
+  framework: Set<Text>,
+) -> Bool {
+  opaque
+  report = candidate.plain_report()
+  candidate == target
+    or (candidate != rival
+      and distance(report, target.plain_report(), framework)
+        < distance(report, rival.plain_report(), framework))
+}
+
+internal spec fn distance(report: Report, other: Report, framework: Set<Text>) -> F64 {
+  opaque
+  Profile(report.stack, framework).distance(Profile(other.stack, framework))
 }
 
 // Returns the reports' positions, starting with the one that has most in common with the others.

@@ -67,3 +67,10 @@ spec fn are_apart(history: History, a: Report, b: Report) -> Bool {
 pub proof fn saving_changes_nothing(history: History) {
   claim if History.from_json(history.to_json()) returns loaded { loaded == history }
 }
+
+// No history is ever refused after it's saved.
+pub fn save_and_load(history: History) -> History {
+  claim succeeds and result == history
+
+  History.from_json(history.to_json())
+}

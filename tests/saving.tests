@@ -35,7 +35,7 @@ test "a history that contradicts itself is refused" {
   expect refusal(saved.replace(`"id":2`, `"id":3`)).contains("must number its groups from 1")
   expect refusal(saved.replace(`]},2]`, `]},3]`)).contains("in a group of its kind")
   expect refusal(saved.replace(`"Error","calls"`, `"Other","calls"`)).contains("of its kind")
-  expect refusal(saved.replace(`]},2]`, `]},1]`)) == "group 2 doesn't hold its own example"
+  expect refusal(saved.replace(`]},2]`, `]},1]`)) == "must have each group's example in that group"
   expect refusal(saved.replace(`"d"]}]]`, `"c"]}]]`)).contains("kept apart")
   expect refusal(saved.replace(`"d"]}]]`, `"x"]}]]`)).contains("kept apart")
 }
