@@ -115,30 +115,85 @@ pub fn History.add_run(edit self, run: [Report], options: Options = Options {}) 
         and not any group in result { group.id == known.id })
   }
 
+  // A stack that hasn't been seen joins the nearest group, and only starts one if none is near. Its
+  // shallowest report in the run stands for it.
+  spec distinct_in_run = distinct_reports(run)
+  spec discounted = (old self).framework_among(distinct_in_run.values(), options)
+  claim every signature, report in distinct_in_run {
+    (old @homes).has(signature) or @is_well_placed(report, discounted, options.max_distance())
+  }
+
+  claim @starts_only_needed_groups(old self, discounted, options.max_distance())
+  claim every group in @groups[old @groups.size..] { run.has(group.example) }
+  claim every signature, _ in @homes {
+    (old @homes).has(signature) or any report in run { report.signature() == signature }
+  }
+
   known_count = @groups.size
   distinct = distinct_reports(run)
   framework = @framework_among(distinct.values(), options)
   @place(distinct, framework, options.max_distance())
 
-  ids = run.map(report => @group_of(report) else panic("every report was placed"))
+  ids = run.map(report => @group_of(report) else never)
+  groups = @describe_groups(ids, known_count, run, framework)
+  spec placed = self
+  @clear_fixes(ids)
+  prove every signature, report in distinct {
+    (old @homes).has(signature) or @is_well_placed(report, framework, options.max_distance())
+  } by {
+    marks_move_nothing(placed, self, report, framework, options.max_distance())
+  }
+
+  groups
+}
+
+// `ids` has the group of each of the run's failures.
+fn History.describe_groups(
+  self,
+  ids: [GroupId],
+  known_count: Size,
+  run: [Report],
+  framework: Set<Text>,
+) -> List<Group> {
+  proved require ids.size == run.size and every id in ids { id <= @groups.size }
+  claim every position, id in ids {
+    any group in result { group.id == id and group.members.has(position) }
+  }
+
+  claim every group in result {
+    every member in group.members { member < ids.size and ids[member] == group.id }
+  }
+
+  claim every i, a in result {
+    every j, b in result { i == j or a.id != b.id }
+  }
+
+  claim every group in result {
+    not group.members.is_empty()
+      and ids.has(group.id)
+      and group.status == status_of(@groups[group.id - 1], known_count)
+  }
+
   by_group = members_by_group(ids)
   var groups = List<Group>()
   for id, members in by_group {
+    invariant every done, its_members in by_group {
+      _rest.has(done) or any group in groups { group.id == done and group.members == its_members }
+    }
+
     groups.push(describe(id, status_of(@groups[id - 1], known_count), members, run, framework))
   }
 
-  groups.sort_by(group => (-group.members.size, group.id))
   prove every position, id in ids {
     any group in groups { group.id == id and group.members.has(position) }
   }
 
-  prove every group in groups { ids.has(group.id) }
-
-  @clear_fixes(ids)
+  groups.sort_by(group => (-group.members.size, group.id))
   groups
 }
 
 fn History.clear_fixes(edit self, ids: [GroupId]) {
+  claim identical(@homes, old @homes)
   claim @only_adds_to(old self) and @groups.size == old @groups.size
   claim every at, group in @groups {
     group.is_fixed == ((old @groups)[at].is_fixed and not ids.has(group.id))
@@ -262,35 +317,149 @@ fn History.place(
 ) {
   proved require every signature, report in distinct { report.signature() == signature }
   claim @only_adds_to(old self) and @has_fixes_of(old self)
+  claim every signature, _ in @homes { (old @homes).has(signature) or distinct.has(signature) }
+  claim every signature, report in distinct {
+    @homes.has(signature)
+      and ((old @homes).has(signature) or @is_well_placed(report, framework, max_distance))
+  }
+
+  claim @starts_only_needed_groups(old self, framework, max_distance)
+  claim every group in @groups[old @groups.size..] {
+    distinct.get(group.example.signature()) == group.example
+  }
 
   unseen = distinct.filter((signature, _) => not @homes.has(signature)).values()
-  for founder in matching.founders(unseen, @examples(), framework, max_distance) {
-    invariant @only_adds_to(old self) and @has_fixes_of(old self)
+  prove every report in unseen { distinct.get(report.signature()) == report }
+  prove every signature, report in distinct { @homes.has(signature) or unseen.has(report) }
+  prove have_own_signatures(unseen)
+  @start_groups(unseen, framework, max_distance)
 
-    if @group_of(unseen[founder]) is none { @start_group(unseen[founder]) }
+  spec founded = self
+  joining = unseen.filter(report => @group_of(report) is none)
+  prove every report in joining { unseen.has(report) }
+  prove have_own_signatures(joining)
+  @join_groups(joining, framework, max_distance)
+  prove every report in unseen { joining.has(report) or founded.is_group_example(report) }
+  prove every report in unseen { @is_well_placed(report, framework, max_distance) }
+}
+
+// Starts groups for some of the reports, so that each of the others is near an example.
+fn History.start_groups(edit self, unseen: [Report], framework: Set<Text>, max_distance: F64) {
+  proved require have_own_signatures(unseen)
+    and every report in unseen { @group_of(report) is none }
+  claim @only_adds_to(old self) and @has_fixes_of(old self)
+  claim every signature, _ in @homes {
+    (old @homes).has(signature) or any report in unseen { report.signature() == signature }
+  }
+
+  claim @starts_only_needed_groups(old self, framework, max_distance)
+  claim every group in @groups[old @groups.size..] { unseen.has(group.example) }
+  claim every report in unseen {
+    if @group_of(report) is none {
+      @has_example_near(report, framework, max_distance)
+    } else {
+      @is_group_example(report)
+    }
   }
 
   examples = @examples()
-  for at, closest in matching.closest_examples(unseen, examples, framework, max_distance) {
+  founders = matching.founders(unseen, examples, framework, max_distance)
+  for done, founder in founders {
     invariant @only_adds_to(old self) and @has_fixes_of(old self)
+    invariant @groups.size == old @groups.size + done
+    invariant every at in 0..done {
+      @groups[old @groups.size + at].example == unseen[founders[at]]
+    }
 
-    @join(unseen[at], examples[closest].report.stack)
+    invariant every signature, _ in @homes {
+      (old @homes).has(signature)
+        or any at in 0..done { unseen[founders[at]].signature() == signature }
+    }
+
+    prove @group_of(unseen[founder]) is none
+    @start_group(unseen[founder])
   }
+
+  prove every example in examples { @has_example(example) }
+  prove every at, founder in founders {
+    @has_example(Example { report: unseen[founder], group: old @groups.size + at + 1 })
+  }
+
+  prove every founder in founders {
+    @is_group_example(unseen[founder]) and @group_of(unseen[founder]) is not none
+  }
+
+  prove every position, report in unseen {
+    founders.has(position) or @has_example_near(report, framework, max_distance)
+  }
+}
+
+// Puts each report in the group of the nearest example.
+fn History.join_groups(edit self, joining: [Report], framework: Set<Text>, max_distance: F64) {
+  proved require have_own_signatures(joining)
+  proved require every report in joining {
+    @group_of(report) is none and @has_example_near(report, framework, max_distance)
+  }
+
+  claim @only_adds_to(old self) and @groups == old @groups
+  claim every signature, _ in @homes {
+    (old @homes).has(signature) or any report in joining { report.signature() == signature }
+  }
+
+  claim every report in joining { @is_in_nearest_group(report, framework, max_distance) }
+
+  examples = @examples()
+  ids = matching.nearest_groups(joining, examples, framework, max_distance)
+  for done, report in joining {
+    invariant @only_adds_to(old self) and @groups == old @groups
+    invariant every at in 0..done { @group_of(joining[at]) == ids[at] }
+    invariant every signature, _ in @homes {
+      (old @homes).has(signature) or any at in 0..done { joining[at].signature() == signature }
+    }
+
+    prove any example in examples {
+      example.group == ids[done] and example.report.kind == report.kind
+    }
+
+    prove 1 <= ids[done] <= @groups.size and @groups[ids[done] - 1].example.kind == report.kind
+    @join(report, ids[done])
+  }
+
+  prove every example: Example { @has_example(example) == (old self).has_example(example) }
+}
+
+fn History.join(edit self, report: Report, id: GroupId) {
+  proved require @group_of(report) is none
+  proved require id <= @groups.size and @groups[id - 1].example.kind == report.kind
+  claim @groups == old @groups and @kept_apart == old @kept_apart
+  claim every signature: Signature {
+    @homes.get(signature)
+      == if signature == report.signature() { some(id) } else { (old @homes).get(signature) }
+  }
+
+  @homes[report.signature()] = id
 }
 
 // The failures that a stack is compared with when it's first seen.
 fn History.examples(self) -> List<Example> {
+  claim every example: Example { result.has(example) == @has_example(example) }
+
   var examples = @groups.map(group => Example { report: group.example, group: group.id })
-  for (first, second) in @kept_apart {
-    examples.push(@as_example(first))
-    examples.push(@as_example(second))
+  for done, (first, second) in @kept_apart {
+    invariant every example: Example {
+      examples.has(example)
+        == ((any group in @groups {
+          group.example == example.report and group.id == example.group
+        })
+          or (is_in_pairs(example.report, @kept_apart[..done])
+            and @group_of(example.report) == example.group))
+    }
+
+    examples.push(Example { report: first, group: @group_of(first) else never })
+    examples.push(Example { report: second, group: @group_of(second) else never })
   }
 
   examples
-}
-
-fn History.as_example(self, report: Report) -> Example {
-  Example { report, group: @group_of(report) else panic("a decision is about known failures") }
 }
 
 // The examples stand in for earlier runs, so that a small run is judged as well as a large one.
@@ -304,17 +473,9 @@ fn History.framework_of_all_stacks(self, options: Options) -> Set<Text> {
   @framework_among(@homes.map((signature, _) => signature.plain_report()), options)
 }
 
-// Puts a failure in the group of an example of its kind, unless it has a group already.
-fn History.join(edit self, report: Report, example_stack: [Text]) {
-  if @group_of(report) is not none { return }
-
-  example = Report { ..report, stack: example_stack }
-  @homes[report.signature()] = @group_of(example) else panic("an example has a group")
-}
-
-fn History.start_group(edit self, example: Report, is_fixed: Bool = false) {
-  proved require every group in @groups { group.example.signature() != example.signature() }
-  claim @groups == old @groups + [KnownGroup { id: @groups.size, example, is_fixed }]
+fn History.start_group(edit self, example: Report) {
+  proved require @group_of(example) is none
+  claim @groups == old @groups + [KnownGroup { id: @groups.size, example }]
   claim @kept_apart == old @kept_apart
   claim every signature: Signature {
     @homes.get(signature)
@@ -326,7 +487,7 @@ fn History.start_group(edit self, example: Report, is_fixed: Bool = false) {
   }
 
   id = @groups.size + 1
-  @groups.push(KnownGroup { id, example, is_fixed })
+  @groups.push(KnownGroup { id, example })
   @homes[example.signature()] = id
 }
 
@@ -362,6 +523,7 @@ fn describe(
   run: [Report],
   framework: Set<Text>,
 ) -> Group {
+  proved require not members.is_empty() and every member in members { member < run.size }
   claim result.id == id and result.status == status and result.members == members
 
   failures = members.map(member => run[member])
@@ -411,4 +573,88 @@ spec fn History.divides(
         and matching.prefers(signature, leaving.signature(), staying.signature(), framework)
       if is_leaving { @homes.get(signature) == @groups.size } else { @homes.get(signature) == home }
     }
+}
+
+// The examples are the failures that groups were made for, and both failures of each decision.
+spec fn History.has_example(self, example: Example) -> Bool {
+  opaque
+  (any group in @groups {
+    group.example == example.report and group.id == example.group
+  }) or (is_in_pairs(example.report, @kept_apart) and @group_of(example.report) == example.group)
+}
+
+spec fn History.is_group_example(self, report: Report) -> Bool {
+  any group in @groups { group.example == report }
+}
+
+spec fn is_in_pairs(report: Report, pairs: [(Report, Report)]) -> Bool {
+  any pair in pairs { pair.0 == report or pair.1 == report }
+}
+
+spec fn History.has_example_near(self, report: Report, framework: Set<Text>, limit: F64) -> Bool {
+  any example: Example {
+    @has_example(example) and matching.is_near(report, example.report, framework, limit)
+  }
+}
+
+spec fn History.is_well_placed(self, report: Report, framework: Set<Text>, limit: F64) -> Bool {
+  opaque
+  @is_group_example(report) or @is_in_nearest_group(report, framework, limit)
+}
+
+// The report's group has an example that's near enough, and that no other example beats.
+spec fn History.is_in_nearest_group(
+  self,
+  report: Report,
+  framework: Set<Text>,
+  limit: F64,
+) -> Bool {
+  any example: Example {
+    @has_example(example)
+      and @group_of(report) == example.group
+      and matching.is_near(report, example.report, framework, limit)
+      and every other: Example {
+        not (@has_example(other) and matching.beats(other, example, report, framework))
+      }
+  }
+}
+
+// No new group's example is near an example that there was before, or that of an older group.
+spec fn History.starts_only_needed_groups(
+  self,
+  earlier: History,
+  framework: Set<Text>,
+  limit: F64,
+) -> Bool {
+  every at in earlier.groups.size..@groups.size {
+    not earlier.has_example_near(@groups[at].example, framework, limit)
+      and every older in earlier.groups.size..at {
+        not matching.is_near(@groups[at].example, @groups[older].example, framework, limit)
+      }
+  }
+}
+
+spec fn have_own_signatures(reports: [Report]) -> Bool {
+  every i, a in reports {
+    every j, b in reports { i == j or a.signature() != b.signature() }
+  }
+}
+
+proof fn marks_move_nothing(
+  marked: History,
+  cleared: History,
+  report: Report,
+  framework: Set<Text>,
+  limit: F64,
+) {
+  require cleared.only_adds_to(marked) and cleared.groups.size == marked.groups.size
+  require identical(cleared.homes, marked.homes)
+
+  claim if marked.is_well_placed(report, framework, limit) {
+    cleared.is_well_placed(report, framework, limit)
+  }
+
+  prove every example: Example { cleared.has_example(example) == marked.has_example(example) }
+  prove cleared.is_group_example(report) == marked.is_group_example(report)
+  prove identical(cleared.group_of(report), marked.group_of(report))
 }

@@ -6,55 +6,230 @@ import ./reports { Report, Signature, frame_counts }
 // A failure that new stacks are compared with, and the number of its group.
 internal data Example { report: Report, group: Int }
 
-// Picks the reports that need groups of their own, so that every report is within `max_distance` of
-// one of them or of an example. Returns their positions.
+// A failure that's ready to compare.
+type Profiled { report: read Report, profile: Profile }
+
+fn Profiled.new(report: Report, framework: Set<Text>) -> Profiled {
+  claim result.report == report and result.is_profiled_with(framework)
+
+  Profiled { report, profile: Profile(report.stack, framework) }
+}
+
+// Returns the distance to a failure of the same kind, if it's no more than the limit.
+fn Profiled.distance_within(self, other: Profiled, limit: F64, framework: Set<Text>) -> F64? {
+  proved require @is_profiled_with(framework) and other.is_profiled_with(framework)
+  claim (result is not none) == is_near(@report, other.report, framework, limit)
+  claim if result is some(found) { identical(found, distance(@report, other.report, framework)) }
+
+  if @report.kind != other.report.kind { return none }
+  @profile.distance_within(other.profile, limit)
+}
+
+fn Profiled.is_near_any(self, others: [Profiled], limit: F64, framework: Set<Text>) -> Bool {
+  proved require @is_profiled_with(framework)
+  proved require every other in others { other.is_profiled_with(framework) }
+  claim result == any other in others { is_near(@report, other.report, framework, limit) }
+
+  for other in others {
+    if @distance_within(other, limit, framework) is not none { return true }
+  }
+
+  false
+}
+
+// Picks the reports that need groups of their own, and returns their positions.
 internal fn founders(
   reports: [Report],
   examples: [Example],
   framework: Set<Text>,
   max_distance: F64,
 ) -> List<Size> {
-  var rivals = Map<Str, List<Profile>>(), chosen = List<Size>()
-  for example in examples {
-    rivals.get_or_insert(example.report.kind, []).push(Profile(example.report.stack, framework))
+  claim every position in result { position < reports.size }
+
+  // None of them is near an example, or an earlier one.
+  claim every position in result {
+    not is_near_example(reports[position], examples, framework, max_distance)
   }
 
+  claim every i, earlier in result {
+    every j, later in result {
+      if i < j {
+        earlier != later and not is_near(reports[later], reports[earlier], framework, max_distance)
+      }
+    }
+  }
+
+  // Every other report is near an example, or one of them.
+  claim every position, report in reports {
+    result.has(position)
+      or is_near_example(report, examples, framework, max_distance)
+      or any founder in result { is_near(report, reports[founder], framework, max_distance) }
+  }
+
+  known = profiles_of(examples, framework)
+  var chosen = List<Size>(), founded = List<Profiled>()
+
   // A group that's built around an odd stack would leave out half of its bug's failures.
-  for position in most_typical_first(reports, framework) {
-    profile = Profile(reports[position].stack, framework)
-    edit same_kind = rivals.get_or_insert(reports[position].kind, [])
-    if same_kind.any(rival => profile.distance_within(rival, max_distance) is not none) { continue }
-    same_kind.push(profile)
+  order = most_typical_first(reports, framework)
+  for done, position in order {
+    invariant founded.size == chosen.size
+    invariant every at, founder in chosen {
+      founder < reports.size
+        and order[..done].has(founder)
+        and founded[at].report == reports[founder]
+        and founded[at].is_profiled_with(framework)
+    }
+
+    invariant every founder in chosen {
+      not is_near_example(reports[founder], examples, framework, max_distance)
+    }
+
+    invariant every i, earlier in chosen {
+      every j, later in chosen {
+        if i < j {
+          earlier != later
+            and not is_near(reports[later], reports[earlier], framework, max_distance)
+        }
+      }
+    }
+
+    invariant every seen in order[..done] {
+      chosen.has(seen)
+        or is_near_example(reports[seen], examples, framework, max_distance)
+        or any founder in chosen {
+          is_near(reports[seen], reports[founder], framework, max_distance)
+        }
+    }
+
+    candidate = Profiled(reports[position], framework)
+    if candidate.is_near_any(known, max_distance, framework) { continue }
+    if candidate.is_near_any(founded, max_distance, framework) { continue }
+    founded.push(candidate)
     chosen.push(position)
   }
 
   chosen
 }
 
-// Returns, for each report, the position of the nearest example of its kind. There has to be one
-// within `max_distance`. A tie goes to the older group.
-internal fn closest_examples(
+// Returns, for each report, the group of the nearest example of its kind.
+internal fn nearest_groups(
   reports: [Report],
   examples: [Example],
   framework: Set<Text>,
   max_distance: F64,
-) -> List<Size> {
-  profiles = examples.map(example => Profile(example.report.stack, framework))
-  reports.map(report => {
-    profile = Profile(report.stack, framework)
-    var closest: Size? = none, limit = max_distance
-    for position, example in examples {
-      if example.report.kind != report.kind { continue }
-      distance = profile.distance_within(profiles[position], limit) else continue
-      if closest is some(best) and distance == limit and examples[best].group <= example.group {
-        continue
-      }
+) -> List<Int> {
+  proved require every report in reports {
+    is_near_example(report, examples, framework, max_distance)
+  }
 
-      (closest, limit) = (position, distance)
+  claim result.size == reports.size
+  claim every at, report in reports {
+    is_nearest_group(result[at], report, examples, framework, max_distance)
+  }
+
+  known = profiles_of(examples, framework)
+  var groups = List<Int>()
+  for report in reports {
+    groups.push(
+      nearest_group(Profiled(report, framework), examples, known, framework, max_distance)
+    )
+  }
+
+  groups
+}
+
+fn nearest_group(
+  candidate: Profiled,
+  examples: [Example],
+  known: [Profiled],
+  framework: Set<Text>,
+  max_distance: F64,
+) -> Int {
+  spec report = candidate.report
+  proved require candidate.is_profiled_with(framework) and are_profiles(known, examples, framework)
+  proved require is_near_example(report, examples, framework, max_distance)
+  claim is_nearest_group(result, report, examples, framework, max_distance)
+
+  var nearest: Size? = none, limit = max_distance
+  for at, example in examples {
+    invariant match nearest {
+      none => identical(limit, max_distance) and every other in examples[..at] {
+        not is_near(report, other.report, framework, max_distance)
+      }
+      some(best) => best < at
+        and is_near(report, examples[best].report, framework, max_distance)
+        and identical(limit, distance(report, examples[best].report, framework))
+        and every other in examples[..at] { not beats(other, examples[best], report, framework) }
     }
 
-    closest else panic("each report is near an example")
-  })
+    found = candidate.distance_within(known[at], limit, framework) else continue
+    if nearest is some(best) and found == limit and examples[best].group <= example.group {
+      continue
+    }
+
+    (nearest, limit) = (at, found)
+  }
+
+  examples[nearest else never].group
+}
+
+fn profiles_of(examples: [Example], framework: Set<Text>) -> List<Profiled> {
+  claim are_profiles(result, examples, framework)
+
+  examples.map(example => Profiled(example.report, framework))
+}
+
+spec fn Profiled.is_profiled_with(self, framework: Set<Text>) -> Bool {
+  opaque
+  Profile(@report.stack, framework) returns _
+    and identical(@profile, Profile(@report.stack, framework))
+}
+
+spec fn are_profiles(known: [Profiled], examples: [Example], framework: Set<Text>) -> Bool {
+  known.size == examples.size and every at, example in examples {
+    known[at].report == example.report and known[at].is_profiled_with(framework)
+  }
+}
+
+internal spec fn is_near(report: Report, other: Report, framework: Set<Text>, limit: F64) -> Bool {
+  report.kind == other.kind and distance(report, other, framework) <= limit
+}
+
+internal spec fn is_near_example(
+  report: Report,
+  examples: [Example],
+  framework: Set<Text>,
+  limit: F64,
+) -> Bool {
+  any example in examples { is_near(report, example.report, framework, limit) }
+}
+
+// The group has an example that's near enough, and that no other example beats.
+internal spec fn is_nearest_group(
+  group: Int,
+  report: Report,
+  examples: [Example],
+  framework: Set<Text>,
+  limit: F64,
+) -> Bool {
+  any example in examples {
+    example.group == group
+      and is_near(report, example.report, framework, limit)
+      and every other in examples { not beats(other, example, report, framework) }
+  }
+}
+
+// An example of the report's kind beats another if it's nearer, or as near and in an older group.
+internal spec fn beats(
+  rival: Example,
+  example: Example,
+  report: Report,
+  framework: Set<Text>,
+) -> Bool {
+  (to_rival, to_example) =
+    (distance(report, rival.report, framework), distance(report, example.report, framework))
+  rival.report.kind == report.kind
+    and (to_rival < to_example or (to_rival == to_example and rival.group < example.group))
 }
 
 // Returns the candidates that are nearer to `target` than to `rival`. A tie goes to the rival.
@@ -111,6 +286,11 @@ internal spec fn distance(report: Report, other: Report, framework: Set<Text>) -
 
 // Returns the reports' positions, starting with the one that has most in common with the others.
 internal fn most_typical_first(reports: [Report], framework: Set<Text>) -> List<Size> {
+  claim result.size == reports.size and every position in 0..reports.size { result.has(position) }
+  claim every i, a in result {
+    a < reports.size and every j, b in result { i == j or a != b }
+  }
+
   counts = frame_counts(reports)
   scores = reports.map(report => {
     Profile(report.stack, framework).weighted_sum(frame => counts[frame] - 1)

@@ -21,7 +21,8 @@ internal fn Signature.plain_report(self) -> Report {
 
 // Returns one report for each signature. Which one doesn't depend on the order of the run.
 internal fn distinct_reports(run: [Report]) -> Map<Signature, Report> {
-  claim every signature, report in result { report.signature() == signature }
+  claim every signature, report in result { report.signature() == signature and run.has(report) }
+  claim every report in run { result.has(report.signature()) }
 
   var distinct = Map<Signature, Report>()
   for report in run {
