@@ -1,7 +1,5 @@
 // Measures how far apart two stacks are, by lining up their frames.
 
-must not panic
-
 // The weight of the frame that failed. Weights are whole numbers so that their sums are exact.
 const full_weight = 1 << 36
 
@@ -76,10 +74,12 @@ internal fn Profile.new(stack: [Text], framework: Set<Text>) -> Profile {
   Profile { frames, total, heaviest, lighter: proof_only(by_weight[heaviest.size..]) }
 }
 
-// Adds up a score for each frame, in proportion to its weight.
-internal inline fn Profile.weighted_sum(self, score: fn(Str) -> Int) -> F64 {
+// Adds up each frame's weight, once for every other stack that has it. `counts` includes this one.
+internal fn Profile.typicality(self, counts: Map<Str, Int>) -> F64 {
+  proved require every frame, _ in @frames { counts.get(frame) is some(count) and count >= 1 }
+
   var sum = 0.0
-  for frame, mine in @frames { sum += F64(mine.weight) * F64(score(frame)) }
+  for frame, mine in @frames { sum += F64(mine.weight) * F64(counts[frame] - 1) }
   sum
 }
 

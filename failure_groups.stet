@@ -2,6 +2,9 @@
 
 pub module
 
+must not panic
+must terminate
+
 part saving
 
 import json { Json }
@@ -177,6 +180,8 @@ fn History.describe_groups(
   by_group = members_by_group(ids)
   var groups = List<Group>()
   for id, members in by_group {
+    invariant groups.all_distinct(group => group.id)
+      and every group in groups { not _rest.has(group.id) }
     invariant every done, its_members in by_group {
       _rest.has(done) or any group in groups { group.id == done and group.members == its_members }
     }
@@ -189,10 +194,12 @@ fn History.describe_groups(
   }
 
   groups.sort_by(group => (-group.members.size, group.id))
+  prove groups.all_distinct(group => group.id)
   groups
 }
 
 fn History.clear_fixes(edit self, ids: [GroupId]) {
+  proved require every id in ids { id <= @groups.size }
   claim identical(@homes, old @homes)
   claim @only_adds_to(old self) and @groups.size == old @groups.size
   claim every at, group in @groups {

@@ -4,9 +4,6 @@
 // of the stacks too, and discounting them would leave a group for each test that it broke. So for
 // the common frames at the top of a stack, this also looks at what's under them. Under an assertion
 // helper are the frames of separate bugs, and under a bug are just its many callers.
-
-must not panic
-
 import ./options { Options }
 import ./reports { Report, frame_counts }
 

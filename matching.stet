@@ -292,10 +292,7 @@ internal fn most_typical_first(reports: [Report], framework: Set<Text>) -> List<
   }
 
   counts = frame_counts(reports)
-  scores = reports.map(report => {
-    Profile(report.stack, framework).weighted_sum(frame => counts[frame] - 1)
-  })
-
+  scores = reports.map(report => Profile(report.stack, framework).typicality(counts))
   var positions = List<Size>.filled_by(reports.size, position => position)
   positions.sort_with((a, b) => {
     if scores[a] == scores[b] { reports[a].comes_before(reports[b]) } else { scores[a] > scores[b] }
