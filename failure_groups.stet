@@ -100,6 +100,8 @@ pub fn History.add_run(edit self, run: [Report], options: Options = Options {}) 
   }
 
   claim every group in result { not group.members.is_empty() }
+  claim every group in result { group.describes(run) }
+  claim are_largest_first(result)
   claim @only_adds_to(old self)
 
   // Each group is labeled by what was known before the run, and only those that failed stop being
@@ -176,6 +178,9 @@ fn History.describe_groups(
       and ids.has(group.id)
       and group.status == status_of(@groups[group.id - 1], known_count)
   }
+
+  claim every group in result { group.describes(run) }
+  claim are_largest_first(result)
 
   by_group = members_by_group(ids)
   var groups = List<Group>()
@@ -514,6 +519,8 @@ fn members_by_group(ids: [GroupId]) -> Map<GroupId, List<Size>> {
     not members.is_empty() and every member in members { member < ids.size and ids[member] == id }
   }
 
+  claim every _, members in result { are_rising(members) }
+
   var by_group = Map<GroupId, List<Size>>()
   for position, id in ids { by_group.get_or_insert(id, []).push(position) }
   by_group
@@ -531,12 +538,38 @@ fn describe(
   framework: Set<Text>,
 ) -> Group {
   proved require not members.is_empty() and every member in members { member < run.size }
+  proved require are_rising(members)
+  claim result.describes(run)
   claim result.id == id and result.status == status and result.members == members
 
   failures = members.map(member => run[member])
   representative = summary.representative(failures, framework)
   shared_frames = summary.shared_frames(representative.stack, failures, framework)
   Group { id, status, members, representative, shared_frames }
+}
+
+// No member is listed twice, the representative is one of them, and the shared frames are just
+// those that all of them have.
+spec fn Group.describes(self, run: [Report]) -> Bool {
+  opaque
+  if not @members.all(member => member < run.size) { return false }
+
+  failures = @members.map(member => run[member])
+  are_rising(@members)
+    and failures.has(@representative)
+    and summary.are_shared_frames(@shared_frames, @representative.stack, failures)
+}
+
+spec fn are_rising(members: [Size]) -> Bool {
+  every at in 1..members.size { members[at - 1] < members[at] }
+}
+
+spec fn are_largest_first(groups: [Group]) -> Bool {
+  every at in 1..groups.size {
+    (before, after) = (groups[at - 1], groups[at])
+    before.members.size > after.members.size
+      or (before.members.size == after.members.size and before.id < after.id)
+  }
 }
 
 // Every stack that had a group has the same one, and every group has the example that it had.

@@ -7,6 +7,7 @@ pub data SharedFrame { name: Text, is_framework: Bool }
 // Returns the failure that has most in common with the others.
 internal fn representative(members: [Report], framework: Set<Text>) -> Report {
   require not members.is_empty()
+  claim members.has(result)
 
   members[matching.most_typical_first(members, framework)[0]]
 }
@@ -17,7 +18,30 @@ internal fn shared_frames(
   members: [Report],
   framework: Set<Text>,
 ) -> List<SharedFrame> {
+  proved require not members.is_empty()
+  claim are_shared_frames(result, stack, members)
+
   counts = frame_counts(members)
   shared = Set.of(stack).keys().filter(name => counts.get(name) == members.size)
+  prove every name in shared {
+    stack.has(name) and every member in members { member.stack.has(name) }
+  }
+
+  prove every name in stack {
+    if members.all(member => member.stack.has(name)) { shared.has(name) }
+  }
+
   shared.map(name => SharedFrame { name, is_framework: framework.has(name) })
+}
+
+internal spec fn are_shared_frames(
+  shared: [SharedFrame],
+  stack: [Text],
+  members: [Report],
+) -> Bool {
+  opaque
+  (every frame in shared { members.all(member => member.stack.has(frame.name)) })
+    and every name in stack {
+      if members.all(member => member.stack.has(name)) { shared.any(frame => frame.name == name) }
+    }
 }
