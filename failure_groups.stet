@@ -5,7 +5,7 @@ pub module
 must not panic
 must terminate
 
-part saving
+part describing, dividing, placing, saving
 
 import json { Json }
 import ./framework { find_framework }
@@ -152,57 +152,6 @@ pub fn History.add_run(edit self, run: [Report], options: Options = Options {}) 
   groups
 }
 
-// `ids` has the group of each of the run's failures.
-fn History.describe_groups(
-  self,
-  ids: [GroupId],
-  known_count: Size,
-  run: [Report],
-  framework: Set<Text>,
-) -> List<Group> {
-  proved require ids.size == run.size and every id in ids { id <= @groups.size }
-  claim every position, id in ids {
-    any group in result { group.id == id and group.members.has(position) }
-  }
-
-  claim every group in result {
-    every member in group.members { member < ids.size and ids[member] == group.id }
-  }
-
-  claim every i, a in result {
-    every j, b in result { i == j or a.id != b.id }
-  }
-
-  claim every group in result {
-    not group.members.is_empty()
-      and ids.has(group.id)
-      and group.status == status_of(@groups[group.id - 1], known_count)
-  }
-
-  claim every group in result { group.describes(run) }
-  claim are_largest_first(result)
-
-  by_group = members_by_group(ids)
-  var groups = List<Group>()
-  for id, members in by_group {
-    invariant groups.all_distinct(group => group.id)
-      and every group in groups { not _rest.has(group.id) }
-    invariant every done, its_members in by_group {
-      _rest.has(done) or any group in groups { group.id == done and group.members == its_members }
-    }
-
-    groups.push(describe(id, status_of(@groups[id - 1], known_count), members, run, framework))
-  }
-
-  prove every position, id in ids {
-    any group in groups { group.id == id and group.members.has(position) }
-  }
-
-  groups.sort_by(group => (-group.members.size, group.id))
-  prove groups.all_distinct(group => group.id)
-  groups
-}
-
 fn History.clear_fixes(edit self, ids: [GroupId]) {
   proved require every id in ids { id <= @groups.size }
   claim identical(@homes, old @homes)
@@ -264,216 +213,6 @@ pub fn History.keep_apart(edit self, first: Report, second: Report, options: Opt
   @kept_apart.push_unique((first, second))
 }
 
-// Divides a group between two of its failures.
-fn History.split(edit self, id: GroupId, first: Report, second: Report, framework: Set<Text>) {
-  proved require @group_of(first) == id and @group_of(second) == id
-  proved require first.signature() != second.signature()
-  claim @are_apart(first, second) and @only_divides(old self, id)
-  claim (old @groups).is_prefix_of(@groups) and @kept_apart == old @kept_apart
-  claim @divides(old self, first, second, framework) or @divides(old self, second, first, framework)
-
-  example = @groups[id - 1].example.signature()
-  is_second_staying =
-    matching.nearer_to([example], second.signature(), first.signature(), framework).has(example)
-  (staying, leaving) = if is_second_staying { (second, first) } else { (first, second) }
-  prove not matching.prefers(example, leaving.signature(), staying.signature(), framework)
-
-  @move_out(id, leaving, staying, framework)
-}
-
-fn History.move_out(
-  edit self,
-  id: GroupId,
-  leaving: Report,
-  staying: Report,
-  framework: Set<Text>,
-) {
-  proved require @group_of(leaving) == id and @group_of(staying) == id
-  proved require leaving.signature() != staying.signature()
-  proved require not matching.prefers(
-    @groups[id - 1].example.signature(),
-    leaving.signature(),
-    staying.signature(),
-    framework,
-  )
-  claim @are_apart(leaving, staying) and @only_divides(old self, id)
-  claim (old @groups).is_prefix_of(@groups) and @kept_apart == old @kept_apart
-  claim @divides(old self, leaving, staying, framework)
-
-  members = @homes.filter((_, home) => home == id).keys()
-  followers = matching.nearer_to(members, leaving.signature(), staying.signature(), framework)
-  prove every signature: Signature { members.has(signature) == (@homes.get(signature) == id) }
-  prove followers.has(leaving.signature()) and not followers.has(staying.signature())
-  prove every group in @groups { not followers.has(group.example.signature()) }
-
-  new_id = @groups.size + 1
-  @groups.push(KnownGroup { id: new_id, example: leaving, is_fixed: @groups[id - 1].is_fixed })
-  move_all(edit @homes, followers, new_id)
-}
-
-fn move_all(edit homes: Map<Signature, GroupId>, signatures: [Signature], id: GroupId) {
-  claim every signature: Signature {
-    homes.get(signature)
-      == if signatures.has(signature) { some(id) } else { (old homes).get(signature) }
-  }
-
-  for signature in signatures { homes[signature] = id }
-}
-
-// Finds a group for each stack that hasn't been seen before.
-fn History.place(
-  edit self,
-  distinct: Map<Signature, Report>,
-  framework: Set<Text>,
-  max_distance: F64,
-) {
-  proved require every signature, report in distinct { report.signature() == signature }
-  claim @only_adds_to(old self) and @has_fixes_of(old self)
-  claim every signature, _ in @homes { (old @homes).has(signature) or distinct.has(signature) }
-  claim every signature, report in distinct {
-    @homes.has(signature)
-      and ((old @homes).has(signature) or @is_well_placed(report, framework, max_distance))
-  }
-
-  claim @starts_only_needed_groups(old self, framework, max_distance)
-  claim every group in @groups[old @groups.size..] {
-    distinct.get(group.example.signature()) == group.example
-  }
-
-  unseen = distinct.filter((signature, _) => not @homes.has(signature)).values()
-  prove every report in unseen { distinct.get(report.signature()) == report }
-  prove every signature, report in distinct { @homes.has(signature) or unseen.has(report) }
-  prove have_own_signatures(unseen)
-  @start_groups(unseen, framework, max_distance)
-
-  spec founded = self
-  joining = unseen.filter(report => @group_of(report) is none)
-  prove every report in joining { unseen.has(report) }
-  prove have_own_signatures(joining)
-  @join_groups(joining, framework, max_distance)
-  prove every report in unseen { joining.has(report) or founded.is_group_example(report) }
-  prove every report in unseen { @is_well_placed(report, framework, max_distance) }
-}
-
-// Starts groups for some of the reports, so that each of the others is near an example.
-fn History.start_groups(edit self, unseen: [Report], framework: Set<Text>, max_distance: F64) {
-  proved require have_own_signatures(unseen)
-    and every report in unseen { @group_of(report) is none }
-  claim @only_adds_to(old self) and @has_fixes_of(old self)
-  claim every signature, _ in @homes {
-    (old @homes).has(signature) or any report in unseen { report.signature() == signature }
-  }
-
-  claim @starts_only_needed_groups(old self, framework, max_distance)
-  claim every group in @groups[old @groups.size..] { unseen.has(group.example) }
-  claim every report in unseen {
-    if @group_of(report) is none {
-      @has_example_near(report, framework, max_distance)
-    } else {
-      @is_group_example(report)
-    }
-  }
-
-  examples = @examples()
-  founders = matching.founders(unseen, examples, framework, max_distance)
-  for done, founder in founders {
-    invariant @only_adds_to(old self) and @has_fixes_of(old self)
-    invariant @groups.size == old @groups.size + done
-    invariant every at in 0..done {
-      @groups[old @groups.size + at].example == unseen[founders[at]]
-    }
-
-    invariant every signature, _ in @homes {
-      (old @homes).has(signature)
-        or any at in 0..done { unseen[founders[at]].signature() == signature }
-    }
-
-    prove @group_of(unseen[founder]) is none
-    @start_group(unseen[founder])
-  }
-
-  prove every example in examples { @has_example(example) }
-  prove every at, founder in founders {
-    @has_example(Example { report: unseen[founder], group: old @groups.size + at + 1 })
-  }
-
-  prove every founder in founders {
-    @is_group_example(unseen[founder]) and @group_of(unseen[founder]) is not none
-  }
-
-  prove every position, report in unseen {
-    founders.has(position) or @has_example_near(report, framework, max_distance)
-  }
-}
-
-// Puts each report in the group of the nearest example.
-fn History.join_groups(edit self, joining: [Report], framework: Set<Text>, max_distance: F64) {
-  proved require have_own_signatures(joining)
-  proved require every report in joining {
-    @group_of(report) is none and @has_example_near(report, framework, max_distance)
-  }
-
-  claim @only_adds_to(old self) and @groups == old @groups
-  claim every signature, _ in @homes {
-    (old @homes).has(signature) or any report in joining { report.signature() == signature }
-  }
-
-  claim every report in joining { @is_in_nearest_group(report, framework, max_distance) }
-
-  examples = @examples()
-  ids = matching.nearest_groups(joining, examples, framework, max_distance)
-  for done, report in joining {
-    invariant @only_adds_to(old self) and @groups == old @groups
-    invariant every at in 0..done { @group_of(joining[at]) == ids[at] }
-    invariant every signature, _ in @homes {
-      (old @homes).has(signature) or any at in 0..done { joining[at].signature() == signature }
-    }
-
-    prove any example in examples {
-      example.group == ids[done] and example.report.kind == report.kind
-    }
-
-    prove 1 <= ids[done] <= @groups.size and @groups[ids[done] - 1].example.kind == report.kind
-    @join(report, ids[done])
-  }
-
-  prove every example: Example { @has_example(example) == (old self).has_example(example) }
-}
-
-fn History.join(edit self, report: Report, id: GroupId) {
-  proved require @group_of(report) is none
-  proved require id <= @groups.size and @groups[id - 1].example.kind == report.kind
-  claim @groups == old @groups and @kept_apart == old @kept_apart
-  claim every signature: Signature {
-    @homes.get(signature)
-      == if signature == report.signature() { some(id) } else { (old @homes).get(signature) }
-  }
-
-  @homes[report.signature()] = id
-}
-
-// The failures that a stack is compared with when it's first seen.
-fn History.examples(self) -> List<Example> {
-  claim every example: Example { result.has(example) == @has_example(example) }
-
-  var examples = @groups.map(group => Example { report: group.example, group: group.id })
-  for done, (first, second) in @kept_apart {
-    invariant every example: Example {
-      examples.has(example)
-        == ((any group in @groups {
-          group.example == example.report and group.id == example.group
-        })
-          or (is_in_pairs(example.report, @kept_apart[..done])
-            and @group_of(example.report) == example.group))
-    }
-
-    examples.push(Example { report: first, group: @group_of(first) else never })
-    examples.push(Example { report: second, group: @group_of(second) else never })
-  }
-
-  examples
-}
-
 // The examples stand in for earlier runs, so that a small run is judged as well as a large one.
 fn History.framework_among(self, reports: [Report], options: Options) -> Set<Text> {
   examples = @groups.map(group => group.example)
@@ -483,24 +222,6 @@ fn History.framework_among(self, reports: [Report], options: Options) -> Set<Tex
 
 fn History.framework_of_all_stacks(self, options: Options) -> Set<Text> {
   @framework_among(@homes.map((signature, _) => signature.plain_report()), options)
-}
-
-fn History.start_group(edit self, example: Report) {
-  proved require @group_of(example) is none
-  claim @groups == old @groups + [KnownGroup { id: @groups.size, example }]
-  claim @kept_apart == old @kept_apart
-  claim every signature: Signature {
-    @homes.get(signature)
-      == if signature == example.signature() {
-        some(@groups.size)
-      } else {
-        (old @homes).get(signature)
-      }
-  }
-
-  id = @groups.size + 1
-  @groups.push(KnownGroup { id, example })
-  @homes[example.signature()] = id
 }
 
 fn History.are_apart(self, first: Report, second: Report) -> Bool {
@@ -513,188 +234,10 @@ fn have_two_homes(homes: Map<Signature, GroupId>, first: Report, second: Report)
     and first_id != second_id
 }
 
-fn members_by_group(ids: [GroupId]) -> Map<GroupId, List<Size>> {
-  claim every position, id in ids { result.get(id) is some(members) and members.has(position) }
-  claim every id, members in result {
-    not members.is_empty() and every member in members { member < ids.size and ids[member] == id }
-  }
-
-  claim every _, members in result { are_rising(members) }
-
-  var by_group = Map<GroupId, List<Size>>()
-  for position, id in ids { by_group.get_or_insert(id, []).push(position) }
-  by_group
-}
-
-fn status_of(group: KnownGroup, known_count: Size) -> Status {
-  if group.id > known_count { :new } else if group.is_fixed { :back } else { :continuing }
-}
-
-fn describe(
-  id: GroupId,
-  status: Status,
-  members: [Size],
-  run: [Report],
-  framework: Set<Text>,
-) -> Group {
-  proved require not members.is_empty() and every member in members { member < run.size }
-  proved require are_rising(members)
-  claim result.describes(run)
-  claim result.id == id and result.status == status and result.members == members
-
-  failures = members.map(member => run[member])
-  representative = summary.representative(failures, framework)
-  shared_frames = summary.shared_frames(representative.stack, failures, framework)
-  Group { id, status, members, representative, shared_frames }
-}
-
-// No member is listed twice, the representative is one of them, and the shared frames are just
-// those that all of them have.
-spec fn Group.describes(self, run: [Report]) -> Bool {
-  opaque
-  if not @members.all(member => member < run.size) { return false }
-
-  failures = @members.map(member => run[member])
-  are_rising(@members)
-    and failures.has(@representative)
-    and summary.are_shared_frames(@shared_frames, @representative.stack, failures)
-}
-
-spec fn are_rising(members: [Size]) -> Bool {
-  every at in 1..members.size { members[at - 1] < members[at] }
-}
-
-spec fn are_largest_first(groups: [Group]) -> Bool {
-  every at in 1..groups.size {
-    (before, after) = (groups[at - 1], groups[at])
-    before.members.size > after.members.size
-      or (before.members.size == after.members.size and before.id < after.id)
-  }
-}
-
 // Every stack that had a group has the same one, and every group has the example that it had.
 spec fn History.only_adds_to(self, earlier: History) -> Bool {
   @kept_apart == earlier.kept_apart
     and (every signature, id in earlier.homes { @homes.get(signature) == id })
     and @groups.size >= earlier.groups.size
     and every at, group in earlier.groups { @groups[at].example == group.example }
-}
-
-spec fn History.has_fixes_of(self, earlier: History) -> Bool {
-  every at, group in @groups {
-    group.is_fixed == (at < earlier.groups.size and earlier.groups[at].is_fixed)
-  }
-}
-
-// A stack either has the group that it had, or has left group `id` for one that's new.
-spec fn History.only_divides(self, earlier: History, id: Int) -> Bool {
-  every signature, home in earlier.homes {
-    @homes.get(signature) is some(now)
-      and (now == home or (home == id and now == earlier.groups.size + 1))
-  }
-}
-
-// The group that two failures shared has lost just the stacks that are more like `leaving` than
-// `staying`, to one new group that has the same mark.
-spec fn History.divides(
-  self,
-  earlier: History,
-  leaving: Report,
-  staying: Report,
-  framework: Set<Text>,
-) -> Bool {
-  earlier.group_of(staying) is some(id)
-    and @groups.size == earlier.groups.size + 1
-    and @groups[@groups.size - 1].example == leaving
-    and @groups[@groups.size - 1].is_fixed == earlier.groups[id - 1].is_fixed
-    and every signature: Signature {
-      home = earlier.homes.get(signature)
-      is_leaving = home == id
-        and matching.prefers(signature, leaving.signature(), staying.signature(), framework)
-      if is_leaving { @homes.get(signature) == @groups.size } else { @homes.get(signature) == home }
-    }
-}
-
-// The examples are the failures that groups were made for, and both failures of each decision.
-spec fn History.has_example(self, example: Example) -> Bool {
-  opaque
-  (any group in @groups {
-    group.example == example.report and group.id == example.group
-  }) or (is_in_pairs(example.report, @kept_apart) and @group_of(example.report) == example.group)
-}
-
-spec fn History.is_group_example(self, report: Report) -> Bool {
-  any group in @groups { group.example == report }
-}
-
-spec fn is_in_pairs(report: Report, pairs: [(Report, Report)]) -> Bool {
-  any pair in pairs { pair.0 == report or pair.1 == report }
-}
-
-spec fn History.has_example_near(self, report: Report, framework: Set<Text>, limit: F64) -> Bool {
-  any example: Example {
-    @has_example(example) and matching.is_near(report, example.report, framework, limit)
-  }
-}
-
-spec fn History.is_well_placed(self, report: Report, framework: Set<Text>, limit: F64) -> Bool {
-  opaque
-  @is_group_example(report) or @is_in_nearest_group(report, framework, limit)
-}
-
-// The report's group has an example that's near enough, and that no other example beats.
-spec fn History.is_in_nearest_group(
-  self,
-  report: Report,
-  framework: Set<Text>,
-  limit: F64,
-) -> Bool {
-  any example: Example {
-    @has_example(example)
-      and @group_of(report) == example.group
-      and matching.is_near(report, example.report, framework, limit)
-      and every other: Example {
-        not (@has_example(other) and matching.beats(other, example, report, framework))
-      }
-  }
-}
-
-// No new group's example is near an example that there was before, or that of an older group.
-spec fn History.starts_only_needed_groups(
-  self,
-  earlier: History,
-  framework: Set<Text>,
-  limit: F64,
-) -> Bool {
-  every at in earlier.groups.size..@groups.size {
-    not earlier.has_example_near(@groups[at].example, framework, limit)
-      and every older in earlier.groups.size..at {
-        not matching.is_near(@groups[at].example, @groups[older].example, framework, limit)
-      }
-  }
-}
-
-spec fn have_own_signatures(reports: [Report]) -> Bool {
-  every i, a in reports {
-    every j, b in reports { i == j or a.signature() != b.signature() }
-  }
-}
-
-proof fn marks_move_nothing(
-  marked: History,
-  cleared: History,
-  report: Report,
-  framework: Set<Text>,
-  limit: F64,
-) {
-  require cleared.only_adds_to(marked) and cleared.groups.size == marked.groups.size
-  require identical(cleared.homes, marked.homes)
-
-  claim if marked.is_well_placed(report, framework, limit) {
-    cleared.is_well_placed(report, framework, limit)
-  }
-
-  prove every example: Example { cleared.has_example(example) == marked.has_example(example) }
-  prove cleared.is_group_example(report) == marked.is_group_example(report)
-  prove identical(cleared.group_of(report), marked.group_of(report))
 }

@@ -1,0 +1,265 @@
+// Finds a group for each stack that a run has and the history hasn't seen.
+
+part of failure_groups
+
+// Finds a group for each stack that hasn't been seen before.
+fn History.place(
+  edit self,
+  distinct: Map<Signature, Report>,
+  framework: Set<Text>,
+  max_distance: F64,
+) {
+  proved require every signature, report in distinct { report.signature() == signature }
+  claim @only_adds_to(old self) and @has_fixes_of(old self)
+  claim every signature, _ in @homes { (old @homes).has(signature) or distinct.has(signature) }
+  claim every signature, report in distinct {
+    @homes.has(signature)
+      and ((old @homes).has(signature) or @is_well_placed(report, framework, max_distance))
+  }
+
+  claim @starts_only_needed_groups(old self, framework, max_distance)
+  claim every group in @groups[old @groups.size..] {
+    distinct.get(group.example.signature()) == group.example
+  }
+
+  unseen = distinct.filter((signature, _) => not @homes.has(signature)).values()
+  prove every report in unseen { distinct.get(report.signature()) == report }
+  prove every signature, report in distinct { @homes.has(signature) or unseen.has(report) }
+  prove have_own_signatures(unseen)
+  @start_groups(unseen, framework, max_distance)
+
+  spec founded = self
+  joining = unseen.filter(report => @group_of(report) is none)
+  prove every report in joining { unseen.has(report) }
+  prove have_own_signatures(joining)
+  @join_groups(joining, framework, max_distance)
+  prove every report in unseen { joining.has(report) or founded.is_group_example(report) }
+  prove every report in unseen { @is_well_placed(report, framework, max_distance) }
+}
+
+// Starts groups for some of the reports, so that each of the others is near an example.
+fn History.start_groups(edit self, unseen: [Report], framework: Set<Text>, max_distance: F64) {
+  proved require have_own_signatures(unseen)
+    and every report in unseen { @group_of(report) is none }
+  claim @only_adds_to(old self) and @has_fixes_of(old self)
+  claim every signature, _ in @homes {
+    (old @homes).has(signature) or any report in unseen { report.signature() == signature }
+  }
+
+  claim @starts_only_needed_groups(old self, framework, max_distance)
+  claim every group in @groups[old @groups.size..] { unseen.has(group.example) }
+  claim every report in unseen {
+    if @group_of(report) is none {
+      @has_example_near(report, framework, max_distance)
+    } else {
+      @is_group_example(report)
+    }
+  }
+
+  examples = @examples()
+  founders = matching.founders(unseen, examples, framework, max_distance)
+  for done, founder in founders {
+    invariant @only_adds_to(old self) and @has_fixes_of(old self)
+    invariant @groups.size == old @groups.size + done
+    invariant every at in 0..done {
+      @groups[old @groups.size + at].example == unseen[founders[at]]
+    }
+
+    invariant every signature, _ in @homes {
+      (old @homes).has(signature)
+        or any at in 0..done { unseen[founders[at]].signature() == signature }
+    }
+
+    prove @group_of(unseen[founder]) is none
+    @start_group(unseen[founder])
+  }
+
+  prove every example in examples { @has_example(example) }
+  prove every at, founder in founders {
+    @has_example(Example { report: unseen[founder], group: old @groups.size + at + 1 })
+  }
+
+  prove every founder in founders {
+    @is_group_example(unseen[founder]) and @group_of(unseen[founder]) is not none
+  }
+
+  prove every position, report in unseen {
+    founders.has(position) or @has_example_near(report, framework, max_distance)
+  }
+}
+
+fn History.start_group(edit self, example: Report) {
+  proved require @group_of(example) is none
+  claim @groups == old @groups + [KnownGroup { id: @groups.size, example }]
+  claim @kept_apart == old @kept_apart
+  claim every signature: Signature {
+    @homes.get(signature)
+      == if signature == example.signature() {
+        some(@groups.size)
+      } else {
+        (old @homes).get(signature)
+      }
+  }
+
+  id = @groups.size + 1
+  @groups.push(KnownGroup { id, example })
+  @homes[example.signature()] = id
+}
+
+// Puts each report in the group of the nearest example.
+fn History.join_groups(edit self, joining: [Report], framework: Set<Text>, max_distance: F64) {
+  proved require have_own_signatures(joining)
+  proved require every report in joining {
+    @group_of(report) is none and @has_example_near(report, framework, max_distance)
+  }
+
+  claim @only_adds_to(old self) and @groups == old @groups
+  claim every signature, _ in @homes {
+    (old @homes).has(signature) or any report in joining { report.signature() == signature }
+  }
+
+  claim every report in joining { @is_in_nearest_group(report, framework, max_distance) }
+
+  examples = @examples()
+  ids = matching.nearest_groups(joining, examples, framework, max_distance)
+  for done, report in joining {
+    invariant @only_adds_to(old self) and @groups == old @groups
+    invariant every at in 0..done { @group_of(joining[at]) == ids[at] }
+    invariant every signature, _ in @homes {
+      (old @homes).has(signature) or any at in 0..done { joining[at].signature() == signature }
+    }
+
+    prove any example in examples {
+      example.group == ids[done] and example.report.kind == report.kind
+    }
+
+    prove 1 <= ids[done] <= @groups.size and @groups[ids[done] - 1].example.kind == report.kind
+    @join(report, ids[done])
+  }
+
+  prove every example: Example { @has_example(example) == (old self).has_example(example) }
+}
+
+fn History.join(edit self, report: Report, id: GroupId) {
+  proved require @group_of(report) is none
+  proved require id <= @groups.size and @groups[id - 1].example.kind == report.kind
+  claim @groups == old @groups and @kept_apart == old @kept_apart
+  claim every signature: Signature {
+    @homes.get(signature)
+      == if signature == report.signature() { some(id) } else { (old @homes).get(signature) }
+  }
+
+  @homes[report.signature()] = id
+}
+
+// The failures that a stack is compared with when it's first seen.
+fn History.examples(self) -> List<Example> {
+  claim every example: Example { result.has(example) == @has_example(example) }
+
+  var examples = @groups.map(group => Example { report: group.example, group: group.id })
+  for done, (first, second) in @kept_apart {
+    invariant every example: Example {
+      examples.has(example)
+        == ((any group in @groups {
+          group.example == example.report and group.id == example.group
+        })
+          or (is_in_pairs(example.report, @kept_apart[..done])
+            and @group_of(example.report) == example.group))
+    }
+
+    examples.push(Example { report: first, group: @group_of(first) else never })
+    examples.push(Example { report: second, group: @group_of(second) else never })
+  }
+
+  examples
+}
+
+// The examples are the failures that groups were made for, and both failures of each decision.
+spec fn History.has_example(self, example: Example) -> Bool {
+  opaque
+  (any group in @groups {
+    group.example == example.report and group.id == example.group
+  }) or (is_in_pairs(example.report, @kept_apart) and @group_of(example.report) == example.group)
+}
+
+spec fn History.is_group_example(self, report: Report) -> Bool {
+  any group in @groups { group.example == report }
+}
+
+spec fn is_in_pairs(report: Report, pairs: [(Report, Report)]) -> Bool {
+  any pair in pairs { pair.0 == report or pair.1 == report }
+}
+
+spec fn History.has_example_near(self, report: Report, framework: Set<Text>, limit: F64) -> Bool {
+  any example: Example {
+    @has_example(example) and matching.is_near(report, example.report, framework, limit)
+  }
+}
+
+spec fn History.is_well_placed(self, report: Report, framework: Set<Text>, limit: F64) -> Bool {
+  opaque
+  @is_group_example(report) or @is_in_nearest_group(report, framework, limit)
+}
+
+// The report's group has an example that's near enough, and that no other example beats.
+spec fn History.is_in_nearest_group(
+  self,
+  report: Report,
+  framework: Set<Text>,
+  limit: F64,
+) -> Bool {
+  any example: Example {
+    @has_example(example)
+      and @group_of(report) == example.group
+      and matching.is_near(report, example.report, framework, limit)
+      and every other: Example {
+        not (@has_example(other) and matching.beats(other, example, report, framework))
+      }
+  }
+}
+
+// No new group's example is near an example that there was before, or that of an older group.
+spec fn History.starts_only_needed_groups(
+  self,
+  earlier: History,
+  framework: Set<Text>,
+  limit: F64,
+) -> Bool {
+  every at in earlier.groups.size..@groups.size {
+    not earlier.has_example_near(@groups[at].example, framework, limit)
+      and every older in earlier.groups.size..at {
+        not matching.is_near(@groups[at].example, @groups[older].example, framework, limit)
+      }
+  }
+}
+
+spec fn have_own_signatures(reports: [Report]) -> Bool {
+  every i, a in reports {
+    every j, b in reports { i == j or a.signature() != b.signature() }
+  }
+}
+
+spec fn History.has_fixes_of(self, earlier: History) -> Bool {
+  every at, group in @groups {
+    group.is_fixed == (at < earlier.groups.size and earlier.groups[at].is_fixed)
+  }
+}
+
+proof fn marks_move_nothing(
+  marked: History,
+  cleared: History,
+  report: Report,
+  framework: Set<Text>,
+  limit: F64,
+) {
+  require cleared.only_adds_to(marked) and cleared.groups.size == marked.groups.size
+  require identical(cleared.homes, marked.homes)
+
+  claim if marked.is_well_placed(report, framework, limit) {
+    cleared.is_well_placed(report, framework, limit)
+  }
+
+  prove every example: Example { cleared.has_example(example) == marked.has_example(example) }
+  prove cleared.is_group_example(report) == marked.is_group_example(report)
+  prove identical(cleared.group_of(report), marked.group_of(report))
+}
