@@ -22,7 +22,12 @@ const fewest_own_frames = 3
 const most_leaves = 2
 
 // How the stacks go on from a frame that's the last of the common ones at their top.
-type Fork { stack_count: Int = 0, paths: Map<(Str, Str), Int> = Map() }
+type Fork {
+  stack_count: Int = 0,
+  paths: Map<(Str, Str), Int> = Map(),
+  // The path of each stack that doesn't come back to the frame, or none if it ends too soon.
+  outside_cycles: List<(Str, Str)?> = [],
+}
 
 // `reports` has one report for each signature, and `examples` has the known groups' examples. The
 // failures that were `decided` on aren't counted, but their frames may be declared in the options.
@@ -45,7 +50,7 @@ internal fn find_framework(
   })
 
   prove every stack in stacks { are_counted(stack, counts) }
-  own_counts = own_top_frames(stacks, common, counts)
+  own_counts = own_top_frames(stacks, common, forks_into_causes(reports, stacks, common, counts))
 
   // A quarter is enough to spare a frame, since a bug often fails in some helper that it calls.
   var framework = Set<Text>()
@@ -96,11 +101,7 @@ fn without_leaves(stack: [Text], common: Set<Str>) -> [Text] {
 
 // Counts, for each common frame, the stacks in which it seems to be the bug's own: it's at the top,
 // and separate causes don't branch off below it.
-fn own_top_frames(stacks: [List<Text>], common: Set<Str>, counts: Map<Str, Int>) -> Map<Str, Int> {
-  proved require every stack in stacks { are_counted(stack, counts) }
-  proved require every _, count in counts { count >= 1 }
-
-  forks = forks_into_causes(stacks, common, counts)
+fn own_top_frames(stacks: [List<Text>], common: Set<Str>, forks: Map<Str, Fork>) -> Map<Str, Int> {
   var own = Map<Str, Int>()
   for stack in stacks {
     top = common_top(stack, common)
@@ -113,12 +114,15 @@ fn own_top_frames(stacks: [List<Text>], common: Set<Str>, counts: Map<Str, Int>)
   own
 }
 
-// Returns the common frames right under which separate causes begin.
+// Returns the common frames right under which separate causes begin. `stacks` has each report's
+// frames, once each.
 fn forks_into_causes(
+  reports: [Report],
   stacks: [List<Text>],
   common: Set<Str>,
   counts: Map<Str, Int>,
 ) -> Map<Str, Fork> {
+  proved require stacks.size == reports.size
   proved require every stack in stacks { are_counted(stack, counts) }
   proved require every _, count in counts { count >= 1 }
 
@@ -134,17 +138,31 @@ fn forks_into_causes(
     }
 
     top = common_top(stack, common)
-    edit fork = forks.get_or_insert(top.last() else continue, Fork {})
+    last = top.last() else continue
+    edit fork = forks.get_or_insert(last, Fork {})
     if stack[top.size..] is [first, second, ..] {
+      prove stack.has(first) and stack.has(second)
+      prove counts.has(first) and counts.has(second)
+
       // One odd frame in the middle of the usual top isn't a branch.
       if is_most_of(top_counts.get(second) else 0, counts[second]) { continue }
       fork.paths.increment((first, second))
+      if not comes_back_to(last, first, reports[done].stack) {
+        fork.outside_cycles.push((first, second))
+      }
+    } else {
+      fork.outside_cycles.push(none)
     }
 
     fork.stack_count += 1
   }
 
   forks.filter((frame, fork) => fork.leads_to_causes(counts, stacks.size - counts[frame]))
+}
+
+// Whether the frame is on the stack again, further out than one of its callers.
+fn comes_back_to(frame: Text, caller: Text, stack: [Text]) -> Bool {
+  stack.find(caller) is some(at) and stack[at..].has(frame)
 }
 
 fn common_top(stack: [Text], common: Set<Str>) -> [Text] {
@@ -162,6 +180,13 @@ fn Fork.leads_to_causes(self, counts: Map<Str, Int>, other_stack_count: Int) -> 
     @paths.filter(((first, second), count) => is_most_of(count, max(counts[first], counts[second])))
 
   if causes.size > most_likely_causes and other_stack_count >= enough_other_stacks { return false }
+
+  // The ways round a cycle look like causes too, so the stacks that never entered it have to agree.
+  agreeing = @outside_cycles.count(path => path is some(frames) and causes.has(frames))
+  if not @outside_cycles.is_empty() and not is_most_of(agreeing, @outside_cycles.size) {
+    return false
+  }
+
   sizes = causes.values()
   prove every size in sizes { size >= 1 }
   prove sizes.sum() <= @paths.values().sum()

@@ -1,6 +1,7 @@
 // Makes up runs whose causes are known, and checks that the groups are exactly those causes.
 import failure_groups { History, Options, Report }
 import random
+import ../samples { failure }
 
 // What's between a bug's own frames and the test runner.
 type Callers = one_test | helper_and_test | shared_code | private_code
@@ -135,4 +136,34 @@ test "a flood that fails in a few different functions has a group for each, and 
 
   var history = History.new()
   expect history.add_run(run).map(group => group.members.size) == [50, 50, 50, 50]
+}
+
+test "a flood stays whole when only some of its stacks entered a cycle" {
+  (route_count, entered_percent) = (each(1, 4), each(10, 50, 75, 95))
+  callers: Callers = each(:one_test, :shared_code)
+  var run = night(bugs_of([300, 70, 70, 60], each(0, 8), callers))
+  for at, edit report in run {
+    if report.message != "bug0" or at % 100 >= entered_percent { continue }
+    walk = report.stack.find("bug0.2") else panic("it's one of the bug's frames")
+    turn = ["bug0.2"] + numbered("route{at % route_count}.", 2)
+    report.stack = report.stack[..walk] + turn + report.stack[walk..]
+  }
+
+  var history = History.new()
+  expect history.add_run(run).map(group => group.members.size) == [300, 70, 70, 60]
+}
+
+test "a helper is still found if its last frame is a dispatcher that the runner uses too" {
+  var run = night(bugs_of([30, 30, 30, 30], 8))
+  for edit report in run { report.stack.push("assert.7") }
+  if each(true, false) { run[0].stack.truncate(12) }
+
+  var history = History.new()
+  expect history.add_run(run).map(group => group.members.size) == [30, 30, 30, 30]
+}
+
+test "a recursive function isn't taken for a helper above its own cycle" {
+  run = ["a", "a c b a c b a", "a c b a c b a c"].map(stack => failure(stack))
+  var history = History.new()
+  expect history.add_run(run).size == 1
 }
