@@ -24,6 +24,23 @@ pub proof fn depth_never_parts_stacks(
   reports.repeats_are_ignored(inner, cycle, cycle + outer)
 }
 
+// Nor does part of a turn, or any other call to a function that's already on the stack.
+pub proof fn repeated_calls_never_part_stacks(
+  history: History,
+  shallow: Report,
+  deep: Report,
+  inner: [Text],
+  repeats: [Text],
+  outer: [Text],
+) {
+  require shallow.kind == deep.kind and every frame in repeats { outer.has(frame) }
+  require shallow.stack == inner + outer, deep.stack == inner + repeats + outer
+
+  claim history.group_of(shallow) == history.group_of(deep)
+
+  reports.repeats_are_ignored(inner, repeats, outer)
+}
+
 pub data Night { run: List<Report>, options: Options }
 
 pub fn add_nights(edit history: History, nights: [Night], report: Report) {

@@ -1,0 +1,147 @@
+// Checks what README.md says of stacks that differ in depth and aren't the same once they're
+// folded: when they land together, and each way that they can be parted.
+import failure_groups { History, Options, Report }
+import ../samples { failure }
+
+type FewFrames = Int where 0 <= it <= 12
+type CycleSize = Int where 1 <= it <= 12
+type Depth = Int where 1 <= it <= 40
+
+// A recursion, with the frames above it in which it fails, and the callers under it.
+type Recursion { above: FewFrames, cycle_size: CycleSize, callers: FewFrames }
+
+// How many calls were made in the cycle. A stack that's cut off has lost the callers, and some of
+// those calls, but still shows every function of the cycle twice.
+type Descent { depth: Depth, is_cut_off: Bool }
+
+fn numbered(prefix: Str, count: Int) -> List<Text> { List.filled_by(count, n => "{prefix}{n}") }
+
+fn Recursion.report(self, descent: Descent) -> Report {
+  (lost, depth) = if descent.is_cut_off {
+    (descent.depth / 2, descent.depth + 2 * @cycle_size)
+  } else {
+    (0, descent.depth)
+  }
+
+  calls = List.filled_by(depth - lost, at => "cycle{(depth - 1 - at) % @cycle_size}")
+  callers = numbered("caller", if descent.is_cut_off { 0 } else { @callers })
+  Report { kind: "Error", message: "", stack: numbered("above", @above) + calls + callers }
+}
+
+// Four other bugs under one runner, so that a history has groups and frames that it discounts.
+fn with_other_bugs() -> History {
+  var history = History.new()
+  _ = history.add_run(List.filled_by(4, n => failure("bug{n} under{n} caller10 caller11")))
+  history
+}
+
+fn group_count(take history: History, nights: [List<Report>], options: Options) -> Int {
+  var ids = Set<Int>()
+  for run in nights {
+    ids.extend(history.add_run(run, options).map(group => Int(group.id)))
+  }
+
+  ids.size
+}
+
+// Tries them as one run and as a run each, with and without earlier groups. Two stacks are too few
+// to guess a framework from, so it's only with more that the recursion's frames have to be named.
+fn expect_together(recursion: Recursion, descents: [Descent]) {
+  reports = descents.map(descent => recursion.report(descent))
+  options = Options {
+    application_prefixes: if descents.size > 2 { ["above", "cycle"] } else { [] },
+  }
+
+  for history in [History.new(), with_other_bugs()] {
+    expect group_count(history, [reports], options) == 1
+    expect group_count(history, reports.map(report => List.filled(1, report)), options) == 1
+  }
+}
+
+test "stacks that fail in the same function land together" (
+  recursion: Recursion,
+  first: Descent,
+  others: List<Descent>,
+) {
+  innermost = recursion.report(first).stack[0]
+  alike = others.filter(other => recursion.report(other).stack[0] == innermost)
+  expect_together(recursion, [first] + alike)
+  for other in alike { expect_together(recursion, [first, other]) }
+}
+
+test "stacks that were all cut off land together, wherever they fail" (
+  recursion: Recursion,
+  first: Depth,
+  others: List<Depth>,
+) {
+  expect_together(recursion, ([first] + others).map(depth => Descent { depth, is_cut_off: true }))
+}
+
+test "a whole stack lands with a whole one that went round, wherever they fail" (
+  recursion: Recursion,
+  shallow: Depth,
+  deep: Depth,
+) {
+  depths = [shallow, max(deep, recursion.cycle_size + 1)]
+  expect_together(recursion, depths.map(depth => Descent { depth, is_cut_off: false }))
+}
+
+// Returns the groups of the last run's stacks.
+fn ids_after(nights: [List<Str>], options: Options = Options {}) -> List<Int> {
+  var history = History.new(), run = List<Report>()
+  for night in nights {
+    run = night.map(stack => failure(stack))
+    _ = history.add_run(run, options)
+  }
+
+  run.map(report => history.group_of(report) else panic("it was just added"))
+}
+
+const never_entered = "leaf walk main"
+const went_round = "leaf walk a b c walk main"
+
+test "stacks that fail in different functions may be parted if just one is cut off" {
+  expect ids_after([["a b c a b c a"], ["b c a b c a", "b c a b c a w x y z"]]) == [1, 2]
+  expect ids_after([["a b c a b c a"], ["b c a b c a", "a b c a w x y z"]]) == [1, 1]
+}
+
+test "or if neither went round" {
+  expect ids_after([["a main"], ["a main", "e d c b a main"]]) == [1, 2]
+}
+
+test "a higher similarity parts them" {
+  nights: List<List<Str>> = [[never_entered], [never_entered, went_round]]
+  expect ids_after(nights, Options { min_similarity: 98 }) == [1, 1]
+  expect ids_after(nights, Options { min_similarity: 99 }) == [1, 2]
+}
+
+test "discounting the recursive function parts them, whether it's declared or guessed" {
+  nights: List<List<Str>> = [["walk main"], ["walk main", "walk a b c walk main"]]
+  expect ids_after(nights) == [1, 1]
+  expect ids_after(nights, Options { framework_prefixes: ["walk"] }) == [1, 2]
+
+  // Here `a` looks like a helper above two causes, `x y` and `c b`.
+  run: List<Str> = ["a c b a c b a", "a c b a c b a c", "a x y"]
+  expect ids_after([run]) == [1, 1, 2]
+  expect ids_after([run], Options { application_prefixes: ["a"] }) == [1, 1, 1]
+}
+
+test "an older group's example can be near enough to just one of them" {
+  run: List<Str> = ["walk w x y z", "walk walk walk"]
+  expect ids_after([run]) == [1, 1]
+  expect ids_after([["p q walk w x y z"], run]) == [1, 2]
+}
+
+test "each can be nearest to a different group" {
+  run: List<Str> = ["a b a b", "b a b a"]
+  expect ids_after([run]) == [1, 1]
+  expect ids_after([["a x", "b y"], run]) == [1, 2]
+}
+
+test "a person can keep them apart" {
+  var history = History.new()
+  (first, second) = (failure(never_entered), failure(went_round))
+  expect history.add_run([first, second]).size == 1
+  history.keep_apart(first, second)
+  expect history.add_run([first, second]).size == 2
+}
