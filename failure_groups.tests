@@ -240,3 +240,13 @@ test "failures can't be kept apart if they're unknown, or differ only in recursi
   expect history.keep_apart(failure("a b"), failure("a b b")) fails :same_but_for_recursion
   expect history == lumped(["a b"])
 }
+
+test "a prefix only names the frames that start with it, and the application's list wins" {
+  var history = History.new()
+  options = Options { framework_prefixes: ["lib."], application_prefixes: ["lib.mine", "own"] }
+  [group] = history.add_run([failure("lib.a my.lib.b lib.mine.c lib.own")], options) else {
+    panic("one failure has one group")
+  }
+
+  expect group.shared_frames.map(frame => frame.is_framework) == [true, false, false, true]
+}
