@@ -111,8 +111,6 @@ internal fn Profile.distance_within(self, other: Profile, limit: F64) -> F64? {
   claim identical(result, if @distance(other) <= limit { some(@distance(other)) } else { none })
 
   at_least = @weight_missing_from(other) + other.weight_missing_from(self)
-  proof shared_and_missing(self, other)
-  proof shared_and_missing(other, self)
   proof rounding_keeps_order(at_least, @unshared_weight(other), @padded_total(other))
   if F64(at_least) / F64(@padded_total(other)) > limit { return none }
 
@@ -124,8 +122,6 @@ internal fn Profile.distance_within(self, other: Profile, limit: F64) -> F64? {
 fn Profile.weight_missing_from(self, other: Profile) -> Int {
   claim 0 <= result <= missing(@frames.entry_list(), other)
 
-  proof shared_and_missing(self, other)
-  prove missing(@heaviest + @lighter, other) == missing(@frames.entry_list(), other)
   prove missing(@heaviest, other) <= missing(@heaviest + @lighter, other)
   @heaviest.sum(entry => if other.frames.has(entry.key) { 0 } else { entry.value.weight })
 }
@@ -146,7 +142,7 @@ fn Profile.aligned_weight(self, other: Profile) -> Int {
   proof shared_and_missing(other, self)
   var heaviest = PrefixMaximums(other.frames.size)
   for at in 0..@frames.size {
-    invariant heaviest.nodes.size == other.frames.size
+    // A run can only use the shared frames that come before its end, in each stack.
     invariant every node, weight in heaviest.nodes {
       weight <= shared(ours[..at], other) + shared(theirs[..node + 1], self)
     }
@@ -156,7 +152,6 @@ fn Profile.aligned_weight(self, other: Profile) -> Int {
     earlier = heaviest.before(position)
     prove earlier <= shared(ours[..at], other) + shared(theirs[..position], self)
     prove earlier <= 32 * full_weight
-    prove shared(ours[..at + 1], other) == shared(ours[..at], other) + ours[at].value.weight
     prove shared(theirs[..position + 1], self)
       == shared(theirs[..position], self) + theirs[position].value.weight
     prove every node in position..theirs.size {
@@ -210,8 +205,6 @@ fn PrefixMaximums.raise(edit self, position: Size, value: Int) {
 
   var at: Int = position
   while at < @nodes.size {
-    invariant @nodes.size == old @nodes.size
-
     @nodes[at] = max(@nodes[at], value)
     at |= at + 1
   }

@@ -35,6 +35,7 @@ fn History.describe_groups(
   by_group = members_by_group(ids)
   var groups = List<Group>()
   for id, members in by_group {
+    // Each number that has been visited has exactly one group.
     invariant groups.all_distinct(group => group.id)
       and every group in groups { not _rest.has(group.id) }
     invariant every done, its_members in by_group {

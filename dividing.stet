@@ -14,6 +14,8 @@ fn History.split(edit self, id: GroupId, first: Report, second: Report, framewor
   is_second_staying =
     matching.nearer_to([example], second.signature(), first.signature(), framework).has(example)
   (staying, leaving) = if is_second_staying { (second, first) } else { (first, second) }
+
+  // The example doesn't leave, so the group that keeps the number still holds it.
   prove not matching.prefers(example, leaving.signature(), staying.signature(), framework)
 
   @move_out(id, leaving, staying, framework)

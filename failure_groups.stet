@@ -141,12 +141,9 @@ pub fn History.add_run(edit self, run: [Report], options: Options = Options {}) 
 
   ids = run.map(report => @group_of(report) else never)
   groups = @describe_groups(ids, known_count, run, framework)
-  spec placed = self
   @clear_fixes(ids)
   prove every signature, report in distinct {
     (old @homes).has(signature) or @is_well_placed(report, framework, options.max_distance())
-  } by {
-    marks_move_nothing(placed, self, report, framework, options.max_distance())
   }
 
   groups

@@ -258,7 +258,6 @@ internal fn nearer_to(
     profile = Profile(report.stack, framework)
     is_nearer = profile.distance(target_profile) < profile.distance(rival_profile)
     is_chosen = candidate == target or (candidate != rival and is_nearer)
-    prove is_chosen == prefers(candidate, target, rival, framework)
     if is_chosen { chosen.push(candidate) }
   }
 

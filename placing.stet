@@ -59,7 +59,6 @@ fn History.start_groups(edit self, unseen: [Report], framework: Set<Text>, max_d
   examples = @examples()
   founders = matching.founders(unseen, examples, framework, max_distance)
   for done, founder in founders {
-    invariant @only_adds_to(old self) and @has_fixes_of(old self)
     invariant @groups.size == old @groups.size + done
     invariant every at in 0..done {
       @groups[old @groups.size + at].example == unseen[founders[at]]
@@ -243,23 +242,4 @@ spec fn History.has_fixes_of(self, earlier: History) -> Bool {
   every at, group in @groups {
     group.is_fixed == (at < earlier.groups.size and earlier.groups[at].is_fixed)
   }
-}
-
-proof fn marks_move_nothing(
-  marked: History,
-  cleared: History,
-  report: Report,
-  framework: Set<Text>,
-  limit: F64,
-) {
-  require cleared.only_adds_to(marked) and cleared.groups.size == marked.groups.size
-  require identical(cleared.homes, marked.homes)
-
-  claim if marked.is_well_placed(report, framework, limit) {
-    cleared.is_well_placed(report, framework, limit)
-  }
-
-  prove every example: Example { cleared.has_example(example) == marked.has_example(example) }
-  prove cleared.is_group_example(report) == marked.is_group_example(report)
-  prove identical(cleared.group_of(report), marked.group_of(report))
 }

@@ -53,16 +53,12 @@ internal fn frame_counts(reports: [Report]) -> Map<Str, Int> {
       (counts.get(name) else 0) == count_having(reports[..done], name)
     }
 
-    invariant every _, count in counts { count >= 1 }
-
     counted.clear()
     for at, frame in report.stack {
       invariant every name: Str { counted.has(name) == report.stack[..at].has(name) }
       invariant every name: Str {
         (counts.get(name) else 0) == count_having(reports[..done], name) + Int(counted.has(name))
       }
-
-      invariant every _, count in counts { count >= 1 }
 
       if counted.add(frame) { counts.increment(frame) }
     }
