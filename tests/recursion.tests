@@ -77,6 +77,29 @@ test "stacks that were all cut off land together, wherever they fail" (
   expect_together(recursion, ([first] + others).map(depth => Descent { depth, is_cut_off: true }))
 }
 
+test "two stacks are only too far apart in the ways that README.md gives" (
+  recursion: Recursion,
+  first: (Depth, Depth?),
+  second: (Depth, Depth?),
+) {
+  // Each has a depth, and may keep only so many of its calls in the cycle.
+  [a, b] = [first, second].map(((depth, kept)) => {
+    var report = recursion.report(Descent { depth, is_cut_off: false })
+    if kept is some(count) { report.stack.truncate(recursion.above + min(count, depth)) }
+    report
+  }) else panic("there are two")
+
+  one_went_round = [a, b].any(report => Set.of(report.stack).size < report.stack.size)
+  is_just_one_cut_off = (first.1 is none) != (second.1 is none)
+  stop_alike = a.stack[recursion.above] == b.stack[recursion.above]
+  if not one_went_round or (is_just_one_cut_off and not stop_alike) { return }
+
+  for history in [History.new(), with_other_bugs()] {
+    expect group_count(history, [[a, b]], Options {}) == 1
+    expect group_count(history, [[a], [b]], Options {}) == 1
+  }
+}
+
 test "a whole stack lands with a whole one that went round, wherever they fail" (
   recursion: Recursion,
   shallow: Depth,
