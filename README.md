@@ -77,27 +77,64 @@ A group can be divided later, but groups are never merged. To try some options f
 to a `copy` of the history.
 
 4,000 failures of six bugs take under half a second. If all 4,000 are unrelated, they take about
-five. A history remembers every distinct stack, in about 1.6 KB for 60 frames, and never shrinks.
+two. A history remembers every distinct stack, in about 1.6 KB for 60 frames, and never shrinks.
+
+## When recursion parts two stacks
+Folding leaves out each call to a function that's already on the stack. Two failures of one kind
+**always** land together exactly when their folded stacks are the same. That covers whole stacks that
+have been through every function of a cycle, however often, and wherever in it they stop.
+
+These differ once they're folded, so they only land together by similarity:
+- A stack that **never entered** the cycle, or stopped partway through its first turn, has fewer functions.
+- A stack that was **cut off** inside the cycle, as by a limit on a trace's length, has lost its callers,
+  and may start its cycle at another function.
+
+Like any two stacks, they're parted when they aren't near enough, or when something else draws one
+away. With the same frames above the cycle, and the same callers where they have any, that's when:
+1. Neither shows a function twice, or just one was cut off and they stop in different functions of
+   the cycle. Only then can they be too far apart by default.
+2. `min_similarity` is above the default.
+3. A frame of the cycle or above it is discounted, whether you declared it or it was guessed.
+   `application_prefixes` prevents that.
+4. Another failure is an example, and it's near enough to just one of them, or each is nearest to a
+   different group's.
+5. A person kept them apart, or divided their group and they took different sides.
 
 ## What's proved
-These hold for every call that returns, whatever the reports and options:
-- Each failure of a run is in exactly one of the groups returned, and no group is empty. That the
-  matching found a group for every stack is checked on every call.
+These hold for any reports, options and series of calls, unless memory runs out. They rely on Stet's
+own libraries, such as its JSON reader. No rule is left to a check at run time, except that a history
+is checked as it's loaded.
+- No call panics or runs for ever.
+- Each failure of a run is listed once, in exactly one of the groups returned, and no group is empty.
 - Failures of different kinds never share a group.
-- Two failures of one kind are in the same group if one just goes round the other's cycle more often.
+- Two failures of one kind are in the same group if one only adds calls to functions that are already
+  on its stack, as going round a cycle more often does.
 - Adding runs never changes the number of a failure that has one, or a group's example.
-- After `keep_apart` succeeds, the two are in different groups whatever is added, fixed or kept apart
-  later. It only refuses a failure that it hasn't seen, or two that are the same once they're folded.
+- A new stack starts a group only if no earlier example of its kind is near enough. Otherwise it joins
+  the group of the nearest example, which is near enough, and a tie goes to the older group. The
+  examples are each group's own, and both failures of each decision.
+- After `keep_apart` succeeds, the decision is recorded, and the two are in different groups whatever
+  is added, fixed or kept apart later. It only refuses a failure that it hasn't seen, or two that are
+  the same once they're folded, and then it changes nothing.
+- When a group is divided, just the stacks that are nearer to the failure that leaves go with it. The
+  group's example stays, both sides have its mark as fixed, and no other group changes.
 - A group is labeled `new` exactly when this run made it. Any other is `back` if it was marked as
   fixed, and otherwise `continuing`. A run clears the marks of just the groups that it returns.
-- A saved history that's read back is the same history.
+- Groups are listed largest first, and then by number. A group's representative is one of its
+  members, and its shared frames are just those that all of them have.
+- Every history that's saved is accepted again, and is the same history.
+
+The proofs about "near" take the package's own measure of distance, its limit and its choice of
+framework frames as given. They show that the shortcut for ruling out distant stacks changes no
+answer, but not that the measure is a good one.
 
 ## What's only tested
-- Which stacks are similar, and which frames are a framework's: on made-up nights with known causes,
-  up to 4,000 failures, and against a textbook alignment. It hasn't been tried on a real project's logs.
-- That a stack which never entered a cycle, or was cut off inside it, joins those that went round it.
-  That goes by similarity, so it depends on the options.
-- The representative, the shared frames, the order of the groups, and how a divided group's other
-  stacks take sides.
+- The distance between two stacks and its limit, which of a run's stacks start the groups, which member
+  is the representative, and the order and marks of the shared frames. Generated runs and decisions
+  are compared with a plain model, in which every frame is declared as framework or not.
+- Guessing which frames are a framework's: on made-up nights with known causes, up to 4,000 failures.
+  It hasn't been tried on a real project's logs.
+- The five ways above that recursion can part two stacks. Each has an example. That they land
+  together otherwise is tried on generated recursions, through one cycle of up to 12 functions.
 - That the order of a run's reports doesn't affect the groups or their numbers.
-- That every saved history is accepted again, and that no call panics.
+- That a history which an earlier version saved can be read, and that a damaged one is refused.
