@@ -11,6 +11,7 @@ type Bug {
   count: Int,
   kind: Text = "Error",
   helper_depth: Int = 0,  // How many frames of an assertion helper are on top.
+  entry: Text? = none,    // The function that the helper was entered by.
   callers: Callers = :one_test,
 }
 
@@ -19,6 +20,7 @@ fn numbered(prefix: Str, count: Int) -> List<Text> { List.filled_by(count, n => 
 // The message names the bug, which the grouping doesn't look at.
 fn Bug.report(self, serial: Int, edit rng: random.Rng) -> Report {
   var stack = numbered("assert.", @helper_depth)
+  if @entry is some(entry) { stack.push(entry) }
   if rng.chance(0.05) { stack.push("inlined{rng.below(20)}") }
   stack += numbered("{@name}.", 3)
   for _ in 0..rng.below(4) { stack.push("{@name}.2") }
@@ -85,6 +87,15 @@ test "a helper is found under which only a few, or very many, bugs failed once e
 test "a helper is found that some bugs don't go through" {
   crashes = [Bug { name: "crash", count: 30 }, Bug { name: "hang", count: 30, kind: "Timeout" }]
   expect_causes_at_first(bugs_of([30, 30, 30, 30], 8) + crashes)
+}
+
+test "a helper is found that the bugs enter by different functions" {
+  var bugs = bugs_of(List.filled(6, 30), 3, each(Callers.all))
+  for at, edit bug in bugs {
+    bug.entry = ["assertEquals", "assertTrue", "assertNull"][at % 3]
+  }
+
+  expect_causes_at_first(bugs)
 }
 
 test "earlier nights show what's framework, when a night couldn't by itself" {
