@@ -178,3 +178,31 @@ test "a recursive function isn't taken for a helper above its own cycle" {
   var history = History.new()
   expect history.add_run(run).size == 1
 }
+
+// The shape of a night. Its bugs have at least ten failures each, since a few stacks can't show
+// what's a helper, and their callers aren't private, since README.md says that those look like
+// bugs.
+type Plan { helper_depth: HelperDepth, has_shared_callers: Bool, bugs: BugPlans, seed: u8 }
+type HelperDepth = Int where 0 <= it <= 8
+type BugPlans = List<BugPlan> where 1 <= it.size <= 6
+type BugPlan { count: FailureCount, is_flood: Bool, entry: Entry? }
+type FailureCount = Int where 10 <= it <= 20
+type Entry = assert_equal | assert_true | assert_none
+
+fn Plan.to_bugs(self) -> List<Bug> {
+  List.filled_by(@bugs.size, n => Bug {
+    name: "bug{n}",
+    count: if n == 0 and @bugs[n].is_flood { 200 } else { @bugs[n].count },
+    helper_depth: @helper_depth,
+    entry: @bugs[n].entry.map(entry => "{entry.name}"),
+    callers: if @has_shared_callers { :shared_code } else { :one_test },
+  })
+}
+
+test "no group has two causes, whatever is between the helper and the bugs" (plan: Plan) {
+  run = night(plan.to_bugs(), plan.seed)
+  var history = History.new()
+  for group in history.add_run(run) {
+    expect Set.of(group.members.map(member => run[member].message)).size == 1
+  }
+}
