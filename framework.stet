@@ -21,13 +21,17 @@ const fewest_own_frames = 3
 // How many varying frames there may be above a common bug's own.
 const most_leaves = 2
 
+// How many varying frames there may be between a helper and the causes under it.
+const most_entries = 2
+
+// A frame and its caller.
+type Step = (Str, Str)
+
 // How the stacks go on from a frame that's the last of the common ones at their top.
-type Fork {
-  stack_count: Int = 0,
-  paths: Map<(Str, Str), Int> = Map(),
-  // The path of each stack that doesn't come back to the frame, or none if it ends too soon.
-  outside_cycles: List<(Str, Str)?> = [],
-}
+type Fork { branches: List<Branch> = [], step_counts: Map<Step, Int> = Map() }
+
+// One stack's first few steps under a fork. It's a cycle if the stack comes back to the fork.
+type Branch { steps: List<Step>, is_cycle: Bool }
 
 // `reports` has one report for each signature, and `examples` has the known groups' examples. The
 // failures that were `decided` on aren't counted, but their frames may be declared in the options.
@@ -90,6 +94,8 @@ fn is_common(count: Int, stack_count: Int) -> Bool {
 
 fn is_most_of(part: Int, whole: Int) -> Bool { part > whole / 2 }
 
+fn is_nearly_all(part: Size, whole: Size) -> Bool { 10 * part > 9 * whole }
+
 // A bug may fail in any of several functions that it calls, so a frame or two above its own are
 // passed over. That isn't done to reach a test runner, under which nothing varies.
 fn without_leaves(stack: [Text], common: Set<Str>) -> [Text] {
@@ -133,31 +139,36 @@ fn forks_into_causes(
 
   var forks = Map<Str, Fork>()
   for done, stack in stacks {
-    invariant every frame, fork in forks {
-      counts.has(frame) and fork.is_counted(counts) and fork.stack_count <= done
-    }
+    invariant every frame, _ in forks { counts.has(frame) }
 
     top = common_top(stack, common)
     last = top.last() else continue
-    edit fork = forks.get_or_insert(last, Fork {})
-    if stack[top.size..] is [first, second, ..] {
-      prove stack.has(first) and stack.has(second)
-      prove counts.has(first) and counts.has(second)
+    below = stack[top.size..]
 
-      // One odd frame in the middle of the usual top isn't a branch.
-      if is_most_of(top_counts.get(second) else 0, counts[second]) { continue }
-      fork.paths.increment((first, second))
-      if not comes_back_to(last, first, reports[done].stack) {
-        fork.outside_cycles.push((first, second))
-      }
-    } else {
-      fork.outside_cycles.push(none)
+    // One odd frame in the middle of the usual top isn't a branch.
+    if below.get(1) is some(second) and is_most_of(top_counts.get(second) else 0, counts[second]) {
+      continue
     }
 
-    fork.stack_count += 1
+    steps = first_steps(below, common)
+    is_cycle = steps.first() is some((first, _)) and comes_back_to(last, first, reports[done].stack)
+    edit fork = forks.get_or_insert(last, Fork {})
+    for step in steps { fork.step_counts.increment(step) }
+    fork.branches.push(Branch { steps, is_cycle })
   }
 
   forks.filter((frame, fork) => fork.leads_to_causes(counts, stacks.size - counts[frame]))
+}
+
+// Returns the steps at which a cause could begin, which are above the next common frame.
+fn first_steps(below: [Text], common: Set<Str>) -> List<Step> {
+  var steps = List<Step>()
+  for at, frame in below.first_items(most_entries + 1) {
+    if common.has(frame) { break }
+    steps.push((frame, below.get(at + 1) else break))
+  }
+
+  steps
 }
 
 // Whether the frame is on the stack again, further out than one of its callers.
@@ -171,27 +182,44 @@ fn common_top(stack: [Text], common: Set<Str>) -> [Text] {
   stack[..stack.find_where(frame => not common.has(frame)) else stack.size]
 }
 
-// A cause shows as two frames that mostly go together. A test's name is only one frame, and a
-// helper that many tests call is followed by a different frame each time.
+// A helper may be entered by several functions, such as `assert_equal` and `assert_true`, and then
+// the causes begin lower down. But the further down one looks, the likelier it is that one bug's
+// callers pass for causes, so there nearly all of the stacks have to show one.
 fn Fork.leads_to_causes(self, counts: Map<Str, Int>, other_stack_count: Int) -> Bool {
-  proved require @is_counted(counts)
+  causes = @causes(counts)
+  direct = @branches.filter(branch => branch.steps.first() is some(step) and causes.has(step))
+  cause_count = Set.of(direct.filter_map(branch => branch.steps.first())).size
+  if cause_count > most_likely_causes and other_stack_count >= enough_other_stacks { return false }
 
-  causes =
-    @paths.filter(((first, second), count) => is_most_of(count, max(counts[first], counts[second])))
-
-  if causes.size > most_likely_causes and other_stack_count >= enough_other_stacks { return false }
+  at_any_depth = @branches.filter(branch => branch.steps.any(step => causes.has(step)))
+  agreeing = if is_nearly_all(at_any_depth.size, @branches.size) { at_any_depth } else { direct }
 
   // The ways round a cycle look like causes too, so the stacks that never entered it have to agree.
-  agreeing = @outside_cycles.count(path => path is some(frames) and causes.has(frames))
-  if not @outside_cycles.is_empty() and not is_most_of(agreeing, @outside_cycles.size) {
-    return false
+  outside_cycles = @branches.count(branch => not branch.is_cycle)
+  is_most_of(agreeing.size, @branches.size)
+    and (outside_cycles == 0
+      or is_most_of(agreeing.count(branch => not branch.is_cycle), outside_cycles))
+}
+
+// A cause shows as two frames that mostly go together. A test's name is only one frame, and a
+// helper that many tests call is followed by a different frame each time. Only a step that several
+// stacks take is looked past, since what's under a test's name is its runner.
+fn Fork.causes(self, counts: Map<Str, Int>) -> Set<Step> {
+  var reached = Map<Step, Int>()
+  for branch in @branches {
+    for step in branch.steps {
+      reached.increment(step)
+      if (@step_counts.get(step) else 0) < fewest_stacks_for_common { break }
+    }
   }
 
-  sizes = causes.values()
-  prove every size in sizes { size >= 1 }
-  prove sizes.sum() <= @paths.values().sum()
-  prove every end in 0..=sizes.size { 0 <= sizes[..end].sum() <= @stack_count }
-  is_most_of(sizes.sum(), @stack_count)
+  causes = reached.filter(
+    ((first, second), count) => is_most_of(
+      count,
+      max(counts.get(first) else 0, counts.get(second) else 0),
+    )
+  )
+  Set.of(causes.keys())
 }
 
 internal spec fn has_declared(framework: Set<Text>, reports: [Report], options: Options) -> Bool {
@@ -206,11 +234,6 @@ spec fn are_counted(stack: [Text], counts: Map<Str, Int>) -> Bool {
   every frame in stack { counts.has(frame) }
 }
 
-spec fn Fork.is_counted(self, counts: Map<Str, Int>) -> Bool {
-  @paths.values().sum() <= @stack_count
-    and every path, count in @paths { count >= 1 and counts.has(path.0) and counts.has(path.1) }
-}
-
 fn Fork.ends_own_frames(self, common_frames_below: Int) -> Bool {
-  @stack_count > 1 or common_frames_below >= fewest_own_frames
+  @branches.size > 1 or common_frames_below >= fewest_own_frames
 }

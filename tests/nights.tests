@@ -98,6 +98,23 @@ test "a helper is found that the bugs enter by different functions" {
   expect_causes_at_first(bugs)
 }
 
+test "a few odd frames under those functions don't hide the helper" {
+  var bugs = bugs_of([200, 10, 10], 1, :shared_code)
+  for edit bug in bugs[1..] { bug.entry = "assert_true" }
+  var history = History.new()
+  expect_causes(edit history, bugs, 247)
+}
+
+test "a flood stays whole when its tests have several runners" {
+  var run = night(bugs_of([200], 0, each(:one_test, :helper_and_test)))
+  for at, edit report in run {
+    report.stack = report.stack.map(frame => frame.replace("runner.", "runner{at % 3}."))
+  }
+
+  var history = History.new()
+  expect history.add_run(run).size == 1
+}
+
 test "earlier nights show what's framework, when a night couldn't by itself" {
   var history = History.new()
   bugs = bugs_of([20, 20, 20, 20], 8)
