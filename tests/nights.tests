@@ -12,6 +12,7 @@ type Bug {
   kind: Text = "Error",
   helper_depth: Int = 0,  // How many frames of an assertion helper are on top.
   entry: Text? = none,    // The function that the helper was entered by.
+  leaf_count: Int = 0,    // If it fails in any of several functions that it calls, how many.
   callers: Callers = :one_test,
 }
 
@@ -21,6 +22,7 @@ fn numbered(prefix: Str, count: Int) -> List<Text> { List.filled_by(count, n => 
 fn Bug.report(self, serial: Int, edit rng: random.Rng) -> Report {
   var stack = numbered("assert.", @helper_depth)
   if @entry is some(entry) { stack.push(entry) }
+  if @leaf_count > 0 { stack.push("{@name}.leaf{serial % @leaf_count}") }
   if rng.chance(0.05) { stack.push("inlined{rng.below(20)}") }
   stack += numbered("{@name}.", 3)
   for _ in 0..rng.below(4) { stack.push("{@name}.2") }
@@ -164,6 +166,13 @@ test "a flood that fails in a few different functions has a group for each, and 
 
   var history = History.new()
   expect history.add_run(run).map(group => group.members.size) == [50, 50, 50, 50]
+}
+
+test "a flood that calls a helper from a few different functions has a group for each too" {
+  var bugs = bugs_of([200, 20, 20, 10], each(1, 8), :shared_code)
+  bugs[0].leaf_count = 2
+  var history = History.new()
+  expect history.add_run(night(bugs)).map(group => group.members.size) == [100, 100, 20, 20, 10]
 }
 
 test "a flood stays whole when only some of its stacks entered a cycle" {
