@@ -1,5 +1,5 @@
 // Makes up runs whose causes are known, and checks that the groups are exactly those causes.
-import failure_groups { History, Options, Report }
+import failure_groups { Group, History, Options, Report }
 import random
 import ../samples { failure }
 
@@ -211,7 +211,8 @@ test "a recursive function isn't taken for a helper above its own cycle" {
 type Plan { helper_depth: HelperDepth, has_shared_callers: Bool, bugs: BugPlans, seed: u8 }
 type HelperDepth = Int where 0 <= it <= 8
 type BugPlans = List<BugPlan> where 1 <= it.size <= 6
-type BugPlan { count: FailureCount, is_flood: Bool, entry: Entry? }
+type BugPlan { count: FailureCount, is_flood: Bool, entry: Entry?, leaf_count: LeafCount }
+type LeafCount = Int where 0 <= it <= 3
 type FailureCount = Int where 10 <= it <= 20
 type Entry = assert_equal | assert_true | assert_none
 
@@ -221,6 +222,7 @@ fn Plan.to_bugs(self) -> List<Bug> {
     count: if n == 0 and @bugs[n].is_flood { 200 } else { @bugs[n].count },
     helper_depth: @helper_depth,
     entry: @bugs[n].entry.map(entry => "{entry.name}"),
+    leaf_count: @bugs[n].leaf_count,
     callers: if @has_shared_callers { :shared_code } else { :one_test },
   })
 }
@@ -231,4 +233,33 @@ test "no group has two causes, whatever is between the helper and the bugs" (pla
   for group in history.add_run(run) {
     expect Set.of(group.members.map(member => run[member].message)).size == 1
   }
+}
+
+// A few failures seldom share any callers. So if they're most of the night, their bug looks like a
+// helper, as README.md says, and has to be named.
+fn Plan.options(self) -> Options {
+  bugs = @to_bugs()
+  named = bugs.filter(bug => bug.count <= 20 and 2 * bug.count > bugs.sum(other => other.count))
+  Options {
+    application_prefixes: if @has_shared_callers { named.map(bug => bug.name) } else { [] },
+  }
+}
+
+// No group has two causes, and a cause has at most one group for each function that it fails in.
+fn expect_whole_causes(groups: [Group], run: [Report]) {
+  var homes = Map<(Text, Text), Int>()
+  for group in groups {
+    for member in group.members {
+      Report { message, stack, .. } = run[member]
+      leaf = stack.first_where(frame => frame.contains(".leaf")) else ""
+      expect message == group.representative.message
+      expect homes.get_or_insert((message, leaf), group.id) == group.id
+    }
+  }
+}
+
+test "causes are neither joined nor scattered, whatever is above them" (plan: Plan) {
+  run = night(plan.to_bugs(), plan.seed)
+  var history = History.new()
+  expect_whole_causes(history.add_run(run, plan.options()), run)
 }
