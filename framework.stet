@@ -28,9 +28,9 @@ const most_entries = 2
 type Step = (Str, Str)
 
 // How the stacks go on from a frame that's the last of the common ones at their top.
-type Fork { branches: List<Branch> = [], step_counts: Map<Step, Int> = Map() }
+type Fork { branches: List<Branch> = [] }
 
-// One stack's first few steps under a fork. It's a cycle if the stack comes back to the fork.
+// One stack's steps under a fork. It's a cycle if the stack comes back to the fork.
 type Branch { steps: List<Step>, is_cycle: Bool }
 
 // `reports` has one report for each signature, and `examples` has the known groups' examples. The
@@ -54,7 +54,8 @@ internal fn find_framework(
   })
 
   prove every stack in stacks { are_counted(stack, counts) }
-  own_counts = own_top_frames(stacks, common, forks_into_causes(reports, stacks, common, counts))
+  forks = forks_into_causes(reports, stacks, common, counts)
+  own_counts = own_top_frames(stacks, common, counts, forks)
 
   // A quarter is enough to spare a frame, since a bug often fails in some helper that it calls.
   var framework = Set<Text>()
@@ -94,6 +95,10 @@ fn is_common(count: Int, stack_count: Int) -> Bool {
 
 fn is_most_of(part: Int, whole: Int) -> Bool { part > whole / 2 }
 
+fn is_mostly_in(part_counts: Map<Str, Int>, frame: Str, counts: Map<Str, Int>) -> Bool {
+  part_counts.get(frame) is some(part) and is_most_of(part, counts.get(frame) else 0)
+}
+
 fn is_nearly_all(part: Size, whole: Size) -> Bool { 10 * part > 9 * whole }
 
 // A bug may fail in any of several functions that it calls, so a frame or two above its own are
@@ -105,9 +110,23 @@ fn without_leaves(stack: [Text], common: Set<Str>) -> [Text] {
   if stack[start..].all(frame => common.has(frame)) { stack } else { stack[start..] }
 }
 
+// A common bug may call a helper from any of several functions, which come between the two. Returns
+// the common frames under such a function. A test's name isn't one, since it's in few stacks.
+fn common_under_leaf(below: [Text], common: Set<Str>, counts: Map<Str, Int>) -> [Text] {
+  leaf = below.first() else return []
+  frames = common_top(below[1..], common)
+  is_runner = frames.size == below.size - 1
+  if is_runner or (counts.get(leaf) else 0) < fewest_stacks_for_common { [] } else { frames }
+}
+
 // Counts, for each common frame, the stacks in which it seems to be the bug's own: it's at the top,
-// and separate causes don't branch off below it.
-fn own_top_frames(stacks: [List<Text>], common: Set<Str>, forks: Map<Str, Fork>) -> Map<Str, Int> {
+// and separate causes don't branch off below it, or only a leaf parts it from the top.
+fn own_top_frames(
+  stacks: [List<Text>],
+  common: Set<Str>,
+  counts: Map<Str, Int>,
+  forks: Map<Str, Fork>,
+) -> Map<Str, Int> {
   var own = Map<Str, Int>()
   for stack in stacks {
     top = common_top(stack, common)
@@ -115,6 +134,8 @@ fn own_top_frames(stacks: [List<Text>], common: Set<Str>, forks: Map<Str, Fork>)
       if forks.get(frame) is some(fork) and fork.ends_own_frames(top.size - at - 1) { break }
       own.increment(frame)
     }
+
+    for frame in common_under_leaf(stack[top.size..], common, counts) { own.increment(frame) }
   }
 
   own
@@ -132,9 +153,13 @@ fn forks_into_causes(
   proved require every stack in stacks { are_counted(stack, counts) }
   proved require every _, count in counts { count >= 1 }
 
-  var top_counts = Map<Str, Int>()
+  var top_counts = Map<Str, Int>(), under_leaf_counts = Map<Str, Int>()
   for stack in stacks {
-    for frame in common_top(stack, common) { top_counts.increment(frame) }
+    top = common_top(stack, common)
+    for frame in top { top_counts.increment(frame) }
+    if common_under_leaf(stack[top.size..], common, counts) is [first, ..] {
+      under_leaf_counts.increment(first)
+    }
   }
 
   var forks = Map<Str, Fork>()
@@ -145,25 +170,24 @@ fn forks_into_causes(
     last = top.last() else continue
     below = stack[top.size..]
 
-    // One odd frame in the middle of the usual top isn't a branch.
-    if below.get(1) is some(second) and is_most_of(top_counts.get(second) else 0, counts[second]) {
-      continue
-    }
+    // One odd frame in the middle of the usual top isn't a branch, and nor are a common bug's
+    // leaves.
+    if below.get(1) is some(second) and is_mostly_in(top_counts, second, counts) { continue }
+    nearest = below.first_items(most_leaves + 1)
+    if nearest.any(frame => is_mostly_in(under_leaf_counts, frame, counts)) { continue }
 
-    steps = first_steps(below, common)
+    steps = uncommon_steps(below, common)
     is_cycle = steps.first() is some((first, _)) and comes_back_to(last, first, reports[done].stack)
-    edit fork = forks.get_or_insert(last, Fork {})
-    for step in steps { fork.step_counts.increment(step) }
-    fork.branches.push(Branch { steps, is_cycle })
+    forks.get_or_insert(last, Fork {}).branches.push(Branch { steps, is_cycle })
   }
 
   forks.filter((frame, fork) => fork.leads_to_causes(counts, stacks.size - counts[frame]))
 }
 
-// Returns the steps at which a cause could begin, which are above the next common frame.
-fn first_steps(below: [Text], common: Set<Str>) -> List<Step> {
+// Returns the steps down to the next common frame.
+fn uncommon_steps(below: [Text], common: Set<Str>) -> List<Step> {
   var steps = List<Step>()
-  for at, frame in below.first_items(most_entries + 1) {
+  for at, frame in below {
     if common.has(frame) { break }
     steps.push((frame, below.get(at + 1) else break))
   }
@@ -202,23 +226,22 @@ fn Fork.leads_to_causes(self, counts: Map<Str, Int>, other_stack_count: Int) -> 
 }
 
 // A cause shows as two frames that mostly go together. A test's name is only one frame, and a
-// helper that many tests call is followed by a different frame each time. Only a step that several
-// stacks take is looked past, since what's under a test's name is its runner.
+// helper that many tests call is followed by a different frame each time. Below the first step only
+// frames that are in several stacks count, or a test's own helper or its runner would be a cause.
 fn Fork.causes(self, counts: Map<Str, Int>) -> Set<Step> {
   var reached = Map<Step, Int>()
   for branch in @branches {
-    for step in branch.steps {
-      reached.increment(step)
-      if (@step_counts.get(step) else 0) < fewest_stacks_for_common { break }
+    for at, step in branch.steps.first_items(most_entries + 1) {
+      is_rare = (counts.get(step.0) else 0) < fewest_stacks_for_common
+      if at == 0 or not is_rare { reached.increment(step) }
+      if is_rare { break }
     }
   }
 
-  causes = reached.filter(
-    ((first, second), count) => is_most_of(
-      count,
-      max(counts.get(first) else 0, counts.get(second) else 0),
-    )
-  )
+  causes = reached.filter(((first, second), count) => {
+    is_most_of(count, max(counts.get(first) else 0, counts.get(second) else 0))
+  })
+
   Set.of(causes.keys())
 }
 

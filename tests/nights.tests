@@ -175,6 +175,39 @@ test "a flood that calls a helper from a few different functions has a group for
   expect history.add_run(night(bugs)).map(group => group.members.size) == [100, 100, 20, 20, 10]
 }
 
+test "the odd frames among a bug's leaves don't hide another bug" {
+  (count, helper_depth, seed) = each((10, 2, 30), (200, 1, 0))
+  var bugs = bugs_of([count, 10], helper_depth, each(:one_test, :shared_code))
+  bugs[0].leaf_count = each(2, 3)
+  for edit bug in bugs[..each(0..=2)] { bug.entry = "assert_none" }
+
+  run = night(bugs, seed)
+  var history = History.new()
+  expect_whole_causes(history.add_run(run), run)
+}
+
+test "a flood's frames aren't discounted because it has leaves under its top" {
+  flood = Bug { name: "bug0", count: 200, entry: "check", leaf_count: 2, callers: :shared_code }
+  run = night([flood], 151)
+  var history = History.new()
+  expect_whole_causes(history.add_run(run), run)
+}
+
+test "a bug of two frames is noticed beside a flood, when one layer calls them both" {
+  var bugs = bugs_of([200, 20], 8), history = History.new()
+  bugs[0].leaf_count = each(0, 3)
+  var run = night(bugs)
+  for edit report in run {
+    report.stack = report.stack.map(frame => if frame.ends_with(".2") and frame.starts_with("bug") {
+      "layer"
+    } else {
+      frame
+    })
+  }
+
+  expect_whole_causes(history.add_run(run), run)
+}
+
 test "a flood stays whole when only some of its stacks entered a cycle" {
   (route_count, entered_percent) = (each(1, 4), each(10, 50, 75, 95))
   callers: Callers = each(:one_test, :shared_code)
