@@ -127,6 +127,25 @@ test "earlier nights show what's framework, when a night couldn't by itself" {
   expect history.groups.size == 6
 }
 
+test "a bug that has most of the groups keeps them on the next night" {
+  flood = Bug { name: "bug0", count: 90, callers: :shared_code }
+  bugs: List<Bug> = each(
+    ["KeyError", "TypeError", "ValueError"].map(kind => Bug { ..flood, kind }),
+    [Bug { ..flood, leaf_count: 3 }],
+  )
+
+  var history = History.new()
+  for seed in 1..=2 { _ = history.add_run(night(bugs, seed)) }
+  expect history.groups.size == 3
+}
+
+test "a bug that a small night parted isn't parted further when it floods" {
+  var history = History.new()
+  group_count = history.add_run(night(bugs_of([each(3, 10)], 0, :shared_code))).size
+  _ = history.add_run(night(bugs_of([200], 0, :shared_code), 2))
+  expect history.groups.size == group_count
+}
+
 test "the caller can name a helper that too few stacks have" {
   bugs = bugs_of([10, 10], 8) + [Bug { name: "crash", count: 50 }]
   expect_causes_at_first(bugs, Options { framework_prefixes: ["assert."] })
