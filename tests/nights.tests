@@ -264,6 +264,7 @@ type Plan { helper_depth: HelperDepth, has_shared_callers: Bool, bugs: BugPlans,
 type HelperDepth = Int where 0 <= it <= 8
 type BugPlans = List<BugPlan> where 1 <= it.size <= 6
 type BugPlan { count: FailureCount, is_flood: Bool, entry: Entry?, leaf_count: LeafCount }
+type KindCount = Int where 1 <= it <= 4
 type LeafCount = Int where 0 <= it <= 3
 type FailureCount = Int where 10 <= it <= 20
 type Entry = assert_equal | assert_true | assert_none
@@ -289,23 +290,24 @@ test "no group has two causes, whatever is between the helper and the bugs" (pla
 
 // A few failures seldom share any callers. So if they're most of the night, their bug looks like a
 // helper, as README.md says, and has to be named.
-fn Plan.options(self) -> Options {
-  bugs = @to_bugs()
-  named = bugs.filter(bug => bug.count <= 20 and 2 * bug.count > bugs.sum(other => other.count))
-  Options {
-    application_prefixes: if @has_shared_callers { named.map(bug => bug.name) } else { [] },
-  }
+fn options_for(bugs: [Bug]) -> Options {
+  named = bugs.filter(bug => {
+    count = bugs.sum(other => if other.name == bug.name { other.count } else { 0 })
+    bug.callers == :shared_code and bug.count <= 20 and 2 * count > bugs.sum(other => other.count)
+  })
+
+  Options { application_prefixes: named.map(bug => bug.name) }
 }
 
-// No group has two causes, and a cause has at most one group for each function that it fails in.
+// No group has two causes, and a cause has one group at most for each kind and leaf.
 fn expect_whole_causes(groups: [Group], run: [Report]) {
-  var homes = Map<(Text, Text), Int>()
+  var homes = Map<(Text, Text, Text), Int>()
   for group in groups {
     for member in group.members {
-      Report { message, stack, .. } = run[member]
+      Report { kind, message, stack } = run[member]
       leaf = stack.first_where(frame => frame.contains(".leaf")) else ""
       expect message == group.representative.message
-      expect homes.get_or_insert((message, leaf), group.id) == group.id
+      expect homes.get_or_insert((message, kind, leaf), group.id) == group.id
     }
   }
 }
@@ -313,5 +315,18 @@ fn expect_whole_causes(groups: [Group], run: [Report]) {
 test "causes are neither joined nor scattered, whatever is above them" (plan: Plan) {
   run = night(plan.to_bugs(), plan.seed)
   var history = History.new()
-  expect_whole_causes(history.add_run(run, plan.options()), run)
+  expect_whole_causes(history.add_run(run, options_for(plan.to_bugs())), run)
+}
+
+test "causes stay whole on their second night, however many groups each has" (
+  plan: Plan,
+  kind_count: KindCount,
+) {
+  // The first bug has a group for each kind of error that it raises.
+  var bugs = plan.to_bugs(), history = History.new()
+  for n in 1..kind_count { bugs.push(Bug { ..bugs[0], kind: "Error{n}" }) }
+  for seed in Int(plan.seed)..=Int(plan.seed) + 1 {
+    run = night(bugs, seed)
+    expect_whole_causes(history.add_run(run, options_for(bugs)), run)
+  }
 }
