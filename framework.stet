@@ -46,7 +46,7 @@ internal fn find_framework(
   claim has_declared(result, reports, options) and has_declared(result, decided, options)
 
   counts = frame_counts(reports)
-  common = Set.of(counts.filter((_, count) => is_common(count, reports.size)).keys())
+  common = common_frames(counts, reports.size)
   stacks = reports.map(report => {
     frames = Set.of(report.stack).keys().filter(frame => not options.declares_framework(frame))
     prove every frame in frames { report.stack.has(frame) }
@@ -65,17 +65,56 @@ internal fn find_framework(
     }
   }
 
-  // A group has one example however large it is, so here a plain count can be trusted.
-  for frame, count in frame_counts(examples) {
-    if is_common(count, examples.size) { framework.add(frame) }
-  }
-
+  framework.add_all(helpers_over_groups(examples, reports, counts, options))
   add_declared(edit framework, counts, options)
   add_declared(edit framework, frame_counts(decided), options)
 
   prove has_declared(framework, reports, options) and has_declared(framework, decided, options)
   framework.retain(frame => not options.declares_application(frame))
   framework
+}
+
+// Returns the helpers that the groups show, which may be in few of this run's stacks. Being on top
+// of most groups isn't enough. One bug has a group for each kind, and a run that was too small to
+// judge may have parted it by its callers.
+fn helpers_over_groups(
+  examples: [Report],
+  reports: [Report],
+  counts: Map<Str, Int>,
+  options: Options,
+) -> Set<Text> {
+  example_counts = frame_counts(examples)
+  common = common_frames(example_counts, examples.size)
+  var under_top_counts = Map<Str, Int>()
+  for report in reports {
+    end = end_of_top(report.stack, common, options) else continue
+    under_top_counts.increment(report.stack[end])
+  }
+
+  // A frame that's mostly found somewhere other than right under the top is just a caller.
+  var tops_by_kind = Map<Str, List<Report>>()
+  for example in examples {
+    end = end_of_top(example.stack, common, options) else continue
+    if not is_mostly_in(under_top_counts, example.stack[end], counts) { continue }
+    top = Report { kind: example.kind, message: "", stack: example.stack[..end] }
+    tops_by_kind.get_or_insert(example.kind, []).push(top)
+  }
+
+  // A group only counts if the frame is on top of another of its kind.
+  var helper_counts = Map<Text, Int>()
+  for _, tops in tops_by_kind {
+    for frame, count in frame_counts(tops) {
+      if count > 1 { helper_counts.get_or_insert(frame, 0) += count }
+    }
+  }
+
+  helper_counts.retain((frame, count) => is_common(count, example_counts.get(frame) else 0))
+  Set.of(helper_counts.keys())
+}
+
+// Returns the position of the first frame that's neither common nor declared to be a framework's.
+fn end_of_top(stack: [Text], common: Set<Str>, options: Options) -> Size? {
+  stack.find_where(frame => not common.has(frame) and not options.declares_framework(frame))
 }
 
 fn add_declared(edit framework: Set<Text>, counts: Map<Str, Int>, options: Options) {
@@ -87,6 +126,10 @@ fn add_declared(edit framework: Set<Text>, counts: Map<Str, Int>, options: Optio
   for frame, _ in counts {
     if options.declares_framework(frame) { framework.add(frame) }
   }
+}
+
+fn common_frames(counts: Map<Str, Int>, stack_count: Int) -> Set<Str> {
+  Set.of(counts.filter((_, count) => is_common(count, stack_count)).keys())
 }
 
 fn is_common(count: Int, stack_count: Int) -> Bool {

@@ -127,6 +127,15 @@ test "earlier nights show what's framework, when a night couldn't by itself" {
   expect history.groups.size == 6
 }
 
+test "a helper that earlier nights showed is discounted even right above the tests" {
+  var history = History.new()
+  expect_causes(edit history, bugs_of([20, 20, 20, 20], 3), 1)
+  for seed in 0..2 {
+    run = List.filled_by(50, n => failure("assert.0 assert.1 assert.2 test{seed}_{n} runner.0"))
+    expect history.add_run(run).count(group => group.status == :new) == 50
+  }
+}
+
 test "a bug that has most of the groups keeps them on the next night" {
   flood = Bug { name: "bug0", count: 90, callers: :shared_code }
   bugs: List<Bug> = each(
