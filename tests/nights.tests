@@ -251,6 +251,19 @@ test "a flood stays whole when only some of its stacks entered a cycle" {
   expect history.add_run(run).map(group => group.members.size) == [300, 70, 70, 60]
 }
 
+test "a runaway recursion has one group, whatever called it and wherever in its cycle it stops" {
+  (cycle, count) = (numbered("bug0.", each(3, 12)), each(30, 200))
+  var run = night(bugs_of([count, 20, 20, 20], 0, :shared_code))
+  for at, edit report in run {
+    if report.message != "bug0" { continue }
+    callers = report.stack.filter(frame => not cycle.has(frame) and not frame.starts_with("inl"))
+    report.stack = cycle[at % cycle.size..] + cycle + cycle + callers
+  }
+
+  var history = History.new()
+  expect history.add_run(run).map(group => group.members.size) == [count, 20, 20, 20]
+}
+
 test "a helper is still found if its last frame is a dispatcher that the runner uses too" {
   var run = night(bugs_of([30, 30, 30, 30], 8))
   for edit report in run { report.stack.push("assert.7") }
