@@ -1,6 +1,6 @@
 // Checks what README.md says of stacks that differ in depth and aren't the same once they're
 // folded: when they land together, and each way that they can be parted.
-import failure_groups { History, Options, Report }
+import failure_groups { History, Options, Percent, Report }
 import ../samples { failure }
 
 type FewFrames = Int where 0 <= it <= 12
@@ -107,6 +107,34 @@ test "a whole stack lands with a whole one that went round, wherever they fail" 
 ) {
   depths = [shallow, max(deep, recursion.cycle_size + 1)]
   expect_together(recursion, depths.map(depth => Descent { depth, is_cut_off: false }))
+}
+
+// With few names, generated stacks overlap and recurse.
+type Name = a | b | c | d
+
+// Keeps only the outermost call of each function.
+fn without_recursion(report: Report) -> Report {
+  Report { ..report, stack: Set.of(report.stack.reversed()).keys().reversed() }
+}
+
+test "recursion never parts two stacks that would land together without it" (
+  shared_calls: List<Name>,
+  inner_calls: (List<Name>, List<Name>),
+  callers: (FewFrames, FewFrames),
+  min_similarity: Percent?,
+) {
+  run = [
+    (inner_calls.0, numbered("one", callers.0)),
+    (inner_calls.1, numbered("other", callers.1)),
+  ].map(((inner, outer)) => {
+    stack = (inner + shared_calls).map(name => "{name.name}") + outer
+    Report { kind: "Error", message: "", stack }
+  })
+
+  options = Options { min_similarity: min_similarity else Options {}.min_similarity }
+  if group_count(History.new(), [run.map(without_recursion)], options) == 1 {
+    expect group_count(History.new(), [run], options) == 1
+  }
 }
 
 // Returns the groups of the last run's stacks.
