@@ -29,8 +29,9 @@ internal type Profile {
   claim @total == @frames.entry_list().sum(entry => entry.value.weight)
   claim is_permutation(@heaviest + @lighter, @frames.entry_list())
 
-// Discounted frames fade among themselves, and don't make the frames under them count for less.
-internal fn Profile.new(stack: [Text], framework: Set<Text>) -> Profile {
+// Discounted frames fade among themselves, and don't make the frames under them count for less. A
+// folded profile only has the outermost call of each function, so it has no cycles to discount.
+internal fn Profile.new(stack: [Text], framework: Set<Text>, is_folded: Bool = false) -> Profile {
   claim terminates
   claim every frame, _ in result.frames { stack.has(frame) }
 
@@ -45,7 +46,7 @@ internal fn Profile.new(stack: [Text], framework: Set<Text>) -> Profile {
     invariant 2 * total + 5 * (next_own + next_in_cycle + next_any)
       <= 15 * full_weight + 5 * frames.size
 
-    if frames.has(frame) { continue }
+    if frames.has(frame) or (is_folded and at < outermost[frame]) { continue }
 
     is_framework = framework.has(frame)
     is_in_cycle = at < cycle_end

@@ -7,22 +7,28 @@ import ./reports { Report, Signature, frame_counts }
 internal data Example { report: Report, group: Int }
 
 // A failure that's ready to compare.
-type Profiled { report: read Report, profile: Profile }
+type Profiled { report: read Report, profile: Profile, folded: Profile }
 
 fn Profiled.new(report: Report, framework: Set<Text>) -> Profiled {
   claim result.report == report and result.is_profiled_with(framework)
 
-  Profiled { report, profile: Profile(report.stack, framework) }
+  Profiled {
+    report,
+    profile: Profile(report.stack, framework),
+    folded: Profile(report.stack, framework, is_folded: true),
+  }
 }
 
-// Returns the distance to a failure of the same kind, if it's no more than the limit.
-fn Profiled.distance_within(self, other: Profiled, limit: F64, framework: Set<Text>) -> F64? {
+// Returns the distance to a failure of the same kind, if it's near enough.
+fn Profiled.distance_if_near(self, other: Profiled, limit: F64, framework: Set<Text>) -> F64? {
   proved require @is_profiled_with(framework) and other.is_profiled_with(framework)
   claim (result is not none) == is_near(@report, other.report, framework, limit)
   claim if result is some(found) { identical(found, distance(@report, other.report, framework)) }
 
   if @report.kind != other.report.kind { return none }
-  @profile.distance_within(other.profile, limit)
+  if @profile.distance_within(other.profile, limit) is some(found) { return found }
+  if @folded.distance_within(other.folded, limit) is none { return none }
+  @profile.distance(other.profile)
 }
 
 fn Profiled.is_near_any(self, others: [Profiled], limit: F64, framework: Set<Text>) -> Bool {
@@ -31,7 +37,7 @@ fn Profiled.is_near_any(self, others: [Profiled], limit: F64, framework: Set<Tex
   claim result == any other in others { is_near(@report, other.report, framework, limit) }
 
   for other in others {
-    if @distance_within(other, limit, framework) is not none { return true }
+    if @distance_if_near(other, limit, framework) is not none { return true }
   }
 
   false
@@ -150,24 +156,27 @@ fn nearest_group(
   proved require is_near_example(report, examples, framework, max_distance)
   claim is_nearest_group(result, report, examples, framework, max_distance)
 
-  var nearest: Size? = none, limit = max_distance
+  var nearest: Size? = none, least = 0.0
   for at, example in examples {
     invariant match nearest {
-      none => identical(limit, max_distance) and every other in examples[..at] {
+      none => every other in examples[..at] {
         not is_near(report, other.report, framework, max_distance)
       }
       some(best) => best < at
         and is_near(report, examples[best].report, framework, max_distance)
-        and identical(limit, distance(report, examples[best].report, framework))
-        and every other in examples[..at] { not beats(other, examples[best], report, framework) }
+        and identical(least, distance(report, examples[best].report, framework))
+        and every other in examples[..at] {
+          not beats(other, examples[best], report, framework, max_distance)
+        }
     }
 
-    found = candidate.distance_within(known[at], limit, framework) else continue
-    if nearest is some(best) and found == limit and examples[best].group <= example.group {
+    found = candidate.distance_if_near(known[at], max_distance, framework) else continue
+    if nearest is some(best)
+        and (least < found or (least == found and examples[best].group <= example.group)) {
       continue
     }
 
-    (nearest, limit) = (at, found)
+    (nearest, least) = (at, found)
   }
 
   examples[nearest else never].group
@@ -183,6 +192,8 @@ spec fn Profiled.is_profiled_with(self, framework: Set<Text>) -> Bool {
   opaque
   Profile(@report.stack, framework) returns _
     and identical(@profile, Profile(@report.stack, framework))
+    and Profile(@report.stack, framework, is_folded: true) returns _
+    and identical(@folded, Profile(@report.stack, framework, is_folded: true))
 }
 
 spec fn are_profiles(known: [Profiled], examples: [Example], framework: Set<Text>) -> Bool {
@@ -191,8 +202,12 @@ spec fn are_profiles(known: [Profiled], examples: [Example], framework: Set<Text
   }
 }
 
+// Discounting a cycle keeps a stack near to one that never entered it. But two stacks may have
+// nothing else in common, so they're also near if they would be without their recursion.
 internal spec fn is_near(report: Report, other: Report, framework: Set<Text>, limit: F64) -> Bool {
-  report.kind == other.kind and distance(report, other, framework) <= limit
+  report.kind == other.kind
+    and (distance(report, other, framework) <= limit
+      or folded_distance(report, other, framework) <= limit)
 }
 
 internal spec fn is_near_example(
@@ -215,20 +230,21 @@ internal spec fn is_nearest_group(
   any example in examples {
     example.group == group
       and is_near(report, example.report, framework, limit)
-      and every other in examples { not beats(other, example, report, framework) }
+      and every other in examples { not beats(other, example, report, framework, limit) }
   }
 }
 
-// An example of the report's kind beats another if it's nearer, or as near and in an older group.
+// An example that's near enough beats another if it's nearer, or as near and in an older group.
 internal spec fn beats(
   rival: Example,
   example: Example,
   report: Report,
   framework: Set<Text>,
+  limit: F64,
 ) -> Bool {
   (to_rival, to_example) =
     (distance(report, rival.report, framework), distance(report, example.report, framework))
-  rival.report.kind == report.kind
+  is_near(report, rival.report, framework, limit)
     and (to_rival < to_example or (to_rival == to_example and rival.group < example.group))
 }
 
@@ -281,6 +297,12 @@ internal spec fn prefers(
 internal spec fn distance(report: Report, other: Report, framework: Set<Text>) -> F64 {
   opaque
   Profile(report.stack, framework).distance(Profile(other.stack, framework))
+}
+
+internal spec fn folded_distance(report: Report, other: Report, framework: Set<Text>) -> F64 {
+  opaque
+  Profile(report.stack, framework, is_folded: true)
+    .distance(Profile(other.stack, framework, is_folded: true))
 }
 
 // Returns the reports' positions, starting with the one that has most in common with the others.

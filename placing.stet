@@ -212,7 +212,7 @@ spec fn History.is_in_nearest_group(
       and @group_of(report) == example.group
       and matching.is_near(report, example.report, framework, limit)
       and every other: Example {
-        not (@has_example(other) and matching.beats(other, example, report, framework))
+        not (@has_example(other) and matching.beats(other, example, report, framework, limit))
       }
   }
 }

@@ -84,7 +84,9 @@ fn Rules.distance(self, first: Report, second: Report) -> F64 {
 }
 
 fn Rules.are_near(self, first: Report, second: Report) -> Bool {
-  first.kind == second.kind and @distance(first, second) <= F64(100 - @min_similarity) / 100.0
+  folded_distance = @distance(without_recursion(first), without_recursion(second))
+  least = min(@distance(first, second), folded_distance)
+  first.kind == second.kind and least <= F64(100 - @min_similarity) / 100.0
 }
 
 fn shallowest_first(reports: [Report]) -> List<Report> {

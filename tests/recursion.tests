@@ -152,7 +152,8 @@ const never_entered = "leaf walk main"
 const went_round = "leaf walk a b c walk main"
 
 test "stacks that fail in different functions may be parted if just one is cut off" {
-  expect ids_after([["a b c a b c a"], ["b c a b c a", "b c a b c a w x y z"]]) == [1, 2]
+  expect ids_after([["a b c d a b c d"], ["c d a b c d a b", "c d a b c d a b w x y z"]]) == [1, 2]
+  expect ids_after([["a b c a b c a"], ["b c a b c a", "b c a b c a w x y z"]]) == [1, 1]
   expect ids_after([["a b c a b c a"], ["b c a b c a", "a b c a w x y z"]]) == [1, 1]
 }
 
