@@ -103,8 +103,11 @@ fn helpers_over_groups(
   // A group only counts if the frame is on top of another of its kind.
   var helper_counts = Map<Text, Int>()
   for _, tops in tops_by_kind {
-    for frame, count in frame_counts(tops) {
-      if count > 1 { helper_counts.get_or_insert(frame, 0) += count }
+    in_kind = frame_counts(tops)
+    for top in tops {
+      for frame in Set.of(top.stack) {
+        if in_kind.get(frame) != 1 { helper_counts.increment(frame) }
+      }
     }
   }
 
