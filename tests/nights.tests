@@ -10,9 +10,10 @@ type Bug {
   name: Text,
   count: Int,
   kind: Text = "Error",
-  helper_depth: Int = 0,  // How many frames of an assertion helper are on top.
-  entry: Text? = none,    // The function that the helper was entered by.
-  leaf_count: Int = 0,    // If it fails in any of several functions that it calls, how many.
+  helper_depth: Int = 0,        // How many frames of an assertion helper are on top.
+  entry: Text? = none,          // The function that the helper was entered by.
+  outer_helper_depth: Int = 0,  // How many more of the helper's frames are under that.
+  leaf_count: Int = 0,          // If it fails in any of several functions that it calls, how many.
   callers: Callers = :one_test,
 }
 
@@ -22,6 +23,7 @@ fn numbered(prefix: Str, count: Int) -> List<Text> { List.filled_by(count, n => 
 fn Bug.report(self, serial: Int, edit rng: random.Rng) -> Report {
   var stack = numbered("assert.", @helper_depth)
   if @entry is some(entry) { stack.push(entry) }
+  stack += numbered("assert.outer", @outer_helper_depth)
   if @leaf_count > 0 { stack.push("{@name}.leaf{serial % @leaf_count}") }
   if rng.chance(0.05) { stack.push("inlined{rng.below(20)}") }
   stack += numbered("{@name}.", 3)
@@ -95,6 +97,16 @@ test "a helper is found that the bugs enter by different functions" {
   var bugs = bugs_of(List.filled(6, 30), 3, each(Callers.all))
   for at, edit bug in bugs {
     bug.entry = ["assertEquals", "assertTrue", "assertNull"][at % 3]
+  }
+
+  expect_causes_at_first(bugs)
+}
+
+test "a helper is found whose own frames vary in the middle" {
+  var bugs = bugs_of(List.filled(6, 30), 1, each(Callers.all))
+  for at, edit bug in bugs {
+    bug.entry = ["compare_text", "compare_list", "compare_map"][at % 3]
+    bug.outer_helper_depth = 2
   }
 
   expect_causes_at_first(bugs)
