@@ -294,8 +294,16 @@ test "a recursive function isn't taken for a helper above its own cycle" {
 // The shape of a night. Its bugs have at least ten failures each, since a few stacks can't show
 // what's a helper, and their callers aren't private, since README.md says that those look like
 // bugs.
-type Plan { helper_depth: HelperDepth, has_shared_callers: Bool, bugs: BugPlans, seed: u8 }
+type Plan {
+  helper_depth: HelperDepth,
+  outer_helper_depth: OuterDepth,
+  has_shared_callers: Bool,
+  bugs: BugPlans,
+  seed: u8,
+}
+
 type HelperDepth = Int where 0 <= it <= 8
+type OuterDepth = Int where 0 <= it <= 2
 type BugPlans = List<BugPlan> where 1 <= it.size <= 6
 type BugPlan { count: FailureCount, is_flood: Bool, entry: Entry?, leaf_count: LeafCount }
 type KindCount = Int where 1 <= it <= 4
@@ -309,6 +317,7 @@ fn Plan.to_bugs(self) -> List<Bug> {
     count: if n == 0 and @bugs[n].is_flood { 200 } else { @bugs[n].count },
     helper_depth: @helper_depth,
     entry: @bugs[n].entry.map(entry => "{entry.name}"),
+    outer_helper_depth: @outer_helper_depth,
     leaf_count: @bugs[n].leaf_count,
     callers: if @has_shared_callers { :shared_code } else { :one_test },
   })
