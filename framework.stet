@@ -139,6 +139,10 @@ fn is_common(count: Int, stack_count: Int) -> Bool {
   count >= fewest_stacks_for_common and is_most_of(count, stack_count)
 }
 
+fn is_rare(frame: Str, counts: Map<Str, Int>) -> Bool {
+  (counts.get(frame) else 0) < fewest_stacks_for_common
+}
+
 fn is_most_of(part: Int, whole: Int) -> Bool { part > whole / 2 }
 
 fn is_mostly_in(part_counts: Map<Str, Int>, frame: Str, counts: Map<Str, Int>) -> Bool {
@@ -156,17 +160,21 @@ fn without_leaves(stack: [Text], common: Set<Str>) -> [Text] {
   if stack[start..].all(frame => common.has(frame)) { stack } else { stack[start..] }
 }
 
-// A common bug may call a helper from any of several functions, which come between the two. Returns
-// the common frames under such a function. A test's name isn't one, since it's in few stacks.
-fn common_under_leaf(below: [Text], common: Set<Str>, counts: Map<Str, Int>) -> [Text] {
-  leaf = below.first() else return []
-  frames = common_top(below[1..], common)
-  is_runner = frames.size == below.size - 1
-  if is_runner or (counts.get(leaf) else 0) < fewest_stacks_for_common { [] } else { frames }
+// Returns the common frames at the top of a stack, going on past one varying frame among them. A
+// common bug may call a helper from any of several functions, and a helper may do so itself. A
+// test's name isn't such a function, since it's in few stacks, and nothing varies under its runner.
+fn top_past_leaf(stack: [Text], common: Set<Str>, counts: Map<Str, Int>) -> [Text] {
+  claim result.is_prefix_of(stack)
+
+  top = common_top(stack, common)
+  leaf = stack.get(top.size) else return top
+  under = common_top(stack[top.size + 1..], common)
+  end = top.size + 1 + under.size
+  if under.is_empty() or end == stack.size or is_rare(leaf, counts) { top } else { stack[..end] }
 }
 
 // Counts, for each common frame, the stacks in which it seems to be the bug's own: it's at the top,
-// and separate causes don't branch off below it, or only a leaf parts it from the top.
+// and separate causes don't branch off below it.
 fn own_top_frames(
   stacks: [List<Text>],
   common: Set<Str>,
@@ -175,13 +183,11 @@ fn own_top_frames(
 ) -> Map<Str, Int> {
   var own = Map<Str, Int>()
   for stack in stacks {
-    top = common_top(stack, common)
+    top = top_past_leaf(stack, common, counts)
     for at, frame in reverse top {
       if forks.get(frame) is some(fork) and fork.ends_own_frames(top.size - at - 1) { break }
       own.increment(frame)
     }
-
-    for frame in common_under_leaf(stack[top.size..], common, counts) { own.increment(frame) }
   }
 
   own
@@ -203,8 +209,8 @@ fn forks_into_causes(
   for stack in stacks {
     top = common_top(stack, common)
     for frame in top { top_counts.increment(frame) }
-    if common_under_leaf(stack[top.size..], common, counts) is [first, ..] {
-      under_leaf_counts.increment(first)
+    if top_past_leaf(stack, common, counts).get(top.size + 1) is some(frame) {
+      under_leaf_counts.increment(frame)
     }
   }
 
@@ -212,7 +218,7 @@ fn forks_into_causes(
   for done, stack in stacks {
     invariant every frame, _ in forks { counts.has(frame) }
 
-    top = common_top(stack, common)
+    top = top_past_leaf(stack, common, counts)
     last = top.last() else continue
     below = stack[top.size..]
 
@@ -278,9 +284,8 @@ fn Fork.causes(self, counts: Map<Str, Int>) -> Set<Step> {
   var reached = Map<Step, Int>()
   for branch in @branches {
     for at, step in branch.steps.first_items(most_entries + 1) {
-      is_rare = (counts.get(step.0) else 0) < fewest_stacks_for_common
-      if at == 0 or not is_rare { reached.increment(step) }
-      if is_rare { break }
+      if at == 0 or not is_rare(step.0, counts) { reached.increment(step) }
+      if is_rare(step.0, counts) { break }
     }
   }
 
