@@ -10,7 +10,7 @@ import ./reports { Report, frame_counts }
 // Two stacks that share a frame are more likely to share a bug than a framework.
 const fewest_stacks_for_common = 3
 
-// More paths than this under a frame are taken for the callers of one bug, provided that enough
+// More causes than this under a frame are taken for the callers of one bug, provided that enough
 // other stacks show that the frame isn't everywhere.
 const most_likely_causes = 100
 const enough_other_stacks = 10
@@ -193,7 +193,7 @@ fn own_top_frames(
   own
 }
 
-// Returns the common frames right under which separate causes begin. `stacks` has each report's
+// Returns the common frames under which separate causes begin. `stacks` has each report's
 // frames, once each.
 fn forks_into_causes(
   reports: [Report],
@@ -222,8 +222,7 @@ fn forks_into_causes(
     last = top.last() else continue
     below = stack[top.size..]
 
-    // One odd frame in the middle of the usual top isn't a branch, and nor are a common bug's
-    // leaves.
+    // An odd frame in the middle of the usual top isn't a branch, even if it's beside a leaf.
     if below.get(1) is some(second) and is_mostly_in(top_counts, second, counts) { continue }
     nearest = below.first_items(most_leaves + 1)
     if nearest.any(frame => is_mostly_in(under_leaf_counts, frame, counts)) { continue }

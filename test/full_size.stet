@@ -53,7 +53,8 @@ fn main() {
   check("the next night", edit history, skewed_night(10, edit rng), 6, :continuing)
   check("deep recursion", edit history, skewed_night(500, edit rng), 6, :continuing)
 
-  // This is the slowest kind of run, since each failure is compared with every group.
+  // With the default options this is the slowest run, since each failure is compared with every
+  // group.
   history = History.new()
   unrelated = List.filled_by(run_size, bug => failure(bug, 10, edit rng))
   check("a bug for each failure", edit history, unrelated, run_size, :new)
