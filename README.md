@@ -61,23 +61,36 @@ that changes from build to build. Messages are only shown.
 
 ## How it groups
 1. Recursion is folded out of each stack. A stack that has been seen before goes where it went then.
-2. Frames that are in most of the stacks are discounted, unless they look like one bug's own.
+2. Frames that are in most of the stacks are discounted, unless they look like one bug's own. So is a
+   helper that's on top of most of the groups.
 3. A new stack is aligned with each group's example. A frame counts for three fifths of the one
    above it, so by default two innermost frames in common are about enough, and a different innermost
-   frame is about too much.
-4. It joins the nearest group of its kind, or starts one if none is near enough.
+   frame is about too much. The frames of a cycle count for less, but two stacks are also near enough
+   if they would be once they're folded.
+4. It joins the nearest of the groups of its kind that are near enough, or starts one if none is.
 
 **Name your frameworks and your own code if you can.** Stacks alone don't always show which is which:
-- A helper on top of half of the stacks or fewer isn't noticed, and the bugs under it may be joined.
-  The same goes for failures that have only one frame of their own under a helper.
-- A bug that's in most of the stacks, and whose callers each have frames of their own, looks like a
-  helper. It may get a group for each caller.
+- **Different bugs may be joined** under a helper that isn't noticed. That happens if:
+  - the helper is on half of the stacks or fewer
+  - the failures have only one frame of their own under it, as when tests call an assertion directly
+  - the largest bug has two varying frames between its own and the helper's
+  - over 100 bugs are under it, and ten or more stacks aren't.
+- **One bug may get a group for each caller,** if it looks like a helper. That happens if:
+  - it's in most of the stacks, and its callers each have frames of their own, as they often do in a
+    run of ten failures or so
+  - it has most of the groups, and three or more of them differ only in their callers, as after a
+    run with a high `min_similarity`.
+
+A bug with only one frame of its own, such as a function that calls itself for ever, also gets a
+group for each caller. A `min_similarity` of 40 joins those.
 
 A group can be divided later, but groups are never merged. To try some options first, add the run
 to a `copy` of the history.
 
 4,000 failures of six bugs take under half a second. If all 4,000 are unrelated, they take about
-two. A history remembers every distinct stack, in about 1.6 KB for 60 frames, and never shrinks.
+three, and longer once there are thousands of groups. If they're all alike but `min_similarity` parts
+them, they take half a minute. A history remembers every distinct stack, in about 1.6 KB for 60 frames,
+and never shrinks. Dividing a group reads them all, which takes about four seconds after 30 such nights.
 
 ## When recursion parts two stacks
 Folding leaves out each call to a function that's already on the stack. Two failures of one kind
@@ -111,7 +124,7 @@ is checked as it's loaded.
   on its stack, as going round a cycle more often does.
 - Adding runs never changes the number of a failure that has one, or a group's example.
 - A new stack starts a group only if no earlier example of its kind is near enough. Otherwise it joins
-  the group of the nearest example, which is near enough, and a tie goes to the older group. The
+  the group of the nearest example among those that are, and a tie goes to the older group. The
   examples are each group's own, and both failures of each decision.
 - After `keep_apart` succeeds, the decision is recorded, and the two are in different groups whatever
   is added, fixed or kept apart later. It only refuses a failure that it hasn't seen, or two that are
@@ -124,17 +137,20 @@ is checked as it's loaded.
   members, and its shared frames are just those that all of them have.
 - Every history that's saved is accepted again, and is the same history.
 
-The proofs about "near" take the package's own measure of distance, its limit and its choice of
-framework frames as given. They show that the shortcut for ruling out distant stacks changes no
-answer, but not that the measure is a good one.
+The proofs about "near" take the package's own measures of distance, its limit and its choice of
+framework frames as given. So they don't show that a group is one bug, only that the rules above
+were followed, and that the shortcut for ruling out distant stacks changes no answer.
 
 ## What's only tested
 - The distance between two stacks and its limit, which of a run's stacks start the groups, which member
   is the representative, and the order and marks of the shared frames. Generated runs and decisions
   are compared with a plain model, in which every frame is declared as framework or not.
-- Guessing which frames are a framework's: on made-up nights with known causes, up to 4,000 failures.
+- Guessing which frames are a framework's: on made-up nights with known causes, up to 4,000 failures,
+  and on generated nights and pairs of nights, with up to six bugs of ten or more failures each.
   It hasn't been tried on a real project's logs.
 - The five ways above that recursion can part two stacks. Each has an example. That they land
   together otherwise is tried on generated recursions, through one cycle of up to 12 functions.
+- That recursion never parts a pair of stacks that would land together without it.
 - That the order of a run's reports doesn't affect the groups or their numbers.
-- That a history which an earlier version saved can be read, and that a damaged one is refused.
+- That a history which an earlier version saved can be read, and that one that's cut short or
+  contradicts itself is refused. Other damage, such as a changed frame or mark, may go unnoticed.
