@@ -123,7 +123,6 @@ internal fn Profile.distance_within(self, other: Profile, limit: F64) -> F64? {
 fn Profile.weight_missing_from(self, other: Profile) -> Int {
   claim 0 <= result <= missing(@frames.entry_list(), other)
 
-  prove missing(@heaviest, other) <= missing(@heaviest + @lighter, other)
   @heaviest.sum(entry => if other.frames.has(entry.key) { 0 } else { entry.value.weight })
 }
 

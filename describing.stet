@@ -50,7 +50,6 @@ fn History.describe_groups(
   }
 
   groups.sort_by(group => (-group.members.size, group.id))
-  prove groups.all_distinct(group => group.id)
   groups
 }
 

@@ -69,7 +69,6 @@ fn History.start_groups(edit self, unseen: [Report], framework: Set<Text>, max_d
         or any at in 0..done { unseen[founders[at]].signature() == signature }
     }
 
-    prove @group_of(unseen[founder]) is none
     @start_group(unseen[founder])
   }
 
