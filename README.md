@@ -82,7 +82,8 @@ that changes from build to build. Messages are only shown.
     run with a high `min_similarity`.
 
 A bug with only one frame of its own, such as a function that calls itself for ever, also gets a
-group for each caller. A `min_similarity` of 40 joins those.
+group for each caller. A `min_similarity` of 40 joins those, but also different failures that have
+the same callers.
 
 A group can be divided later, but groups are never merged. To try some options first, add the run
 to a `copy` of the history.
@@ -90,7 +91,7 @@ to a `copy` of the history.
 4,000 failures of six bugs take under half a second. If all 4,000 are unrelated, they take about
 three, and longer once there are thousands of groups. If they're all alike but `min_similarity` parts
 them, they take half a minute. A history remembers every distinct stack, in about 1.6 KB for 60 frames,
-and never shrinks. Dividing a group reads them all, which takes about four seconds after 30 such nights.
+and never shrinks. Dividing a group reads them all, and takes about four seconds after 30 full nights.
 
 ## When recursion parts two stacks
 Folding leaves out each call to a function that's already on the stack. Two failures of one kind
