@@ -70,12 +70,12 @@ that changes from build to build. Messages are only shown.
 4. It joins the nearest of the groups of its kind that are near enough, or starts one if none is.
 
 **Name your frameworks and your own code if you can.** Stacks alone don't always show which is which:
-- **Different bugs may be joined** under a helper that isn't noticed. That happens if:
+- **Different bugs may be joined** under a helper that isn't noticed. The known cases are when:
   - the helper is on half of the stacks or fewer
   - the failures have only one frame of their own under it, as when tests call an assertion directly
   - the largest bug has two varying frames between its own and the helper's
   - over 100 bugs are under it, and ten or more stacks aren't.
-- **One bug may get a group for each caller,** if it looks like a helper. That happens if:
+- **One bug may get a group for each caller,** if it looks like a helper. The known cases are when:
   - it's in most of the stacks, and its callers each have frames of their own, as they often do in a
     run of ten failures or so
   - it has most of the groups, and three or more of them differ only in their callers, as after a
