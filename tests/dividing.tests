@@ -1,5 +1,6 @@
 // Checks how a group is divided when its stacks recurse.
-import failure_groups { History, Options, Report }
+import failure_groups { History, Options, Percent, Report }
+import random
 import ../samples { failure }
 
 const deep_load = "leaf walk v w walk load t1"
@@ -61,4 +62,83 @@ test "what's between two calls of a dispatcher decides, if it's named as a frame
   var history = one_group_of(run, options)
   history.keep_apart(run[0], run[1], options)
   expect ids_of(history, run) == [1, 2, 1, 2]
+}
+
+// With few names, generated stacks overlap and recurse.
+type Name = a | b | c | d | e | f
+
+fn report_of(names: [Name]) -> Report {
+  Report { kind: "Error", message: "", stack: names.map(name => "{name.name}") }
+}
+
+// Every frame is declared, since the guess at frameworks depends on which stacks have been seen.
+fn declaring(framework: [Name], min_similarity: Percent) -> Options {
+  Options {
+    min_similarity,
+    framework_prefixes: [""],
+    application_prefixes: Name.all.filter(name => not framework.has(name)).map(n => "{n.name}"),
+  }
+}
+
+// Puts them all in group 1, with the first as its example.
+fn lumped(run: [Report]) -> History {
+  var history = History.new()
+  for report in run { _ = history.add_run([report], Options { min_similarity: 0 }) }
+  history
+}
+
+fn expect_side_of_new_stack(first: Report, second: Report, other: Report, options: Options) {
+  var seen_after = lumped([first, second])
+  seen_after.keep_apart(first, second, options) catch :same_but_for_recursion { return }
+  _ = seen_after.add_run([other], options)
+
+  // A new stack that's near to neither starts a group, where a known one has to take the nearer
+  // side.
+  var id = seen_after.group_of(other)
+  if id == 3 {
+    seen_after = lumped([first, second])
+    seen_after.keep_apart(first, second, options)
+    _ = seen_after.add_run([other], Options { ..options, min_similarity: 0 })
+    id = seen_after.group_of(other)
+  }
+
+  var seen_before = History.from_json(lumped([first, second, other]).to_json())
+  seen_before.keep_apart(first, second, options)
+  expect seen_before.group_of(other) == id
+}
+
+test "a known stack takes the side that it would if it were first seen after the decision" (
+  first: List<Name>,
+  second: List<Name>,
+  other: List<Name>,
+  framework: Name?,
+  min_similarity: Percent,
+) {
+  options = declaring(if framework is some(name) { [name] } else { [] }, min_similarity)
+  expect_side_of_new_stack(report_of(first), report_of(second), report_of(other), options)
+}
+
+type CycleSize = Int where 2 <= it <= 6
+type FailureCount = Int where 10 <= it <= 40
+
+// Each failure goes round the cycle up to three times, and is run by one of a few tests.
+fn recursing_bug(name: Str, cycle_size: Int, count: Int, edit rng: random.Rng) -> List<Report> {
+  turn = List.filled_by(cycle_size - 1, n => "visit{n} ").join("") + "walk "
+  List.filled_by(count, _ => {
+    failure("leaf walk {turn.repeat(rng.below(4))}{name} test{rng.below(20)} run", message: name)
+  })
+}
+
+test "a division parts two bugs that share a recursion, whatever the depths of the two it's given" (
+  cycle_size: CycleSize,
+  counts: (FailureCount, FailureCount),
+  seed: u8,
+) {
+  var rng = random.new(seed)
+  loads = recursing_bug("load", cycle_size, counts.0, edit rng)
+  saves = recursing_bug("save", cycle_size, counts.1, edit rng)
+  options = Options { application_prefixes: ["leaf", "walk"] }
+  var history = one_group_of(loads + saves, options)
+  history.keep_apart(loads[0], saves[0], options)
+  expect Set.of(ids_of(history, loads)).size == 1 and Set.of(ids_of(history, saves)).size == 1
 }

@@ -106,7 +106,8 @@ fn Rules.most_typical_first(self, reports: [Report]) -> List<Report> {
 type Model {
   group_examples: List<Report> = [],
   decided: List<Report> = [],
-  homes: Map<Report, Int> = Map(),  // Its keys have no recursion.
+  homes: Map<Report, Int> = Map(),            // Its keys have no recursion.
+  first_shapes: Map<Report, Report> = Map(),  // Nor do these keys.
   seen: List<Report> = [],
 }
 
@@ -127,6 +128,7 @@ fn Model.add(edit self, run: [Report], rules: Rules) {
     plain = without_recursion(report)
     if @homes.has(plain) or unseen.any(other => without_recursion(other) == plain) { continue }
     unseen.push(report)
+    @first_shapes[plain] = report
   }
 
   for report in rules.most_typical_first(unseen) {
@@ -144,11 +146,15 @@ fn Model.add(edit self, run: [Report], rules: Rules) {
   @seen.extend(run)
 }
 
-// A history only remembers a stack without its recursion, so that's how it takes sides.
-fn Rules.prefers(self, member: Report, chosen: Report, other: Report) -> Bool {
-  (plain, near, far) =
-    (without_recursion(member), without_recursion(chosen), without_recursion(other))
-  plain == near or (plain != far and @distance(plain, near) < @distance(plain, far))
+// A known stack takes sides as a new one would, in the shape that it was first seen in.
+fn Model.prefers(self, member: Report, chosen: Report, other: Report, rules: Rules) -> Bool {
+  plain = without_recursion(member)
+  if plain == without_recursion(chosen) { return true }
+  if plain == without_recursion(other) { return false }
+
+  shape = @first_shapes[plain]
+  (not rules.are_near(shape, chosen), rules.distance(shape, chosen))
+    < (not rules.are_near(shape, other), rules.distance(shape, other))
 }
 
 fn Model.keep_apart(edit self, first: Report, second: Report, rules: Rules) {
@@ -156,11 +162,11 @@ fn Model.keep_apart(edit self, first: Report, second: Report, rules: Rules) {
   id = @group_of(first)
   if @group_of(second) != id { return }
 
-  is_first_leaving = rules.prefers(@group_examples[id - 1], second, first)
+  is_first_leaving = @prefers(@group_examples[id - 1], second, first, rules)
   (leaving, staying) = if is_first_leaving { (first, second) } else { (second, first) }
   @start_group(leaving)
   for member, home in copy @homes {
-    if home == id and rules.prefers(member, leaving, staying) {
+    if home == id and @prefers(member, leaving, staying, rules) {
       @homes[member] = @group_examples.size
     }
   }
