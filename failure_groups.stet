@@ -11,7 +11,7 @@ import json { Json }
 import ./framework { find_framework }
 import ./matching { Example }
 import ./options
-import ./reports { Signature, distinct_reports }
+import ./reports { Outline, Signature, distinct_reports }
 import ./summary
 
 pub type Report = reports.Report
@@ -64,6 +64,8 @@ pub type History {
   // Each pair of failures that a person chose to keep apart.
   pub readonly kept_apart: List<(Report, Report)>,
   homes: Map<Signature, GroupId>,
+  // How each stack recursed when it was first seen. A history from an older version has none.
+  outlines: Map<Signature, Outline> = Map(),
 }
   claim every at, group in @groups { group.id == at + 1 }, "must number its groups from 1"
   claim every signature, id in @homes {
@@ -74,11 +76,13 @@ pub type History {
     "must have each group's example in that group"
   claim every pair in @kept_apart { have_two_homes(@homes, pair.0, pair.1) },
     "must have the failures that were kept apart in two groups"
+  claim every signature, outline in @outlines { @homes.has(signature) and signature.fits(outline) },
+    "must have each outline fit a known stack"
 
 pub fn History.new() -> History {
   claim result.groups.is_empty() and result.homes.is_empty()
 
-  History { groups: [], kept_apart: [], homes: Map() }
+  History { groups: [], kept_apart: [], homes: Map(), outlines: Map() }
 }
 
 // Returns the group of a failure that has been seen before, at any depth of recursion.
@@ -138,6 +142,7 @@ pub fn History.add_run(edit self, run: [Report], options: Options = Options {}) 
   distinct = distinct_reports(run)
   framework = @framework_among(distinct.values(), options)
   @place(distinct, framework, options.max_distance())
+  @remember_outlines(distinct)
 
   ids = run.map(report => @group_of(report) else never)
   groups = @describe_groups(ids, known_count, run, framework)
@@ -147,6 +152,17 @@ pub fn History.add_run(edit self, run: [Report], options: Options = Options {}) 
   }
 
   groups
+}
+
+// This also fills in those that an older history lacks, as its stacks fail again.
+fn History.remember_outlines(edit self, distinct: Map<Signature, Report>) {
+  proved require every signature, report in distinct {
+    report.signature() == signature and @homes.has(signature)
+  }
+
+  for signature, report in distinct {
+    if not @outlines.has(signature) { @outlines[signature] = report.outline() }
+  }
 }
 
 fn History.clear_fixes(edit self, ids: [GroupId]) {

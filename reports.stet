@@ -19,6 +19,31 @@ internal fn Signature.plain_report(self) -> Report {
   Report { kind: @kind, message: "", stack: @calls.reversed() }
 }
 
+// A stack with just the innermost and outermost call of each function, as positions in its
+// signature's `calls`. Those show which frames are in a cycle, and don't grow with its depth.
+internal type Outline = List<Size>
+
+internal fn Report.outline(self) -> Outline {
+  claim @signature().fits(result)
+
+  calls = @signature().calls
+  var positions = Map<Str, Size>(), outermost = Map<Str, Size>()
+  for position, frame in calls { positions[frame] = position }
+  for at, frame in @stack { outermost[frame] = at }
+
+  var outline = Outline(), met = Set<Str>()
+  for at, frame in @stack {
+    proof no_frame_is_lost(@stack, frame)
+    if met.add(frame) or at == outermost[frame] { outline.push(positions[frame]) }
+  }
+
+  outline
+}
+
+internal fn Signature.fits(self, outline: Outline) -> Bool {
+  outline.all(position => position < @calls.size)
+}
+
 // Returns one report for each signature. Which one doesn't depend on the order of the run.
 internal fn distinct_reports(run: [Report]) -> Map<Signature, Report> {
   claim every signature, report in result { report.signature() == signature and run.has(report) }

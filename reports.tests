@@ -21,3 +21,13 @@ test "the order of calls matters, and so do the frames between two calls of a wr
   expect signature_of("a b main") != signature_of("b a main")
   expect signature_of("leaf wrap save wrap main") != signature_of("leaf wrap load wrap main")
 }
+
+fn outline_of(stack: Str) -> Text {
+  failure(stack).outline().map(position => signature_of(stack).calls[position]).join(" ")
+}
+
+test "an outline has the innermost and outermost call of each function" {
+  expect outline_of("") == "" and outline_of("leaf walk main") == "leaf walk main"
+  expect outline_of("leaf walk walk walk main") == "leaf walk walk main"
+  expect outline_of("leaf walk v w walk v w walk v w walk main") == "leaf walk v w v w walk main"
+}
