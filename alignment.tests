@@ -1,3 +1,4 @@
+import ./reports { Report }
 import ./samples { frames }
 
 fn percent_apart(first: Str, second: Str, framework: Str = "") -> Int {
@@ -84,4 +85,15 @@ test "the shortcuts give the plain answers" (first: [Name], second: [Name], disc
   for limit in [0.0, 0.1, 0.3, 0.6, 1.0, distance] {
     expect a.distance_within(b, limit) == if distance <= limit { some(distance) } else { none }
   }
+}
+
+test "a stack that's rebuilt from its outline weighs the same" (names: [Name], discounted: [Name]) {
+  report = Report { kind: "Error", message: "", stack: stack_of(names) }
+  (signature, outline) = (report.signature(), report.outline())
+  rebuilt = signature.remembered_report(Map.of_pairs([(signature, outline)]))
+  expect rebuilt.signature() == signature and outline.size <= 2 * signature.calls.size
+
+  (framework, is_folded) = (Set.of(stack_of(discounted.first_items(2))), each(false, true))
+  expect Profile(rebuilt.stack, framework, is_folded).frames.entry_list()
+    == Profile(report.stack, framework, is_folded).frames.entry_list()
 }

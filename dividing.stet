@@ -3,22 +3,30 @@
 part of failure_groups
 
 // Divides a group between two of its failures.
-fn History.split(edit self, id: GroupId, first: Report, second: Report, framework: Set<Text>) {
+fn History.split(
+  edit self,
+  id: GroupId,
+  first: Report,
+  second: Report,
+  framework: Set<Text>,
+  limit: F64,
+) {
   proved require @group_of(first) == id and @group_of(second) == id
   proved require first.signature() != second.signature()
   claim @are_apart(first, second) and @only_divides(old self, id)
   claim (old @groups).is_prefix_of(@groups) and @kept_apart == old @kept_apart
-  claim @divides(old self, first, second, framework) or @divides(old self, second, first, framework)
+  claim @divides(old self, first, second, framework, limit)
+    or @divides(old self, second, first, framework, limit)
 
   example = @groups[id - 1].example.signature()
   is_second_staying =
-    matching.nearer_to([example], second.signature(), first.signature(), framework).has(example)
+    matching.nearer_to([example], @outlines, second, first, framework, limit).has(example)
   (staying, leaving) = if is_second_staying { (second, first) } else { (first, second) }
 
   // The example doesn't leave, so the group that keeps the number still holds it.
-  prove not matching.prefers(example, leaving.signature(), staying.signature(), framework)
+  prove not matching.prefers(example, @outlines, leaving, staying, framework, limit)
 
-  @move_out(id, leaving, staying, framework)
+  @move_out(id, leaving, staying, framework, limit)
 }
 
 fn History.move_out(
@@ -27,21 +35,24 @@ fn History.move_out(
   leaving: Report,
   staying: Report,
   framework: Set<Text>,
+  limit: F64,
 ) {
   proved require @group_of(leaving) == id and @group_of(staying) == id
   proved require leaving.signature() != staying.signature()
   proved require not matching.prefers(
     @groups[id - 1].example.signature(),
-    leaving.signature(),
-    staying.signature(),
+    @outlines,
+    leaving,
+    staying,
     framework,
+    limit,
   )
   claim @are_apart(leaving, staying) and @only_divides(old self, id)
   claim (old @groups).is_prefix_of(@groups) and @kept_apart == old @kept_apart
-  claim @divides(old self, leaving, staying, framework)
+  claim @divides(old self, leaving, staying, framework, limit)
 
   members = @homes.filter((_, home) => home == id).keys()
-  followers = matching.nearer_to(members, leaving.signature(), staying.signature(), framework)
+  followers = matching.nearer_to(members, @outlines, leaving, staying, framework, limit)
   prove every signature: Signature { members.has(signature) == (@homes.get(signature) == id) }
   prove followers.has(leaving.signature()) and not followers.has(staying.signature())
   prove every group in @groups { not followers.has(group.example.signature()) }
@@ -68,6 +79,7 @@ spec fn History.divides(
   leaving: Report,
   staying: Report,
   framework: Set<Text>,
+  limit: F64,
 ) -> Bool {
   earlier.group_of(staying) is some(id)
     and @groups.size == earlier.groups.size + 1
@@ -76,7 +88,7 @@ spec fn History.divides(
     and every signature: Signature {
       home = earlier.homes.get(signature)
       is_leaving = home == id
-        and matching.prefers(signature, leaving.signature(), staying.signature(), framework)
+        and matching.prefers(signature, earlier.outlines, leaving, staying, framework, limit)
       if is_leaving { @homes.get(signature) == @groups.size } else { @homes.get(signature) == home }
     }
 }

@@ -212,7 +212,8 @@ pub fn History.keep_apart(edit self, first: Report, second: Report, options: Opt
 
   claim if succeeds and not (old self).are_apart(first, second) {
     framework = (old self).framework_of_all_stacks(options)
-    @divides(old self, first, second, framework) or @divides(old self, second, first, framework)
+    @divides(old self, first, second, framework, options.max_distance())
+      or @divides(old self, second, first, framework, options.max_distance())
   }
 
   first_id = @group_of(first) else fail :never_seen
@@ -220,7 +221,7 @@ pub fn History.keep_apart(edit self, first: Report, second: Report, options: Opt
   if first.signature() == second.signature() { fail :same_but_for_recursion }
 
   if first_id == second_id {
-    @split(first_id, first, second, @framework_of_all_stacks(options))
+    @split(first_id, first, second, @framework_of_all_stacks(options), options.max_distance())
   }
 
   @kept_apart.push_unique((first, second))
@@ -234,7 +235,7 @@ fn History.framework_among(self, reports: [Report], options: Options) -> Set<Tex
 }
 
 fn History.framework_of_all_stacks(self, options: Options) -> Set<Text> {
-  @framework_among(@homes.map((signature, _) => signature.plain_report()), options)
+  @framework_among(@homes.map((signature, _) => signature.remembered_report(@outlines)), options)
 }
 
 fn History.are_apart(self, first: Report, second: Report) -> Bool {

@@ -1,7 +1,7 @@
 // Decides which failures belong together. A stack is compared with each group's examples and not
 // with all of its members, so that a chain of small differences can't join two bugs.
 import ./alignment { Profile }
-import ./reports { Report, Signature, frame_counts }
+import ./reports { Outline, Report, Signature, all_fit, frame_counts }
 
 // A failure that new stacks are compared with, and the number of its group.
 internal data Example { report: Report, group: Int }
@@ -248,50 +248,100 @@ internal spec fn beats(
     and (to_rival < to_example or (to_rival == to_example and rival.group < example.group))
 }
 
-// Returns the candidates that are nearer to `target` than to `rival`. A tie goes to the rival.
+// Returns the known stacks that are more like `target` than `rival`. A tie goes to the rival.
 internal fn nearer_to(
   candidates: [Signature],
-  target: Signature,
-  rival: Signature,
+  outlines: Map<Signature, Outline>,
+  target: Report,
+  rival: Report,
   framework: Set<Text>,
+  limit: F64,
 ) -> List<Signature> {
+  proved require all_fit(outlines)
   claim every candidate: Signature {
     result.has(candidate)
-      == (candidates.has(candidate) and prefers(candidate, target, rival, framework))
+      == (candidates.has(candidate)
+        and prefers(candidate, outlines, target, rival, framework, limit))
   }
 
-  (target_report, rival_report) = (target.plain_report(), rival.plain_report())
-  (target_profile, rival_profile) =
-    (Profile(target_report.stack, framework), Profile(rival_report.stack, framework))
+  (target_signature, rival_signature) = (target.signature(), rival.signature())
+  (plain_target, plain_rival) = (target_signature.plain_report(), rival_signature.plain_report())
+  whole = (Profiled(target, framework), Profiled(rival, framework))
+  plain = (Profiled(plain_target, framework), Profiled(plain_rival, framework))
   var chosen = List<Signature>()
   for at, candidate in candidates {
     invariant every other: Signature {
       chosen.has(other)
-        == (candidates[..at].has(other) and prefers(other, target, rival, framework))
+        == (candidates[..at].has(other)
+          and prefers(other, outlines, target, rival, framework, limit))
     }
 
-    report = candidate.plain_report()
-    profile = Profile(report.stack, framework)
-    is_nearer = profile.distance(target_profile) < profile.distance(rival_profile)
-    is_chosen = candidate == target or (candidate != rival and is_nearer)
+    report = candidate.remembered_report(outlines)
+    sides = if outlines.has(candidate) { whole } else { plain }
+    is_nearer = Profiled(report, framework).is_more_like(sides.0, sides.1, limit, framework)
+    is_chosen = candidate == target_signature or (candidate != rival_signature and is_nearer)
     if is_chosen { chosen.push(candidate) }
   }
 
   chosen
 }
 
-internal spec fn prefers(
-  candidate: Signature,
-  target: Signature,
-  rival: Signature,
+fn Profiled.is_more_like(
+  self,
+  target: Profiled,
+  rival: Profiled,
+  limit: F64,
   framework: Set<Text>,
 ) -> Bool {
+  proved require @is_profiled_with(framework)
+  proved require target.is_profiled_with(framework) and rival.is_profiled_with(framework)
+  claim result == would_choose(@report, target.report, rival.report, framework, limit)
+
+  match (@distance_if_near(target, limit, framework), @distance_if_near(rival, limit, framework)) {
+    (some(to_target), some(to_rival)) => to_target < to_rival
+    (some(_), none) => true
+    (none, some(_)) => false
+    (none, none) => @profile.distance(target.profile) < @profile.distance(rival.profile)
+  }
+}
+
+// A stack with no outline is only known folded, so the two failures are folded for it too.
+internal spec fn prefers(
+  candidate: Signature,
+  outlines: Map<Signature, Outline>,
+  target: Report,
+  rival: Report,
+  framework: Set<Text>,
+  limit: F64,
+) -> Bool {
   opaque
-  report = candidate.plain_report()
-  candidate == target
-    or (candidate != rival
-      and distance(report, target.plain_report(), framework)
-        < distance(report, rival.plain_report(), framework))
+
+  require all_fit(outlines)
+
+  report = candidate.remembered_report(outlines)
+  (one, other) = if outlines.has(candidate) {
+    (target, rival)
+  } else {
+    (target.signature().plain_report(), rival.signature().plain_report())
+  }
+
+  candidate == target.signature()
+    or (candidate != rival.signature() and would_choose(report, one, other, framework, limit))
+}
+
+// As for a new stack, a failure that's near enough beats one that isn't. Otherwise the nearer wins.
+spec fn would_choose(
+  report: Report,
+  target: Report,
+  rival: Report,
+  framework: Set<Text>,
+  limit: F64,
+) -> Bool {
+  if is_near(report, target, framework, limit) == is_near(report, rival, framework, limit) {
+    distance(report, target, framework) < distance(report, rival, framework)
+  } else {
+    is_near(report, target, framework, limit)
+  }
 }
 
 internal spec fn distance(report: Report, other: Report, framework: Set<Text>) -> F64 {

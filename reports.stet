@@ -40,8 +40,21 @@ internal fn Report.outline(self) -> Outline {
   outline
 }
 
+// Returns a report that's compared just as the one that was outlined would be. If there's no
+// outline, the folded stack is all that's known.
+internal fn Signature.remembered_report(self, outlines: Map<Signature, Outline>) -> Report {
+  proved require all_fit(outlines)
+
+  outline = outlines.get(self) else return @plain_report()
+  Report { kind: @kind, message: "", stack: outline.map(position => @calls[position]) }
+}
+
 internal fn Signature.fits(self, outline: Outline) -> Bool {
   outline.all(position => position < @calls.size)
+}
+
+internal spec fn all_fit(outlines: Map<Signature, Outline>) -> Bool {
+  every signature, outline in outlines { signature.fits(outline) }
 }
 
 // Returns one report for each signature. Which one doesn't depend on the order of the run.

@@ -41,6 +41,24 @@ fn has_one_cause(group: Group, run: [Report]) -> Bool {
   group.members.all(member => run[member].message == group.representative.message)
 }
 
+// Two bugs that fail under one recursion share a group, until a person keeps them apart.
+fn check_division(edit rng: random.Rng) {
+  run = List.filled_by(run_size, n => {
+    var stack = numbered("tree", 2)
+    for _ in 0..rng.below(3) * 250 { stack += numbered("visit", 2) + [stack[1]] }
+    stack += ["org.example.bug{n % 2}", "org.example.test{n}"]
+    Report { kind: "AssertionError", message: "{n % 2}", stack: stack + numbered("runner", 40) }
+  })
+
+  var history = History.new()
+  if history.add_run(run).size != 1 { fail WrongGroups { run_name: "before a division" } }
+
+  start = Clock.monotonic()
+  history.keep_apart(run[0], run[1])
+  Console.print("divided a group in {Clock.monotonic() - start}")
+  check("after a division", edit history, run, 2, :continuing)
+}
+
 fn main() {
   var rng = random.new(1), history = History.new()
   check("six bugs", edit history, skewed_night(10, edit rng), 6, :new)
@@ -52,6 +70,8 @@ fn main() {
 
   check("the next night", edit history, skewed_night(10, edit rng), 6, :continuing)
   check("deep recursion", edit history, skewed_night(500, edit rng), 6, :continuing)
+
+  check_division(edit rng)
 
   // With the default options this is the slowest run, since each failure is compared with every
   // group.

@@ -142,3 +142,86 @@ test "a division parts two bugs that share a recursion, whatever the depths of t
   history.keep_apart(loads[0], saves[0], options)
   expect Set.of(ids_of(history, loads)).size == 1 and Set.of(ids_of(history, saves)).size == 1
 }
+
+// Folded, the stacks that went round would make `leaf` look like a helper over another cause.
+test "a division guesses at frameworks from the stacks as they were seen" {
+  var rng = random.new(each(0..60))
+  cycle_size = 2 + rng.below(5)
+  loads = recursing_bug("load", cycle_size, 3 + rng.below(40), edit rng)
+  saves = recursing_bug("save", cycle_size, 3 + rng.below(40), edit rng)
+  others = List.filled_by(rng.below(60), n => failure("x{n % 3} y{n % 3} test{rng.below(20)} run"))
+  var history = History.new()
+  _ = history.add_run(loads + saves + others)
+  expect Set.of(ids_of(history, loads + saves)).size == 1
+
+  history.keep_apart(loads[0], saves[0])
+  expect Set.of(ids_of(history, loads)).size == 1 and Set.of(ids_of(history, saves)).size == 1
+}
+
+// Returns the groups of the stacks, once the first two are kept apart.
+fn sides_of(stacks: [Str], options: Options = Options {}) -> List<Int> {
+  run = run_of(stacks)
+  var history = lumped(run)
+  history.keep_apart(run[0], run[1], options)
+  ids_of(history, run)
+}
+
+test "a stack goes with the failure that's near enough, even if the other is nearer" {
+  // The overflows are only near enough once they're folded, since their callers count for more.
+  stacks: List<Str> = ["a b c d a b c d p q r", "other x y z", "a b c d a b c d x y z"]
+  options = Options { application_prefixes: [""] }
+  expect sides_of(stacks, options) == [1, 2, 1]
+  expect sides_of(stacks, Options { ..options, min_similarity: each(0, 100) }) == [1, 2, 2]
+}
+
+test "of stacks that fold alike, the shallowest in the first run that had one stands for all" {
+  (first, second) = (failure("leaf v w walk load t1"), failure(shallow_save))
+  (round, straight) = (failure(deep_save), failure("leaf v w walk save t2"))
+  options = Options { min_similarity: 0, application_prefixes: [""] }
+  (one_night, next_night, id) = each(([round, round], straight, 2), ([round, straight], round, 1))
+  var history = lumped([first, second])
+  _ = history.add_run(one_night, options)
+  _ = history.add_run([next_night], options)
+  history.keep_apart(first, second, options)
+  expect ids_of(history, [round, straight]) == [id, id]
+}
+
+test "an older history's stacks are divided without their recursion, until they fail again" {
+  run = run_of([deep_load, shallow_save, deep_save])
+  (first_fields, _) = lumped(run).to_json().cut_text(`,"outlines":`)
+  var history = History.from_json(first_fields + "}")
+  has_failed_again = each(false, true)
+  if has_failed_again { _ = history.add_run(run) }
+  history.keep_apart(run[0], run[1])
+  expect ids_of(history, run) == [1, 2, if has_failed_again { 2 } else { 1 }]
+}
+
+test "what's between two calls of a dispatcher counts for little, unless it's a framework's" {
+  stacks: List<Str> = [
+    "boom raise call parse call main t1",
+    "boom raise call print call main t2",
+    "boom raise call parse call main t2",
+  ]
+
+  expect sides_of(stacks, Options { application_prefixes: ["call"] }) == [1, 2, 2]
+}
+
+test "a division can still part two depths, in the ways that README.md gives" {
+  // The two failures only differ far under the cycle.
+  expect sides_of(
+    [
+      "leaf walk v w walk a b c d e load",
+      "leaf walk a b c d e save",
+      "leaf walk v w walk a b c d e save",
+    ],
+    Options { application_prefixes: [""] },
+  ) == [1, 2, 1]
+
+  // These two are otherwise as much like one failure as the other.
+  expect sides_of([shallow_save, deep_load, "leaf walk draw t3", "leaf walk v w walk draw t3"])
+    == [1, 2, 1, 2]
+
+  // Here the recursive function is discounted, so the frames under it aren't taken for a cycle.
+  expect sides_of([deep_load, shallow_save, deep_save], Options { framework_prefixes: ["walk"] })
+    == [1, 2, 1]
+}

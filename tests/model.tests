@@ -12,7 +12,7 @@ type Run = List<Failure> where it.size <= 8
 type Rules { min_similarity: Percent, framework: List<Name> }
 
 // A `u8` picks one of the stacks so far.
-type Step = add(Run, Rules) | keep_apart(u8, u8, Rules)
+type Step = add(Run, Rules) | keep_apart(u8, u8, Rules) | load_older_format
 type Steps = List<Step> where it.size <= 12
 
 fn Failure.report(self) -> Report {
@@ -126,9 +126,9 @@ fn Model.add(edit self, run: [Report], rules: Rules) {
   var unseen = List<Report>()
   for report in shallowest_first(run) {
     plain = without_recursion(report)
+    if not @first_shapes.has(plain) { @first_shapes[plain] = report }
     if @homes.has(plain) or unseen.any(other => without_recursion(other) == plain) { continue }
     unseen.push(report)
-    @first_shapes[plain] = report
   }
 
   for report in rules.most_typical_first(unseen) {
@@ -146,13 +146,17 @@ fn Model.add(edit self, run: [Report], rules: Rules) {
   @seen.extend(run)
 }
 
-// A known stack takes sides as a new one would, in the shape that it was first seen in.
+// A known stack takes sides as a new one would, in the shape that it was first seen in. An older
+// history has no shapes, so there all three are compared without their recursion.
 fn Model.prefers(self, member: Report, chosen: Report, other: Report, rules: Rules) -> Bool {
   plain = without_recursion(member)
   if plain == without_recursion(chosen) { return true }
   if plain == without_recursion(other) { return false }
 
-  shape = @first_shapes[plain]
+  shape = @first_shapes.get(plain)
+    else return rules.distance(plain, without_recursion(chosen))
+      < rules.distance(plain, without_recursion(other))
+
   (not rules.are_near(shape, chosen), rules.distance(shape, chosen))
     < (not rules.are_near(shape, other), rules.distance(shape, other))
 }
@@ -197,6 +201,11 @@ fn expect_agreement(steps: [Step]) {
         model.keep_apart(first, second, rules)
         history.keep_apart(first, second, rules.options())
       }
+      :load_older_format => {
+        (first_fields, _) = history.to_json().cut_text(`,"outlines":`)
+        history = History.from_json(first_fields + "}")
+        model.first_shapes.clear()
+      }
     }
 
     expect history.groups.map(group => group.example) == model.group_examples
@@ -213,6 +222,7 @@ fn busy_step(edit rng: random.Rng) -> Step {
     framework: Name.all.filter(_ => rng.chance(0.15)),
   }
 
+  if rng.chance(0.05) { return :load_older_format }
   if rng.chance(0.4) {
     return :keep_apart(u8(rng.below(256)), u8(rng.below(256)), rules)
   }
