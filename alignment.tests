@@ -89,7 +89,8 @@ test "the shortcuts give the plain answers" (first: [Name], second: [Name], disc
 
 test "a stack that's rebuilt from its outline weighs the same" (names: [Name], discounted: [Name]) {
   report = Report { kind: "Error", message: "", stack: stack_of(names) }
-  (signature, outline) = (report.signature(), report.outline())
+  signature = report.signature()
+  outline = signature.outline(report.stack)
   rebuilt = signature.remembered_report(Map.of_pairs([(signature, outline)]))
   expect rebuilt.signature() == signature and outline.size <= 2 * signature.calls.size
 

@@ -161,7 +161,7 @@ fn History.remember_outlines(edit self, distinct: Map<Signature, Report>) {
   }
 
   for signature, report in distinct {
-    if not @outlines.has(signature) { @outlines[signature] = report.outline() }
+    if not @outlines.has(signature) { @outlines[signature] = signature.outline(report.stack) }
   }
 }
 

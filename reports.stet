@@ -23,18 +23,21 @@ internal fn Signature.plain_report(self) -> Report {
 // signature's `calls`. Those show which frames are in a cycle, and don't grow with its depth.
 internal type Outline = List<Size>
 
-internal fn Report.outline(self) -> Outline {
-  claim @signature().fits(result)
+internal fn Signature.outline(self, stack: [Text]) -> Outline {
+  proved require @calls == folded(stack)
+  claim @fits(result)
 
-  calls = @signature().calls
-  var positions = Map<Str, Size>(), outermost = Map<Str, Size>()
-  for position, frame in calls { positions[frame] = position }
-  for at, frame in @stack { outermost[frame] = at }
+  var positions = Map<Str, Size>()
+  for position, frame in @calls { positions[frame] = position }
+  whole = stack.map(frame => positions[frame])
 
-  var outline = Outline(), met = Set<Str>()
-  for at, frame in @stack {
-    proof no_frame_is_lost(@stack, frame)
-    if met.add(frame) or at == outermost[frame] { outline.push(positions[frame]) }
+  var outermost = List.filled(@calls.size, 0), is_met = List.filled(@calls.size, false)
+  for at, position in whole { outermost[position] = at }
+
+  var outline = Outline()
+  for at, position in whole {
+    if not is_met[position] or at == outermost[position] { outline.push(position) }
+    is_met[position] = true
   }
 
   outline

@@ -23,7 +23,8 @@ test "the order of calls matters, and so do the frames between two calls of a wr
 }
 
 fn outline_of(stack: Str) -> Text {
-  failure(stack).outline().map(position => signature_of(stack).calls[position]).join(" ")
+  signature = signature_of(stack)
+  signature.outline(failure(stack).stack).map(position => signature.calls[position]).join(" ")
 }
 
 test "an outline has the innermost and outermost call of each function" {
