@@ -138,6 +138,12 @@ pub fn History.add_run(edit self, run: [Report], options: Options = Options {}) 
     (old @homes).has(signature) or any report in run { report.signature() == signature }
   }
 
+  // A stack keeps the outline that it has, or else gets that of its shallowest report in the run.
+  claim every signature, outline in old @outlines { @outlines.get(signature) == outline }
+  claim every signature, report in distinct_in_run {
+    (old @outlines).has(signature) or @outlines.get(signature) == signature.outline(report.stack)
+  }
+
   known_count = @groups.size
   distinct = distinct_reports(run)
   framework = @framework_among(distinct.values(), options)
@@ -157,7 +163,13 @@ pub fn History.add_run(edit self, run: [Report], options: Options = Options {}) 
 // This also fills in those that an older history lacks, as its stacks fail again.
 fn History.remember_outlines(edit self, distinct: Map<Signature, Report>) {
   proved require every signature, report in distinct {
-    report.signature() == signature and @homes.has(signature)
+    signature.calls == reports.folded(report.stack) and @homes.has(signature)
+  }
+
+  claim identical(self, History { ..old self, outlines: @outlines })
+  claim every signature, outline in old @outlines { @outlines.get(signature) == outline }
+  claim every signature, report in distinct {
+    (old @outlines).has(signature) or @outlines.get(signature) == signature.outline(report.stack)
   }
 
   for signature, report in distinct {
@@ -179,6 +191,7 @@ fn History.clear_fixes(edit self, ids: [GroupId]) {
 // Records that a group's bug has been fixed, so that it's labeled `back` if it fails again.
 pub fn History.mark_fixed(edit self, id: Int) fails UnknownGroup {
   claim fails == (id < 1 or id > @groups.size)
+  claim identical(@outlines, old @outlines)
   claim @only_adds_to(old self) and @groups.size == old @groups.size
   claim every at, group in @groups {
     group.is_fixed == (group.id == id or (old @groups)[at].is_fixed)
@@ -201,7 +214,7 @@ pub fn History.keep_apart(edit self, first: Report, second: Report, options: Opt
   claim if (old self).group_of(first) is some(id) { @only_divides(old self, id) }
   claim if (old self).are_apart(first, second) { identical(@homes, old @homes) }
   claim if (old self).are_apart(first, second) { @groups == old @groups }
-  claim (old @groups).is_prefix_of(@groups)
+  claim (old @groups).is_prefix_of(@groups) and identical(@outlines, old @outlines)
 
   // The decision is recorded once, beside the earlier ones.
   claim if succeeds {

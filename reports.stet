@@ -28,8 +28,16 @@ internal fn Signature.outline(self, stack: [Text]) -> Outline {
   claim @fits(result)
 
   var positions = Map<Str, Size>()
-  for position, frame in @calls { positions[frame] = position }
+  for position, frame in @calls {
+    invariant every name in @calls[..position] { positions.has(name) }
+    invariant every _, known in positions { known < position }
+
+    positions[frame] = position
+  }
+
+  prove every frame in stack { @calls.has(frame) } by { no_frame_is_lost(stack, frame) }
   whole = stack.map(frame => positions[frame])
+  prove every position in whole { position < @calls.size }
 
   var outermost = List.filled(@calls.size, 0), is_met = List.filled(@calls.size, false)
   for at, position in whole { outermost[position] = at }
@@ -63,6 +71,7 @@ internal spec fn all_fit(outlines: Map<Signature, Outline>) -> Bool {
 // Returns one report for each signature. Which one doesn't depend on the order of the run.
 internal fn distinct_reports(run: [Report]) -> Map<Signature, Report> {
   claim every signature, report in result { report.signature() == signature and run.has(report) }
+  claim every signature, report in result { signature.calls == folded(report.stack) }
   claim every report in run { result.has(report.signature()) }
 
   var distinct = Map<Signature, Report>()
