@@ -90,8 +90,20 @@ to a `copy` of the history.
 
 4,000 failures of six bugs take under half a second. If all 4,000 are unrelated, they take about
 three, and longer once there are thousands of groups. If they're all alike but `min_similarity` parts
-them, they take half a minute. A history remembers every distinct stack, in about 1.6 KB for 60 frames,
-and never shrinks. Dividing a group reads them all, and takes about four seconds after 30 full nights.
+them, they take half a minute. A history remembers every distinct stack, in about 3.5 KB for 60 frames,
+and never shrinks. Dividing a group reads them all, and takes about five seconds after 30 full nights.
+Deeper recursion takes no more room, except in the examples, which are kept whole.
+
+## How it divides a group
+The two failures that you name go to their own sides. Each other stack goes with the one that it would
+join if it were new, or with the nearer if neither is near enough. For that, a history keeps an outline
+of each stack, which has the innermost and outermost call of each function.
+
+- **A dispatcher that's on the stack twice looks like recursion,** so what's between its calls counts
+  for little. If that's where your two failures differ, name the dispatcher in `framework_prefixes`.
+- **An older history has no outlines.** Until one of its stacks fails again, a division compares that
+  stack and the two failures folded, so a cycle's frames count in full. Earlier divisions stay as they
+  were made. Once this version has saved a history, the versions before outlines refuse it.
 
 ## When recursion parts two stacks
 Folding leaves out each call to a function that's already on the stack. Two failures of one kind
@@ -112,7 +124,10 @@ away. With the same frames above the cycle, and the same callers where they have
    `application_prefixes` prevents that.
 4. Another failure is an example, and it's near enough to just one of them, or each is nearest to a
    different group's.
-5. A person kept them apart, or divided their group and they took different sides.
+5. A person kept them apart, or divided their group and they took different sides. A division weighs
+   a cycle as it's weighed for a new stack, which is little but not nothing. So the cycle can decide if
+   the stacks are otherwise about as near to one failure as to the other, as when those only differ far
+   below it. It counts in full if the recursive function is discounted, or the stack has no outline.
 
 ## What's proved
 These hold for any reports, options and series of calls, unless memory runs out. They rely on Stet's
@@ -130,8 +145,12 @@ is checked as it's loaded.
 - After `keep_apart` succeeds, the decision is recorded, and the two are in different groups whatever
   is added, fixed or kept apart later. It only refuses a failure that it hasn't seen, or two that are
   the same once they're folded, and then it changes nothing.
-- When a group is divided, just the stacks that are nearer to the failure that leaves go with it. The
-  group's example stays, both sides have its mark as fixed, and no other group changes.
+- When a group is divided, the two failures go to their own sides. Each other stack, as it's rebuilt
+  from its outline, leaves just if the failure that leaves is the only one that's near enough, or is the
+  nearer when both or neither are. With no outline, all three are compared folded. The group's example
+  stays, both sides have its mark as fixed, and no other group changes.
+- Each stack of a run has an outline afterwards, which is made from its shallowest report if it had
+  none, and no call changes one.
 - A group is labeled `new` exactly when this run made it. Any other is `back` if it was marked as
   fixed, and otherwise `continuing`. A run clears the marks of just the groups that it returns.
 - Groups are listed largest first, and then by number. A group's representative is one of its
@@ -146,6 +165,9 @@ were followed, and that the shortcut for ruling out distant stacks changes no an
 - The distance between two stacks and its limit, which of a run's stacks start the groups, which member
   is the representative, and the order and marks of the shared frames. Generated runs and decisions
   are compared with a plain model, in which every frame is declared as framework or not.
+- That an outline weighs the same as its stack, and has at most two calls of each function. So it's
+  also only tested, on generated stacks, that a known stack takes the side that a new one would. The
+  guess at frameworks can still differ, since a division makes it from every known stack.
 - Guessing which frames are a framework's: on made-up nights with known causes, up to 4,000 failures,
   and on generated nights and pairs of nights, with up to six bugs of ten or more failures each.
   It hasn't been tried on a real project's logs.
@@ -153,5 +175,6 @@ were followed, and that the shortcut for ruling out distant stacks changes no an
   together otherwise is tried on generated recursions, through one cycle of up to 12 functions.
 - That recursion never parts a pair of stacks that would land together without it.
 - That the order of a run's reports doesn't affect the groups or their numbers.
-- That a history which an earlier version saved can be read, and that one that's cut short or
-  contradicts itself is refused. Other damage, such as a changed frame or mark, may go unnoticed.
+- That a history which an earlier version saved is read with its numbers, marks and decisions, and
+  that one that's cut short or contradicts itself is refused. Other damage, such as a changed frame,
+  outline or mark, may go unnoticed.

@@ -202,8 +202,9 @@ pub fn History.mark_fixed(edit self, id: Int) fails UnknownGroup {
 }
 
 // Records a person's decision that two failures have different causes. If they share a group, each
-// of its stacks goes with the one that it's more like, and the side that lacks the group's example
-// gets a new number. From then on, both failures are examples for stacks that are yet to be seen.
+// of its stacks goes with the one that it's more like, judged as a new stack would be, and the side
+// that lacks the group's example gets a new number. From then on, both failures are examples for
+// stacks that are yet to be seen.
 pub fn History.keep_apart(edit self, first: Report, second: Report, options: Options = Options {})
     fails CantKeepApart {
   claim fails

@@ -2,7 +2,7 @@
 
 pub type Percent = Int where 0 <= it <= 100
 
-// These only affect stacks that haven't been seen before, so they can change from run to run.
+// These only affect stacks as they're first seen or divided, so they can change from run to run.
 pub data Options {
   // How alike a stack and a group's example have to be for it to join. At 62, two innermost
   // frames in common are about enough, and a different innermost frame is about too much.
