@@ -1,24 +1,28 @@
 # Notes
 
 ## Open questions about the spec
-- **What if a known stack is near enough to just one of a division's two failures, but nearer to the
-  other?** It goes with the one that's near enough, since a new stack would. So `min_similarity` can
-  affect a division, though only where there's recursion. The alternative is to go by distance alone.
+None.
 
 ## Rules that must always hold
 1. Every failure is in exactly one group.
 2. Failures of different kinds never share a group.
 3. Stacks that differ only in recursion depth always land together.
-4. Adding reports never renumbers a group: a failure that I've seen before gets the number that it had.
+4. Adding reports never renumbers a group: a failure that I've seen before gets the number that it had,
+   until I join, divide or take a part out of its group.
 5. Two failures that I chose to keep apart stay apart.
-6. A bug that I marked as fixed is labeled as back when it fails again, and only a group that I
-   haven't seen is labeled as new.
-7. A new stack joins the nearest of the groups of its kind that are near enough, and starts one only
-   if there are none.
+6. A group that I marked as fixed is labeled as back when any of its parts fails again, and only a
+   group that I haven't seen is labeled as new.
+7. A new stack lands in the nearest of the parts of its kind that are near enough, just as it would
+   with no join, and starts a group only if there are none.
 8. A history that I saved, with this version or an earlier one, can always be loaded again, with every
-   number, mark and decision.
-9. When I divide a group, a stack goes with the failure that it's more like, judged as a new stack
-   would be.
+   number, mark, decision and join.
+9. When I divide a part, a stack goes with the failure that it's more like, judged as a new stack
+   would be. So near enough beats nearer.
+10. Groups that I joined stay one group, whatever is added, marked, saved or loaded, until I part them.
+11. Every number that I've been given leads to exactly one current group, and none is ever reused.
+12. No join mixes kinds or overrides a decision to keep apart.
+
+A group that was never joined has one part, which is itself.
 
 ## Other rules
 - Stacks that fold alike can't be kept apart, even if they fail in different functions, as
@@ -29,8 +33,9 @@
   that it was made for, and never changes.
 - A run's new groups are numbered starting with the most typical stack, which is usually the largest
   bug's. Groups of the same size are listed by number.
-- A stack that's equally near to two groups' examples joins the older, even if a decision added one.
-- When a group is divided, the side with its example keeps the number. Both sides keep its mark as
+- A stack that's equally near to two parts' examples goes to the older part, whatever group that's in,
+  and even if a decision added one.
+- When a part is divided, the side with its example keeps the number. Both sides keep its mark as
   fixed, and neither is labeled as new, since their failures have been seen before.
 - Dividing a group doesn't bring back a mark as fixed that one of its bugs cleared.
 - In a division, a stack that's equally near to both failures stays. If the example is equally near to
@@ -41,3 +46,11 @@
 - The two failures of a division are compared in the shapes that the person gives.
 - Both failures of a decision become examples for later stacks, even if they were already apart.
 - A decision can't be taken back. A mark as fixed lasts until the group fails again.
+- A joined group goes by its lowest part's number, and is marked as fixed if any that were joined was.
+- A join is refused whole for the first of these: an empty list or an unknown number, different kinds,
+  a decision to keep apart. It names the lowest unknown number, or the earliest decision.
+- A part that's taken out has all of its stacks, and both sides have the mark that the group has then.
+  That records no decision.
+- Keeping apart two failures of different parts takes out the higher-numbered part, whole. If they're
+  in one part, only that is divided, and the side with the new number leaves the joined group.
+- Current groups are listed by number.
