@@ -11,7 +11,7 @@ fn History.split(
   framework: Set<Text>,
   limit: F64,
 ) {
-  proved require @group_of(first) == id and @group_of(second) == id
+  proved require @part_of(first) == id and @part_of(second) == id
   proved require first.signature() != second.signature()
   claim @are_apart(first, second) and @only_divides(old self, id)
   claim (old @groups).is_prefix_of(@groups) and @kept_apart == old @kept_apart
@@ -37,7 +37,7 @@ fn History.move_out(
   framework: Set<Text>,
   limit: F64,
 ) {
-  proved require @group_of(leaving) == id and @group_of(staying) == id
+  proved require @part_of(leaving) == id and @part_of(staying) == id
   proved require leaving.signature() != staying.signature()
   proved require not matching.prefers(
     @groups[id - 1].example.signature(),
@@ -81,7 +81,7 @@ spec fn History.divides(
   framework: Set<Text>,
   limit: F64,
 ) -> Bool {
-  earlier.group_of(staying) is some(id)
+  earlier.part_of(staying) is some(id)
     and @groups.size == earlier.groups.size + 1
     and @groups[@groups.size - 1].example == leaving
     and @groups[@groups.size - 1].is_fixed == earlier.groups[id - 1].is_fixed

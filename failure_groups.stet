@@ -86,7 +86,9 @@ pub fn History.new() -> History {
 }
 
 // Returns the group of a failure that has been seen before, at any depth of recursion.
-pub fn History.group_of(self, report: Report) -> GroupId? { @homes.get(report.signature()) }
+pub fn History.group_of(self, report: Report) -> GroupId? { @part_of(report) }
+
+fn History.part_of(self, report: Report) -> GroupId? { @homes.get(report.signature()) }
 
 // Puts each of a run's failures in a group. Returns the groups that got any, largest first.
 pub fn History.add_run(edit self, run: [Report], options: Options = Options {}) -> List<Group> {

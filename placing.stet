@@ -29,18 +29,17 @@ fn History.place(
   @start_groups(unseen, framework, max_distance)
 
   spec founded = self
-  joining = unseen.filter(report => @group_of(report) is none)
-  prove every report in joining { unseen.has(report) }
-  prove have_own_signatures(joining)
-  @join_groups(joining, framework, max_distance)
-  prove every report in unseen { joining.has(report) or founded.is_group_example(report) }
+  others = unseen.filter(report => @part_of(report) is none)
+  prove every report in others { unseen.has(report) }
+  prove have_own_signatures(others)
+  @add_to_nearest(others, framework, max_distance)
+  prove every report in unseen { others.has(report) or founded.is_group_example(report) }
   prove every report in unseen { @is_well_placed(report, framework, max_distance) }
 }
 
 // Starts groups for some of the reports, so that each of the others is near an example.
 fn History.start_groups(edit self, unseen: [Report], framework: Set<Text>, max_distance: F64) {
-  proved require have_own_signatures(unseen)
-    and every report in unseen { @group_of(report) is none }
+  proved require have_own_signatures(unseen) and every report in unseen { @part_of(report) is none }
   claim @only_adds_to(old self) and @has_fixes_of(old self)
   claim every signature, _ in @homes {
     (old @homes).has(signature) or any report in unseen { report.signature() == signature }
@@ -49,7 +48,7 @@ fn History.start_groups(edit self, unseen: [Report], framework: Set<Text>, max_d
   claim @starts_only_needed_groups(old self, framework, max_distance)
   claim every group in @groups[old @groups.size..] { unseen.has(group.example) }
   claim every report in unseen {
-    if @group_of(report) is none {
+    if @part_of(report) is none {
       @has_example_near(report, framework, max_distance)
     } else {
       @is_group_example(report)
@@ -78,7 +77,7 @@ fn History.start_groups(edit self, unseen: [Report], framework: Set<Text>, max_d
   }
 
   prove every founder in founders {
-    @is_group_example(unseen[founder]) and @group_of(unseen[founder]) is not none
+    @is_group_example(unseen[founder]) and @part_of(unseen[founder]) is not none
   }
 
   prove every position, report in unseen {
@@ -87,7 +86,7 @@ fn History.start_groups(edit self, unseen: [Report], framework: Set<Text>, max_d
 }
 
 fn History.start_group(edit self, example: Report) {
-  proved require @group_of(example) is none
+  proved require @part_of(example) is none
   claim @groups == old @groups + [KnownGroup { id: @groups.size, example }]
   claim @kept_apart == old @kept_apart
   claim every signature: Signature {
@@ -105,26 +104,26 @@ fn History.start_group(edit self, example: Report) {
 }
 
 // Puts each report in the group of the nearest example.
-fn History.join_groups(edit self, joining: [Report], framework: Set<Text>, max_distance: F64) {
-  proved require have_own_signatures(joining)
-  proved require every report in joining {
-    @group_of(report) is none and @has_example_near(report, framework, max_distance)
+fn History.add_to_nearest(edit self, others: [Report], framework: Set<Text>, max_distance: F64) {
+  proved require have_own_signatures(others)
+  proved require every report in others {
+    @part_of(report) is none and @has_example_near(report, framework, max_distance)
   }
 
   claim @only_adds_to(old self) and @groups == old @groups
   claim every signature, _ in @homes {
-    (old @homes).has(signature) or any report in joining { report.signature() == signature }
+    (old @homes).has(signature) or any report in others { report.signature() == signature }
   }
 
-  claim every report in joining { @is_in_nearest_group(report, framework, max_distance) }
+  claim every report in others { @is_in_nearest_group(report, framework, max_distance) }
 
   examples = @examples()
-  ids = matching.nearest_groups(joining, examples, framework, max_distance)
-  for done, report in joining {
+  ids = matching.nearest_groups(others, examples, framework, max_distance)
+  for done, report in others {
     invariant @only_adds_to(old self) and @groups == old @groups
-    invariant every at in 0..done { @group_of(joining[at]) == ids[at] }
+    invariant every at in 0..done { @part_of(others[at]) == ids[at] }
     invariant every signature, _ in @homes {
-      (old @homes).has(signature) or any at in 0..done { joining[at].signature() == signature }
+      (old @homes).has(signature) or any at in 0..done { others[at].signature() == signature }
     }
 
     prove any example in examples {
@@ -132,14 +131,14 @@ fn History.join_groups(edit self, joining: [Report], framework: Set<Text>, max_d
     }
 
     prove 1 <= ids[done] <= @groups.size and @groups[ids[done] - 1].example.kind == report.kind
-    @join(report, ids[done])
+    @add_stack(report, ids[done])
   }
 
   prove every example: Example { @has_example(example) == (old self).has_example(example) }
 }
 
-fn History.join(edit self, report: Report, id: GroupId) {
-  proved require @group_of(report) is none
+fn History.add_stack(edit self, report: Report, id: GroupId) {
+  proved require @part_of(report) is none
   proved require id <= @groups.size and @groups[id - 1].example.kind == report.kind
   claim @groups == old @groups and @kept_apart == old @kept_apart
   claim every signature: Signature {
@@ -162,11 +161,11 @@ fn History.examples(self) -> List<Example> {
           group.example == example.report and group.id == example.group
         })
           or (is_in_pairs(example.report, @kept_apart[..done])
-            and @group_of(example.report) == example.group))
+            and @part_of(example.report) == example.group))
     }
 
-    examples.push(Example { report: first, group: @group_of(first) else never })
-    examples.push(Example { report: second, group: @group_of(second) else never })
+    examples.push(Example { report: first, group: @part_of(first) else never })
+    examples.push(Example { report: second, group: @part_of(second) else never })
   }
 
   examples
@@ -177,7 +176,7 @@ spec fn History.has_example(self, example: Example) -> Bool {
   opaque
   (any group in @groups {
     group.example == example.report and group.id == example.group
-  }) or (is_in_pairs(example.report, @kept_apart) and @group_of(example.report) == example.group)
+  }) or (is_in_pairs(example.report, @kept_apart) and @part_of(example.report) == example.group)
 }
 
 spec fn History.is_group_example(self, report: Report) -> Bool {
@@ -208,7 +207,7 @@ spec fn History.is_in_nearest_group(
 ) -> Bool {
   any example: Example {
     @has_example(example)
-      and @group_of(report) == example.group
+      and @part_of(report) == example.group
       and matching.is_near(report, example.report, framework, limit)
       and every other: Example {
         not (@has_example(other) and matching.beats(other, example, report, framework, limit))
