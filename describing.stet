@@ -33,6 +33,7 @@ fn History.describe_groups(
   claim are_largest_first(result)
 
   by_group = members_by_group(ids)
+  parts = @parts_by_group()
   var groups = List<Group>()
   for id, members in by_group {
     // Each number that has been visited has exactly one group.
@@ -42,7 +43,8 @@ fn History.describe_groups(
       _rest.has(done) or any group in groups { group.id == done and group.members == its_members }
     }
 
-    groups.push(describe(id, status_of(@groups[id - 1], known_count), members, run, framework))
+    status = status_of(@groups[id - 1], known_count)
+    groups.push(describe(id, parts[id], status, members, run, framework))
   }
 
   prove every position, id in ids {
@@ -72,6 +74,7 @@ fn status_of(group: KnownGroup, known_count: Size) -> Status {
 
 fn describe(
   id: GroupId,
+  parts: [GroupId],
   status: Status,
   members: [Size],
   run: [Report],
@@ -80,12 +83,15 @@ fn describe(
   proved require not members.is_empty() and every member in members { member < run.size }
   proved require are_rising(members)
   claim result.describes(run)
-  claim result.id == id and result.status == status and result.members == members
+  claim result.id == id
+    and result.parts == parts
+    and result.status == status
+    and result.members == members
 
   failures = members.map(member => run[member])
   representative = summary.representative(failures, framework)
   shared_frames = summary.shared_frames(representative.stack, failures, framework)
-  Group { id, status, members, representative, shared_frames }
+  Group { id, parts, status, members, representative, shared_frames }
 }
 
 // No member is listed twice, the representative is one of them, and the shared frames are just

@@ -5,7 +5,7 @@ pub module
 must not panic
 must terminate
 
-part describing, dividing, placing, saving
+part describing, dividing, joining, placing, saving
 
 import json { Json }
 import ./framework { find_framework }
@@ -19,10 +19,12 @@ pub type Options = options.Options
 pub type Percent = options.Percent
 pub type SharedFrame = summary.SharedFrame
 
-// Groups are numbered from 1 in the order that they were made. None is ever removed or merged.
+// Groups are numbered from 1 in the order that they were made. One that's joined to others keeps
+// its number as a part of that group, and one that isn't is its own only part.
 pub type GroupId = Int where it >= 1
 
-// What's remembered of a group. The example is the failure that it was made for.
+// What's remembered of a group as it was made, which may now be a part of a joined one. The example
+// is the failure that it was made for, and the mark is the whole group's.
 pub data KnownGroup { id: GroupId, example: Report, is_fixed: Bool = false }
 
 // A group is `new` in the run that makes it, and `back` in its first run since `mark_fixed`.
@@ -49,6 +51,8 @@ CantKeepApart is Shown {
 // The failures of one run that probably have the same cause.
 pub data Group {
   id: GroupId,
+  // The numbers of all its parts, whether or not they failed in this run, in rising order.
+  parts: List<GroupId>,
   status: Status,
   // Positions in the run's list of reports, in rising order.
   members: List<Size>,
@@ -58,14 +62,20 @@ pub data Group {
   shared_frames: List<SharedFrame>,
 }
 
+// The lowest part of a joined group, for each of its other parts.
+type Joins = Map<GroupId, GroupId>
+
 // The groups from earlier runs, and which of them each stack that has been seen is in.
 pub type History {
+  // Every number that has been given out. `current_groups` lists a joined group just once.
   pub readonly groups: List<KnownGroup>,
   // Each pair of failures that a person chose to keep apart.
   pub readonly kept_apart: List<(Report, Report)>,
+  // The part that each stack is in.
   homes: Map<Signature, GroupId>,
   // How each stack recursed when it was first seen. A history from an older version has none.
   outlines: Map<Signature, Outline> = Map(),
+  joins: Joins = Map(),
 }
   claim every at, group in @groups { group.id == at + 1 }, "must number its groups from 1"
   claim every signature, id in @homes {
@@ -74,19 +84,28 @@ pub type History {
     "must have each stack in a group of its kind"
   claim every group in @groups { @homes.get(group.example.signature()) == group.id },
     "must have each group's example in that group"
-  claim every pair in @kept_apart { have_two_homes(@homes, pair.0, pair.1) },
+  claim every pair in @kept_apart { have_two_groups(@homes, @joins, pair.0, pair.1) },
     "must have the failures that were kept apart in two groups"
   claim every signature, outline in @outlines { @homes.has(signature) and signature.fits(outline) },
     "must have each outline fit a known stack"
+  claim every id, lowest in @joins { lowest < id <= @groups.size and not @joins.has(lowest) },
+    "must have each joined group go by its lowest part"
+  claim every id, lowest in @joins {
+    @groups[id - 1].example.kind == @groups[lowest - 1].example.kind
+      and @groups[id - 1].is_fixed == @groups[lowest - 1].is_fixed
+  },
+    "must have one kind and one mark for each joined group"
 
 pub fn History.new() -> History {
   claim result.groups.is_empty() and result.homes.is_empty()
 
-  History { groups: [], kept_apart: [], homes: Map(), outlines: Map() }
+  History { groups: [], kept_apart: [], homes: Map(), outlines: Map(), joins: Map() }
 }
 
 // Returns the group of a failure that has been seen before, at any depth of recursion.
-pub fn History.group_of(self, report: Report) -> GroupId? { @part_of(report) }
+pub fn History.group_of(self, report: Report) -> GroupId? {
+  group_of_part(@joins, try @part_of(report))
+}
 
 fn History.part_of(self, report: Report) -> GroupId? { @homes.get(report.signature()) }
 
@@ -123,7 +142,7 @@ pub fn History.add_run(edit self, run: [Report], options: Options = Options {}) 
     known.is_fixed
       == (at < old @groups.size
         and (old @groups)[at].is_fixed
-        and not any group in result { group.id == known.id })
+        and not any group in result { group.id == @current_id(known.id) })
   }
 
   // A stack that hasn't been seen joins the nearest group, and only starts one if none is near. Its
@@ -184,23 +203,26 @@ fn History.clear_fixes(edit self, ids: [GroupId]) {
   claim identical(@homes, old @homes)
   claim @only_adds_to(old self) and @groups.size == old @groups.size
   claim every at, group in @groups {
-    group.is_fixed == ((old @groups)[at].is_fixed and not ids.has(group.id))
+    group.is_fixed == ((old @groups)[at].is_fixed and not ids.has(group_of_part(@joins, group.id)))
   }
 
   for id in ids { @groups[id - 1].is_fixed = false }
+  share_marks(edit @groups, @joins)
 }
 
-// Records that a group's bug has been fixed, so that it's labeled `back` if it fails again.
+// Records that a group's bug has been fixed, so that it's labeled `back` if it fails again. Any
+// part's number stands for its whole group.
 pub fn History.mark_fixed(edit self, id: Int) fails UnknownGroup {
   claim fails == (id < 1 or id > @groups.size)
   claim identical(@outlines, old @outlines)
   claim @only_adds_to(old self) and @groups.size == old @groups.size
   claim every at, group in @groups {
-    group.is_fixed == (group.id == id or (old @groups)[at].is_fixed)
+    group.is_fixed == (@current_id(group.id) == @current_id(id) or (old @groups)[at].is_fixed)
   }
 
-  if not 1 <= id <= @groups.size { fail UnknownGroup { id } }
-  @groups[id - 1].is_fixed = true
+  lowest = @current_id(id) else fail UnknownGroup { id }
+  @groups[lowest - 1].is_fixed = true
+  share_marks(edit @groups, @joins)
 }
 
 // Records a person's decision that two failures have different causes. If they share a group, each
@@ -214,7 +236,7 @@ pub fn History.keep_apart(edit self, first: Report, second: Report, options: Opt
       or (old self).group_of(second) is none
       or first.signature() == second.signature())
   claim if fails { identical(self, old self) } else { @are_apart(first, second) }
-  claim if (old self).group_of(first) is some(id) { @only_divides(old self, id) }
+  claim if (old self).part_of(first) is some(id) { @only_divides(old self, id) }
   claim if (old self).are_apart(first, second) { identical(@homes, old @homes) }
   claim if (old self).are_apart(first, second) { @groups == old @groups }
   claim (old @groups).is_prefix_of(@groups) and identical(@outlines, old @outlines)
@@ -232,8 +254,8 @@ pub fn History.keep_apart(edit self, first: Report, second: Report, options: Opt
       or @divides(old self, second, first, framework, options.max_distance())
   }
 
-  first_id = @group_of(first) else fail :never_seen
-  second_id = @group_of(second) else fail :never_seen
+  first_id = @part_of(first) else fail :never_seen
+  second_id = @part_of(second) else fail :never_seen
   if first.signature() == second.signature() { fail :same_but_for_recursion }
 
   if first_id == second_id {
@@ -255,18 +277,24 @@ fn History.framework_of_all_stacks(self, options: Options) -> Set<Text> {
 }
 
 fn History.are_apart(self, first: Report, second: Report) -> Bool {
-  have_two_homes(@homes, first, second)
+  have_two_groups(@homes, @joins, first, second)
 }
 
-fn have_two_homes(homes: Map<Signature, GroupId>, first: Report, second: Report) -> Bool {
+fn have_two_groups(
+  homes: Map<Signature, GroupId>,
+  joins: Joins,
+  first: Report,
+  second: Report,
+) -> Bool {
   homes.get(first.signature()) is some(first_id)
     and homes.get(second.signature()) is some(second_id)
-    and first_id != second_id
+    and group_of_part(joins, first_id) != group_of_part(joins, second_id)
 }
 
-// Every stack that had a group has the same one, and every group has the example that it had.
+// Every stack is in the part that it was in, and every part has the group and example that it had.
 spec fn History.only_adds_to(self, earlier: History) -> Bool {
   @kept_apart == earlier.kept_apart
+    and identical(@joins, earlier.joins)
     and (every signature, id in earlier.homes { @homes.get(signature) == id })
     and @groups.size >= earlier.groups.size
     and every at, group in earlier.groups { @groups[at].example == group.example }

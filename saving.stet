@@ -2,8 +2,12 @@
 
 part of failure_groups
 
-// The reader tests each history against the claims on its type.
-History is Json { is_saved = true }
+// The reader tests each history against the claims on its type. One that has no joins is written
+// without that field, so that the version before joins can still read it.
+History is Json {
+  is_saved = true
+  omits_defaults = true
+}
 
 pub data UnreadableHistory { reason: Text }
 

@@ -176,6 +176,14 @@ fn Model.keep_apart(edit self, first: Report, second: Report, rules: Rules) {
   }
 }
 
+// A field that's empty isn't saved, and the joins come after the outlines.
+fn without_outlines(history: History) -> History {
+  saved = history.to_json()
+  (first_fields, rest) = saved.cut_text(`,"outlines":`)
+  (_, joins) = (rest else return history).cut_text(`,"joins":`)
+  History.from_json(first_fields + if joins is some(last) { `,"joins":` + last } else { "}" })
+}
+
 fn expect_agreement(steps: [Step]) {
   var history = History.new(), model = Model {}
   for step in steps {
@@ -202,8 +210,7 @@ fn expect_agreement(steps: [Step]) {
         history.keep_apart(first, second, rules.options())
       }
       :load_older_format => {
-        (first_fields, _) = history.to_json().cut_text(`,"outlines":`)
-        history = History.from_json(first_fields + "}")
+        history = without_outlines(history)
         model.first_shapes.clear()
       }
     }

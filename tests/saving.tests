@@ -1,4 +1,4 @@
-import failure_groups { History, UnreadableHistory }
+import failure_groups { CantJoin, History, UnreadableHistory }
 import ../samples { failure }
 
 const first_fields = `"groups":[`
@@ -59,6 +59,45 @@ test "an older history keeps every number, mark and decision" {
     == [(1, :continuing, [0, 2]), (2, :back, [1])]
 }
 
+// The version before joins saved this, after it kept 1 and 2 apart and marked 3 as fixed.
+const fields_before_joins = `"groups":[`
+  + `{"id":1,"example":{"kind":"Error","message":"","stack":["a1","a2","a3","t1"]},`
+  + `"is_fixed":false},`
+  + `{"id":2,"example":{"kind":"Error","message":"","stack":["b1","b2","b3","t2"]},`
+  + `"is_fixed":false},`
+  + `{"id":3,"example":{"kind":"Error","message":"","stack":["c1","c2","c3","t3"]},`
+  + `"is_fixed":true}],`
+  + `"kept_apart":[[{"kind":"Error","message":"","stack":["a1","a2","a3","t1"]},`
+  + `{"kind":"Error","message":"","stack":["b1","b2","b3","t2"]}]],`
+  + `"homes":[[{"kind":"Error","calls":["t1","a3","a2","a1"]},1],`
+  + `[{"kind":"Error","calls":["t2","b3","b2","b1"]},2],`
+  + `[{"kind":"Error","calls":["t3","c3","c2","c1"]},3]],`
+  + `"outlines":[[{"kind":"Error","calls":["t1","a3","a2","a1"]},[3,2,1,0]],`
+  + `[{"kind":"Error","calls":["t2","b3","b2","b1"]},[3,2,1,0]],`
+  + `[{"kind":"Error","calls":["t3","c3","c2","c1"]},[3,2,1,0]]]`
+
+test "an older history's groups can be joined" {
+  (a, b) = (failure("a1 a2 a3 t1"), failure("b1 b2 b3 t2"))
+  var history = History.from_json(`{` + fields_before_joins + `}`)
+  expect history.current_groups().map(group => group.parts) == [[1], [2], [3]]
+  expect history.to_json() == `{` + fields_before_joins + `}`
+  expect history.join([1, 2]) fails CantJoin.kept_apart(a, b)
+  expect history.join([2, 3]) == 2
+  expect history.add_run([b]).map(group => (Int(group.id), group.status)) == [(2, :back)]
+}
+
+// The same history with no marks, and these joins.
+fn saved_with(joins: Str) -> Text {
+  `{` + fields_before_joins.replace("true", "false") + `,"joins":` + joins + `}`
+}
+
+test "a join is saved as each other part's number, beside the lowest" {
+  var history = History.from_json(saved_with("[]"))
+  expect history.join([3, 2]) == 2
+  expect history.to_json() == saved_with("[[3,2]]")
+  expect History.from_json(saved_with("[[3,2]]")) == history
+}
+
 fn saved_size(turns: Int) -> Int {
   cycle = "v w walk ".repeat(turns)
   var history = History.new()
@@ -96,6 +135,28 @@ test "a history that contradicts itself is refused" {
 test "an outline of an unknown stack, or with a call that its stack lacks, is refused" {
   damaged = each(saved.replace(`"a"]},[`, `"x"]},[`), saved.replace("[2,1,0]", "[3,1,0]"))
   expect refusal(damaged) == "must have each outline fit a known stack"
+}
+
+test "a join that couldn't have been made is refused" {
+  expect refusal(saved_with(each("[[2,3]]", "[[3,3]]", "[[4,1]]")))
+    == "must have each joined group go by its lowest part"
+  expect refusal(saved_with("[[3,0]]")).contains("at least 1")
+  expect refusal(saved_with("[[2,1]]")).contains("kept apart")
+
+  joined = saved_with("[[3,2]]")
+  other_mark = joined.replace(`"is_fixed":false}],`, `"is_fixed":true}],`)
+  other_kind = joined
+    .replace(`"Error","message":"","stack":["c1"`, `"Other","message":"","stack":["c1"`)
+    .replace(`"Error","calls":["t3"`, `"Other","calls":["t3"`)
+  expect refusal(each(other_mark, other_kind))
+    == "must have one kind and one mark for each joined group"
+}
+
+test "a part that's joined to one that isn't its group's lowest is refused" {
+  var history = History.new()
+  _ = history.add_run([failure("a"), failure("b"), failure("c")])
+  expect history.join([1, 2, 3]) == 1
+  expect refusal(history.to_json().replace("[3,1]", "[3,2]")).contains("by its lowest part")
 }
 
 test "a field from a later version is refused, since saving would erase it" {

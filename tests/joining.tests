@@ -1,0 +1,123 @@
+// Checks how groups are joined.
+import failure_groups { CantJoin, CurrentGroup, History, Options, Report, Status }
+import ../samples { failure }
+
+const a = failure("a1 a2 a3 t1")
+const b = failure("b1 b2 b3 t2")
+const c = failure("c1 c2 c3 t3")
+
+// Gives each failure a run of its own, so that their groups are numbered in this order.
+fn history_of(reports: [Report]) -> History {
+  var history = History.new()
+  for report in reports { _ = history.add_run([report]) }
+  expect history.groups.size == reports.size
+  history
+}
+
+fn parts_of(history: History) -> List<List<Int>> {
+  history.current_groups().map(group => group.parts.map(id => Int(id)))
+}
+
+fn ids_of(history: History, reports: [Report]) -> List<Int> {
+  reports.map(report => history.group_of(report) else panic("it was added"))
+}
+
+fn statuses(edit history: History, run: [Report]) -> List<(Int, Status)> {
+  history.add_run(run).map(group => (Int(group.id), group.status))
+}
+
+test "a run returns a joined group once, under its lowest number" {
+  var history = history_of([a, b, c])
+  expect history.join([3, 1]) == 1
+  if each(false, true) { history = History.from_json(history.to_json()) }
+  expect history.current_id(3) == 1 and history.group_of(c) == 1
+  expect history.current_groups() == [
+    CurrentGroup { id: 1, is_fixed: false, parts: [1, 3] },
+    CurrentGroup { id: 2, is_fixed: false, parts: [2] },
+  ]
+
+  [joined, other] = history.add_run([b, c, a, c]) else panic("there are two groups")
+  expect joined.id == 1 and joined.status == :continuing and joined.members == [1, 2, 3]
+  expect joined.parts == [1, 3] and joined.shared_frames.is_empty() and joined.representative == c
+  expect other.id == 2 and other.members == [0] and other.parts == [2]
+  expect history.add_run([c])[0].parts == [1, 3]
+  expect statuses(edit history, [failure("d1 d2 d3 t4")]) == [(4, :new)]
+}
+
+test "joining a joined group brings all of its parts, and naming one group changes nothing" {
+  var history = history_of([a, b, c])
+  expect history.join([2, 3]) == 2
+  expect history.join([3, 1]) == 1 and parts_of(history) == [[1, 2, 3]]
+
+  saved = history.to_json()
+  expect history.join([3, 2, 3]) == 1 and history.join([2]) == 1 and history.to_json() == saved
+}
+
+test "the numbers that a run returns can be joined as they are" {
+  var history = History.new()
+  groups = history.add_run([a, b, c])
+  expect history.join(groups.map(group => group.id)) == 1
+  expect history.join(history.current_groups()[0].parts) == 1
+}
+
+test "a joined group has one mark" {
+  var history = history_of([a, b, c])
+  history.mark_fixed(3)
+  expect history.join([1, 3]) == 1
+  expect history.current_groups().map(group => group.is_fixed) == [true, false]
+  expect statuses(edit history, [a]) == [(1, :back)]
+  expect statuses(edit history, [c]) == [(1, :continuing)]
+
+  history.mark_fixed(each(1, 3))
+  expect history.groups.map(group => group.is_fixed) == [true, false, true]
+  expect statuses(edit history, [c]) == [(1, :back)]
+  expect statuses(edit history, [a]) == [(1, :continuing)]
+}
+
+test "a join is refused whole, for the first reason that applies" {
+  var history = history_of([a, b, c, Report { ..c, kind: "Timeout" }])
+  history.keep_apart(b, c)
+  expect history.join([1, 2]) == 1
+  history.mark_fixed(3)
+
+  saved = history.to_json()
+  expect history.join([1, 3]) fails CantJoin.kept_apart(b, c)
+  expect history.join([1, 3, 4]) fails :different_kinds
+  expect history.join([1, 4, 9]) fails :unknown_group(9)
+  expect history.join([]) fails :no_groups
+  expect history.to_json() == saved
+}
+
+test "a refusal names the earliest decision or the lowest unknown number, in any order" {
+  d = failure("d1 d2 d3 t4")
+  var history = history_of([a, b, c, d])
+  for (first, second) in [(d, a), (c, b), (a, b), (b, c)] { history.keep_apart(first, second) }
+  expect history.join(each([1, 2, 3], [3, 2, 1])) fails CantJoin.kept_apart(c, b)
+  expect history.join(each([9, 1, 5], [5, 1, 9])) fails :unknown_group(5)
+}
+
+test "a number that was never given out leads nowhere" {
+  var history = history_of([a, b, c])
+  id = each(Int.min_value(), 0, 4, Int.max_value())
+  expect history.current_id(id) is none
+  expect history.join([1, id]) fails :unknown_group(id)
+}
+
+test "a tie goes to the older part, even if the other is in a group with a lower number" {
+  var history = history_of([failure("x y z"), failure("a c d"), failure("b c d")])
+  if each(false, true) { history.keep_apart(failure("a c d"), failure("b c d")) }
+  expect history.join([1, 3]) == 1
+  expect statuses(edit history, [failure("c d")]) == [(2, :continuing)]
+}
+
+test "a division only divides one part, and the side with the new number isn't joined" {
+  var history = history_of([a, b, c])
+  other_b = failure("b1 b2 b3 t4")
+  expect statuses(edit history, [other_b]) == [(2, :continuing)]
+  expect history.join([1, 2]) == 1
+  history.mark_fixed(1)
+  history.keep_apart(b, other_b)
+  expect ids_of(history, [a, b, c, other_b]) == [1, 1, 3, 4]
+  expect parts_of(history) == [[1, 2], [3], [4]]
+  expect statuses(edit history, [a, b, other_b]) == [(1, :back), (4, :back)]
+}
