@@ -225,10 +225,11 @@ pub fn History.mark_fixed(edit self, id: Int) fails UnknownGroup {
   share_marks(edit @groups, @joins)
 }
 
-// Records a person's decision that two failures have different causes. If they share a group, each
+// Records a person's decision that two failures have different causes. If they share a part, each
 // of its stacks goes with the one that it's more like, judged as a new stack would be, and the side
-// that lacks the group's example gets a new number. From then on, both failures are examples for
-// stacks that are yet to be seen.
+// that lacks the part's example becomes a group with a new number. If they're in two parts of one
+// group, the higher-numbered is taken out. From then on, both failures are examples for stacks that
+// are yet to be seen.
 pub fn History.keep_apart(edit self, first: Report, second: Report, options: Options = Options {})
     fails CantKeepApart {
   claim fails
@@ -237,8 +238,8 @@ pub fn History.keep_apart(edit self, first: Report, second: Report, options: Opt
       or first.signature() == second.signature())
   claim if fails { identical(self, old self) } else { @are_apart(first, second) }
   claim if (old self).part_of(first) is some(id) { @only_divides(old self, id) }
-  claim if (old self).are_apart(first, second) { identical(@homes, old @homes) }
-  claim if (old self).are_apart(first, second) { @groups == old @groups }
+  spec share_a_part = (old self).part_of(first) == (old self).part_of(second)
+  claim if not share_a_part { identical(@homes, old @homes) and @groups == old @groups }
   claim (old @groups).is_prefix_of(@groups) and identical(@outlines, old @outlines)
 
   // The decision is recorded once, beside the earlier ones.
@@ -248,7 +249,7 @@ pub fn History.keep_apart(edit self, first: Report, second: Report, options: Opt
         + if (old @kept_apart).has((first, second)) { [] } else { [(first, second)] }
   }
 
-  claim if succeeds and not (old self).are_apart(first, second) {
+  claim if succeeds and share_a_part {
     framework = (old self).framework_of_all_stacks(options)
     @divides(old self, first, second, framework, options.max_distance())
       or @divides(old self, second, first, framework, options.max_distance())
@@ -260,6 +261,8 @@ pub fn History.keep_apart(edit self, first: Report, second: Report, options: Opt
 
   if first_id == second_id {
     @split(first_id, first, second, @framework_of_all_stacks(options), options.max_distance())
+  } else if not @are_apart(first, second) {
+    @separate(max(first_id, second_id))
   }
 
   @kept_apart.push_unique((first, second))

@@ -1,5 +1,5 @@
-// Joins the groups that a person knows to be one bug. The stacks and examples stay with their
-// parts, so a join has no effect on where later stacks land.
+// Joins the groups that a person knows to be one bug, and takes parts out again. The stacks and
+// examples stay with their parts, so a join has no effect on where later stacks land.
 
 part of failure_groups
 
@@ -49,6 +49,21 @@ pub fn History.join(edit self, ids: [Int]) -> GroupId fails CantJoin {
   put_under(edit @joins, parts, lowest)
   share_marks(edit @groups, @joins)
   lowest
+}
+
+// Makes a part a group by itself again, with all the stacks that it now has. The other parts stay
+// together under the lowest of their numbers, and both sides keep the group's mark.
+pub fn History.take_out(edit self, id: Int) fails UnknownGroup {
+  if @current_id(id) is none { fail UnknownGroup { id } }
+  @separate(id)
+}
+
+fn History.separate(edit self, id: GroupId) {
+  @joins.swap_remove(id)
+
+  // If it was the lowest part, the others need another number to go by.
+  others = @joins.filter((_, lowest) => lowest == id).keys()
+  if others.min() is some(lowest) { put_under(edit @joins, others, lowest) }
 }
 
 // Returns the earliest decision whose failures are both in these groups.

@@ -1,5 +1,5 @@
-// Checks how groups are joined.
-import failure_groups { CantJoin, CurrentGroup, History, Options, Report, Status }
+// Checks how groups are joined, and how their parts are taken out.
+import failure_groups { CantJoin, CurrentGroup, History, Report, Status, UnknownGroup }
 import ../samples { failure }
 
 const a = failure("a1 a2 a3 t1")
@@ -84,6 +84,7 @@ test "a join is refused whole, for the first reason that applies" {
   expect history.join([1, 3]) fails CantJoin.kept_apart(b, c)
   expect history.join([1, 3, 4]) fails :different_kinds
   expect history.join([1, 4, 9]) fails :unknown_group(9)
+  expect history.take_out(9) fails UnknownGroup { id: 9 }
   expect history.join([]) fails :no_groups
   expect history.to_json() == saved
 }
@@ -101,6 +102,7 @@ test "a number that was never given out leads nowhere" {
   id = each(Int.min_value(), 0, 4, Int.max_value())
   expect history.current_id(id) is none
   expect history.join([1, id]) fails :unknown_group(id)
+  expect history.take_out(id) fails UnknownGroup { id }
 }
 
 test "a tie goes to the older part, even if the other is in a group with a lower number" {
@@ -120,4 +122,63 @@ test "a division only divides one part, and the side with the new number isn't j
   expect ids_of(history, [a, b, c, other_b]) == [1, 1, 3, 4]
   expect parts_of(history) == [[1, 2], [3], [4]]
   expect statuses(edit history, [a, b, other_b]) == [(1, :back), (4, :back)]
+}
+
+test "a part is taken out with the stacks that came after the join, and can be joined again" {
+  var history = history_of([a, b, c])
+  later_c = failure("c1 c2 c3 t4")
+  expect history.join([1, 3]) == 1
+  expect statuses(edit history, [later_c]) == [(1, :continuing)]
+
+  history.take_out(3)
+  groups = history.add_run([a, c, later_c])
+  expect groups.map(group => (Int(group.id), group.status, group.members))
+    == [(3, :continuing, [1, 2]), (1, :continuing, [0])]
+  expect history.kept_apart.is_empty() and history.join([1, 3]) == 1
+}
+
+test "when the lowest part is taken out, the others stay together under the next" {
+  var history = history_of([a, b, c])
+  expect history.join([2, 3]) == 2 and history.join([3, 1]) == 1 and history.join([3, 2, 3]) == 1
+  history.take_out(1)
+  expect ids_of(history, [a, b, c]) == [1, 2, 2] and history.current_id(3) == 2
+  expect parts_of(history) == [[1], [2, 3]]
+}
+
+test "taking out a part that's alone changes nothing" {
+  var history = history_of([a, b, c])
+  expect history.join([1, 3]) == 1
+  saved = history.to_json()
+  history.take_out(2)
+  expect history.to_json() == saved
+}
+
+test "both sides have the mark that the group had when a part was taken out" {
+  var history = history_of([a, b, c])
+  history.mark_fixed(3)
+  expect history.join([1, 3]) == 1
+  expect statuses(edit history, [a]) == [(1, :back)]
+  expect statuses(edit history, [c]) == [(1, :continuing)]
+
+  is_fixed = each(true, false)
+  if is_fixed { history.mark_fixed(3) }
+  history.take_out(each(3, 1))
+  status: Status = if is_fixed { :back } else { :continuing }
+  expect statuses(edit history, [a, c]) == [(1, status), (3, status)]
+}
+
+test "keeping apart failures of two parts takes the higher one out, whole" {
+  var history = history_of([a, b, c])
+  expect history.join([1, 2, 3]) == 1
+  (first, second) = each((c, b), (b, c))
+  history.keep_apart(first, second)
+  expect ids_of(history, [a, b, c]) == [1, 1, 3] and history.current_id(4) is none
+  expect history.join([1, 3]) fails CantJoin.kept_apart(first, second)
+}
+
+test "keeping apart failures of two groups takes no part out of either" {
+  var history = history_of([a, b, c])
+  expect history.join([1, 3]) == 1
+  history.keep_apart(b, c)
+  expect parts_of(history) == [[1, 3], [2]]
 }
