@@ -1,5 +1,6 @@
 // Checks how groups are joined, and how their parts are taken out.
 import failure_groups { CantJoin, CurrentGroup, History, Report, Status, UnknownGroup }
+import random
 import ../samples { failure }
 
 const a = failure("a1 a2 a3 t1")
@@ -181,4 +182,85 @@ test "keeping apart failures of two groups takes no part out of either" {
   expect history.join([1, 3]) == 1
   history.keep_apart(b, c)
   expect parts_of(history) == [[1, 3], [2]]
+}
+
+// With few names, drawn stacks overlap and recurse, and some frames are taken for a framework's.
+fn drawn_failure(edit rng: random.Rng) -> Report {
+  top = if rng.chance(0.7) { "check " } else { "" }
+  own = List.filled_by(1 + rng.below(4), _ => "f{rng.below(8)}").join(" ")
+  failure("{top}{own} main", kind: if rng.chance(0.1) { "Timeout" } else { "Error" })
+}
+
+// Two histories that get the same runs and decisions, though only one gets the joins.
+type Twins {
+  joined: History = History.new(),
+  plain: History = History.new(),
+  seen: List<Report> = [],
+  fixed_parts: Set<Int> = Set(),
+}
+
+fn Twins.parts_with(self, id: Int) -> List<Int> {
+  [parts] = parts_of(@joined).filter(parts => parts.has(id)) else panic("it's in just one group")
+  parts
+}
+
+fn Twins.add(edit self, run: [Report]) {
+  known_count = @plain.groups.size
+  plain_frames = @plain.add_run(run).flat_map(group => group.shared_frames)
+  for group in @joined.add_run(run) {
+    expect group.shared_frames.all(frame => plain_frames.has(frame))
+
+    is_back = group.parts.any(id => @fixed_parts.has(id))
+    expect group.status
+      == if group.id > known_count { :new } else if is_back { :back } else { :continuing }
+    for id in group.parts { @fixed_parts.swap_remove(id) }
+  }
+
+  @seen.extend(run)
+}
+
+fn Twins.keep_apart(edit self, first: Report, second: Report) {
+  ids = ids_of(@plain, [first, second])
+  @plain.keep_apart(first, second) catch :same_but_for_recursion { return }
+  @joined.keep_apart(first, second)
+  if ids[0] == ids[1] and @fixed_parts.has(ids[0]) { @fixed_parts.add(@plain.groups.size) }
+}
+
+test "joins never move a stack or change what's discounted, and a group always has one mark" (
+  seed: u32,
+) {
+  var rng = random.new(seed), twins = Twins {}
+  twins.add(List.filled_by(6, _ => drawn_failure(edit rng)))
+  for _ in 0..24 {
+    (id, other_id) =
+      (1 + rng.below(twins.plain.groups.size), 1 + rng.below(twins.plain.groups.size))
+    match rng.below(9) {
+      0 | 1 => twins.add(List.filled_by(rng.below(4), _ => drawn_failure(edit rng)))
+      2..=4 => {
+        parts = twins.parts_with(id) + twins.parts_with(other_id)
+        _ = twins.joined.join([id, other_id]) catch _ { continue }
+        if parts.any(one => twins.fixed_parts.has(one)) { twins.fixed_parts.extend(parts) }
+      }
+      5 => twins.joined.take_out(id)
+      6 => {
+        twins.joined.mark_fixed(id)
+        twins.fixed_parts.extend(twins.parts_with(id))
+      }
+      7 => {
+        (one, other) = (rng.below(twins.seen.size), rng.below(twins.seen.size))
+        twins.keep_apart(twins.seen[one], twins.seen[other])
+      }
+      else => twins.joined = History.from_json(twins.joined.to_json())
+    }
+
+    history = twins.joined
+    expect ids_of(history, twins.seen)
+      == ids_of(twins.plain, twins.seen).map(one => twins.parts_with(one)[0])
+    expect history.groups.map(group => group.example)
+      == twins.plain.groups.map(group => group.example)
+    expect history.groups.all(group => group.is_fixed == twins.fixed_parts.has(group.id))
+    expect history.kept_apart.all(
+      ((one, other)) => history.group_of(one) != history.group_of(other)
+    )
+  }
 }

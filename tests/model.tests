@@ -1,6 +1,6 @@
 // Compares the package with a slow, plain model of where each stack goes, which shares no code with
 // it. The model doesn't guess at frameworks, so each step declares what every frame is.
-import failure_groups { History, Options, Percent, Report }
+import failure_groups { CantJoin, History, Options, Percent, Report }
 import random
 
 // With few names and short stacks, generated stacks overlap, recurse and tie.
@@ -11,8 +11,14 @@ type Failure { kind: Kind, message: Name, stack: Stack }
 type Run = List<Failure> where it.size <= 8
 type Rules { min_similarity: Percent, framework: List<Name> }
 
-// A `u8` picks one of the stacks so far.
-type Step = add(Run, Rules) | keep_apart(u8, u8, Rules) | load_older_format
+// A `u8` picks one of the stacks or numbers so far.
+type Step =
+  | add(Run, Rules)
+  | keep_apart(u8, u8, Rules)
+  | join(List<u8>)
+  | take_out(u8)
+  | load_older_format
+
 type Steps = List<Step> where it.size <= 12
 
 fn Failure.report(self) -> Report {
@@ -109,13 +115,21 @@ type Model {
   homes: Map<Report, Int> = Map(),            // Its keys have no recursion.
   first_shapes: Map<Report, Report> = Map(),  // Nor do these keys.
   seen: List<Report> = [],
+  current: List<List<Int>> = [],  // Each group's parts.
 }
 
-fn Model.group_of(self, report: Report) -> Int { @homes[without_recursion(report)] }
+fn Model.part_of(self, report: Report) -> Int { @homes[without_recursion(report)] }
+
+fn Model.parts_with(self, id: Int) -> List<Int> {
+  (@current.first_where(parts => parts.has(id)) else panic("it was given out")).sorted()
+}
+
+fn Model.group_of(self, report: Report) -> Int { @parts_with(@part_of(report))[0] }
 
 fn Model.start_group(edit self, example: Report) {
   @group_examples.push(example)
   @homes[without_recursion(example)] = @group_examples.size
+  @current.push([@group_examples.size])
 }
 
 fn Model.near_examples(self, report: Report, rules: Rules) -> List<Report> {
@@ -137,7 +151,7 @@ fn Model.add(edit self, run: [Report], rules: Rules) {
 
   for report in unseen {
     choices = @near_examples(report, rules)
-      .map(example => { (rules.distance(report, example), @group_of(example)) })
+      .map(example => { (rules.distance(report, example), @part_of(example)) })
 
     (_, id) = choices.min_by(choice => choice) else panic("a founder is near to itself")
     @homes[without_recursion(report)] = id
@@ -163,8 +177,11 @@ fn Model.prefers(self, member: Report, chosen: Report, other: Report, rules: Rul
 
 fn Model.keep_apart(edit self, first: Report, second: Report, rules: Rules) {
   @decided += [first, second]
-  id = @group_of(first)
-  if @group_of(second) != id { return }
+  (id, second_id) = (@part_of(first), @part_of(second))
+  if second_id != id {
+    if @parts_with(id).has(second_id) { @take_out(max(id, second_id)) }
+    return
+  }
 
   is_first_leaving = @prefers(@group_examples[id - 1], second, first, rules)
   (leaving, staying) = if is_first_leaving { (first, second) } else { (second, first) }
@@ -174,6 +191,29 @@ fn Model.keep_apart(edit self, first: Report, second: Report, rules: Rules) {
       @homes[member] = @group_examples.size
     }
   }
+}
+
+fn Model.join(edit self, ids: [Int]) -> Int fails CantJoin {
+  if ids.is_empty() { fail :no_groups }
+  for id in ids.sorted() {
+    if not @current.any(parts => parts.has(id)) { fail :unknown_group(id) }
+  }
+
+  joined = Set.of(ids.flat_map(id => @parts_with(id))).keys().sorted()
+  if Set.of(joined.map(id => @group_examples[id - 1].kind)).size > 1 { fail :different_kinds }
+  for pair in @decided.chunks(2) {
+    if pair.all(report => joined.has(@part_of(report))) { fail :kept_apart(pair[0], pair[1]) }
+  }
+
+  @current.retain(parts => not joined.has(parts[0]))
+  @current.push(joined)
+  joined[0]
+}
+
+fn Model.take_out(edit self, id: Int) {
+  for edit parts in @current { parts.retain(other => other != id) }
+  @current.retain(parts => not parts.is_empty())
+  @current.push([id])
 }
 
 // A field that's empty isn't saved, and the joins come after the outlines.
@@ -194,6 +234,7 @@ fn expect_agreement(steps: [Step]) {
         for group in history.add_run(run, rules.options()) {
           members = run.filter(report => model.group_of(report) == group.id)
           expect group.members.map(member => run[member]) == members
+          expect group.parts.map(id => Int(id)) == model.parts_with(group.id)
           expect group.representative == rules.most_typical_first(members)[0]
           expect group.shared_frames.map(frame => (frame.name, frame.is_framework))
             == rules.weights(group.representative.stack)
@@ -209,6 +250,30 @@ fn expect_agreement(steps: [Step]) {
         model.keep_apart(first, second, rules)
         history.keep_apart(first, second, rules.options())
       }
+      :join(choices) => {
+        // A few of the numbers are just outside those that were given out.
+        count = model.group_examples.size
+        ids = choices.map(n => if n < 248 {
+          Int(n) % max(count, 1) + 1
+        } else {
+          Int(n) % (count + 2)
+        })
+
+        expected = model.join(ids) catch reason {
+          before = copy history
+          expect history.join(ids) fails reason
+          expect history == before
+          continue
+        }
+
+        expect history.join(ids) == expected
+      }
+      :take_out(choice) => {
+        if model.group_examples.is_empty() { continue }
+        id = Int(choice) % model.group_examples.size + 1
+        model.take_out(id)
+        history.take_out(id)
+      }
       :load_older_format => {
         history = without_outlines(history)
         model.first_shapes.clear()
@@ -217,6 +282,11 @@ fn expect_agreement(steps: [Step]) {
 
     expect history.groups.map(group => group.example) == model.group_examples
     for report in model.seen { expect history.group_of(report) == model.group_of(report) }
+    expect history.current_groups().map(group => group.parts.map(id => Int(id)))
+      == model.current.map(parts => parts.sorted()).sorted()
+    for id in 1..=model.group_examples.size {
+      expect history.current_id(id) == model.parts_with(id)[0]
+    }
   }
 }
 
@@ -247,3 +317,14 @@ test "each stack goes where the model puts it, after many decisions" (seed: u32)
   var rng = random.new(seed)
   expect_agreement(List.filled_by(16, _ => busy_step(edit rng)))
 }
+
+test "each stack goes where the model puts it, after many joins" (seed: u32) {
+  var rng = random.new(seed)
+  expect_agreement(List.filled_by(32, _ => match rng.below(8) {
+    0..=2 => :join(List.filled_by(2 + rng.below(2), _ => u8(rng.below(256))))
+    3 => :take_out(u8(rng.below(256)))
+    else => busy_step(edit rng)
+  }))
+}
+
+test "an empty history can be loaded in the older format" { expect_agreement([:load_older_format]) }
