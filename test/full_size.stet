@@ -59,6 +59,28 @@ fn check_division(edit rng: random.Rng) {
   check("after a division", edit history, run, 2, :continuing)
 }
 
+// `history` has a group for each failure of the run. They're joined one at a time, and parted
+// again.
+fn check_joins(edit history: History, run: [Report]) {
+  var start = Clock.monotonic()
+  for id in reverse 1..run.size { _ = history.join([id, id + 1]) }
+  history.mark_fixed(run.size)
+  Console.print("joined {run.size} groups in {Clock.monotonic() - start}")
+
+  history = History.from_json(history.to_json())
+  start = Clock.monotonic()
+  [group] = history.add_run(run) else fail WrongGroups { run_name: "after the joins" }
+  Console.print("after the joins: 1 group in {Clock.monotonic() - start}")
+  if group.status != :back or group.parts.size != run.size or group.members.size != run.size {
+    fail WrongGroups { run_name: "after the joins" }
+  }
+
+  start = Clock.monotonic()
+  for id in 1..=run.size { history.take_out(id) }
+  Console.print("took out {run.size} parts in {Clock.monotonic() - start}")
+  check("after the parts were taken out", edit history, run, run.size, :continuing)
+}
+
 fn main() {
   var rng = random.new(1), history = History.new()
   check("six bugs", edit history, skewed_night(10, edit rng), 6, :new)
@@ -78,4 +100,5 @@ fn main() {
   history = History.new()
   unrelated = List.filled_by(run_size, bug => failure(bug, 10, edit rng))
   check("a bug for each failure", edit history, unrelated, run_size, :new)
+  check_joins(edit history, unrelated)
 }
