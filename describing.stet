@@ -10,7 +10,8 @@ fn History.describe_groups(
   run: [Report],
   framework: Set<Text>,
 ) -> List<Group> {
-  proved require ids.size == run.size and every id in ids { id <= @groups.size }
+  proved require ids.size == run.size
+    and every id in ids { id <= @groups.size and not @joins.has(id) }
   claim every position, id in ids {
     any group in result { group.id == id and group.members.has(position) }
   }
@@ -29,7 +30,7 @@ fn History.describe_groups(
       and group.status == status_of(@groups[group.id - 1], known_count)
   }
 
-  claim every group in result { group.describes(run) }
+  claim every group in result { group.describes(run) and @has_parts(group.id, group.parts) }
   claim are_largest_first(result)
 
   by_group = members_by_group(ids)
@@ -43,6 +44,7 @@ fn History.describe_groups(
       _rest.has(done) or any group in groups { group.id == done and group.members == its_members }
     }
 
+    prove ids[members[0]] == id and @groups[id - 1].id == id
     status = status_of(@groups[id - 1], known_count)
     groups.push(describe(id, parts[id], status, members, run, framework))
   }

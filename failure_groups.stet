@@ -125,7 +125,7 @@ pub fn History.add_run(edit self, run: [Report], options: Options = Options {}) 
   }
 
   claim every group in result { not group.members.is_empty() }
-  claim every group in result { group.describes(run) }
+  claim every group in result { group.describes(run) and @has_parts(group.id, group.parts) }
   claim are_largest_first(result)
   claim @only_adds_to(old self)
 
@@ -199,7 +199,7 @@ fn History.remember_outlines(edit self, distinct: Map<Signature, Report>) {
 }
 
 fn History.clear_fixes(edit self, ids: [GroupId]) {
-  proved require every id in ids { id <= @groups.size }
+  proved require every id in ids { id <= @groups.size and not @joins.has(id) }
   claim identical(@homes, old @homes)
   claim @only_adds_to(old self) and @groups.size == old @groups.size
   claim every at, group in @groups {
@@ -241,6 +241,13 @@ pub fn History.keep_apart(edit self, first: Report, second: Report, options: Opt
   spec share_a_part = (old self).part_of(first) == (old self).part_of(second)
   claim if not share_a_part { identical(@homes, old @homes) and @groups == old @groups }
   claim (old @groups).is_prefix_of(@groups) and identical(@outlines, old @outlines)
+
+  // A join is only undone to part the two, and then just the higher of their parts is taken out.
+  claim match ((old self).part_of(first), (old self).part_of(second)) {
+    (some(a), some(b)) if a != b and (old self).current_id(a) == (old self).current_id(b) =>
+      @takes_out(old self, max(a, b))
+    else => identical(@joins, old @joins)
+  }
 
   // The decision is recorded once, beside the earlier ones.
   claim if succeeds {

@@ -22,11 +22,30 @@ CantJoin is Shown {
 
 // Returns the group that a number now leads to, or none if it was never given out.
 pub fn History.current_id(self, id: Int) -> GroupId? {
+  claim (result is not none) == (1 <= id <= @groups.size)
+  claim if result is some(lowest) { lowest <= id and not @joins.has(lowest) }
+
   if 1 <= id <= @groups.size { group_of_part(@joins, id) } else { none }
 }
 
 // Lists each group once, by number.
 pub fn History.current_groups(self) -> List<CurrentGroup> {
+  claim every known in @groups {
+    any group in result { group.id == @current_id(known.id) }
+  }
+
+  claim every i, a in result {
+    every j, b in result {
+      if i < j { a.id < b.id }
+    }
+  }
+
+  claim every group in result {
+    @current_id(group.id) == group.id
+      and group.is_fixed == @groups[group.id - 1].is_fixed
+      and @has_parts(group.id, group.parts)
+  }
+
   parts = @parts_by_group()
   @groups
     .filter(group => not @joins.has(group.id))
@@ -36,17 +55,115 @@ pub fn History.current_groups(self) -> List<CurrentGroup> {
 // Makes one group of those that the numbers lead to, and returns its number, which is its lowest
 // part's. It's marked as fixed if any of them was.
 pub fn History.join(edit self, ids: [Int]) -> GroupId fails CantJoin {
+  spec earlier = old self
+  spec are_known = every id in ids { 1 <= id <= earlier.groups.size }
+  claim fails
+    == (ids.is_empty()
+      or not are_known
+      or earlier.mixes_kinds(ids)
+      or any pair in earlier.kept_apart { earlier.overrides(ids, pair) })
+  claim if fails { identical(self, earlier) }
+
+  // The reason is the first that applies.
+  claim (fails :no_groups) == ids.is_empty()
+  claim (fails :unknown_group(_)) == not are_known
+  claim if fails :unknown_group(lowest) {
+    ids.has(lowest)
+      and earlier.current_id(lowest) is none
+      and every id in ids { lowest <= id or earlier.current_id(id) is not none }
+  }
+
+  claim (fails :different_kinds) == (are_known and earlier.mixes_kinds(ids))
+  claim if fails :kept_apart(first, second) {
+    earlier.kept_apart.first_where(pair => earlier.overrides(ids, pair)) == (first, second)
+  }
+
+  // Just the parts of the named groups get the new number and mark.
+  claim if succeeds {
+    earlier.is_named(ids, result) and every known in earlier.groups {
+      if earlier.is_named(ids, known.id) {
+        @current_id(known.id) == result
+          and @groups[known.id - 1].is_fixed == any id in ids { earlier.groups[id - 1].is_fixed }
+      } else {
+        @current_id(known.id) == earlier.current_id(known.id)
+          and @groups[known.id - 1].is_fixed == known.is_fixed
+      }
+    }
+  }
+
+  claim identical(self, History { ..earlier, groups: @groups, joins: @joins })
+  claim have_same_examples(@groups, earlier.groups)
+
+  if ids.is_empty() { fail :no_groups }
   if ids.filter(id => @current_id(id) is none).min() is some(id) { fail :unknown_group(id) }
-  named = Set.of(ids.filter_map(id => @current_id(id)))
-  lowest = named.keys().min() else fail :no_groups
 
-  kind = @groups[lowest - 1].example.kind
-  if named.any(id => @groups[id - 1].example.kind != kind) { fail :different_kinds }
-  if @decision_within(named) is some((first, second)) { fail :kept_apart(first, second) }
+  kind = @groups[ids[0] - 1].example.kind
+  if ids.any(id => @groups[id - 1].example.kind != kind) { fail :different_kinds }
 
-  parts = @groups.map(group => group.id).filter(id => named.has(group_of_part(@joins, id)))
-  @groups[lowest - 1].is_fixed = named.any(id => @groups[id - 1].is_fixed)
-  put_under(edit @joins, parts, lowest)
+  parts = @named_parts(ids)
+  if @kept_apart.first_where(pair => @is_within(pair, parts)) is some((first, second)) {
+    fail :kept_apart(first, second)
+  }
+
+  @unite(parts, ids.any(id => @groups[id - 1].is_fixed))
+}
+
+// Returns all the parts of the groups that the numbers lead to.
+fn History.named_parts(self, ids: [Int]) -> Set<GroupId> {
+  proved require every id in ids { 1 <= id <= @groups.size }
+  claim every id: GroupId { result.has(id) == @is_named(ids, id) }
+
+  named = Set.of(ids.map(id => group_of_part(@joins, id)))
+  prove every id in ids { named.has(group_of_part(@joins, id)) }
+  prove every lowest in named {
+    any id in ids { group_of_part(@joins, id) == lowest }
+  }
+
+  var parts = Set<GroupId>()
+  for done, group in @groups {
+    invariant every id: GroupId {
+      parts.has(id) == (id <= done and named.has(group_of_part(@joins, id)))
+    }
+
+    if named.has(group_of_part(@joins, group.id)) { parts.add(group.id) }
+  }
+
+  parts
+}
+
+fn History.is_within(self, pair: (Report, Report), parts: Set<GroupId>) -> Bool {
+  @part_of(pair.0) is some(first)
+    and @part_of(pair.1) is some(second)
+    and parts.has(first)
+    and parts.has(second)
+}
+
+// Makes one group of the parts of some whole groups, and returns its number.
+fn History.unite(edit self, parts: Set<GroupId>, is_fixed: Bool) -> GroupId {
+  proved require not parts.is_empty() and every id in parts { id <= @groups.size }
+  proved require every id, lowest in @joins { parts.has(id) == parts.has(lowest) }
+  proved require every a in parts {
+    every b in parts { @groups[a - 1].example.kind == @groups[b - 1].example.kind }
+  }
+
+  proved require every pair in @kept_apart { not @is_within(pair, parts) }
+  claim parts.has(result) and have_same_examples(@groups, old @groups)
+  claim identical(self, History { ..old self, groups: @groups, joins: @joins })
+  claim every known in old @groups {
+    if parts.has(known.id) {
+      @current_id(known.id) == result and @groups[known.id - 1].is_fixed == is_fixed
+    } else {
+      @current_id(known.id) == (old self).current_id(known.id)
+        and @groups[known.id - 1].is_fixed == known.is_fixed
+    }
+  }
+
+  ids = parts.keys()
+  lowest = ids.min() else never
+  prove every id: GroupId { ids.has(id) == parts.has(id) }
+  prove every id in parts { lowest <= id }
+  put_under(edit @joins, ids, lowest)
+  @groups[lowest - 1].is_fixed = is_fixed
   share_marks(edit @groups, @joins)
   lowest
 }
@@ -54,28 +171,55 @@ pub fn History.join(edit self, ids: [Int]) -> GroupId fails CantJoin {
 // Makes a part a group by itself again, with all the stacks that it now has. The other parts stay
 // together under the lowest of their numbers, and both sides keep the group's mark.
 pub fn History.take_out(edit self, id: Int) fails UnknownGroup {
+  claim fails == (id < 1 or id > @groups.size)
+  claim if fails { identical(self, old self) } else { @takes_out(old self, id) }
+  claim identical(self, History { ..old self, joins: @joins })
+
   if @current_id(id) is none { fail UnknownGroup { id } }
   @separate(id)
 }
 
 fn History.separate(edit self, id: GroupId) {
+  proved require id <= @groups.size
+  claim @takes_out(old self, id)
+  claim identical(self, History { ..old self, joins: @joins })
+
   @joins.swap_remove(id)
 
   // If it was the lowest part, the others need another number to go by.
   others = @joins.filter((_, lowest) => lowest == id).keys()
-  if others.min() is some(lowest) { put_under(edit @joins, others, lowest) }
-}
-
-// Returns the earliest decision whose failures are both in these groups.
-fn History.decision_within(self, ids: Set<GroupId>) -> (Report, Report)? {
-  @kept_apart.first_where(((first, second)) => {
-    ids.has(@group_of(first) else never) and ids.has(@group_of(second) else never)
-  })
+  prove every other: GroupId { others.has(other) == ((old @joins).get(other) == id) }
+  if others.min() is some(lowest) {
+    prove others.has(lowest) and every other in others { lowest <= other }
+    put_under(edit @joins, others, lowest)
+    prove every other in 1..=@groups.size {
+      group_of_part(@joins, other)
+        == if other == id {
+          id
+        } else if others.has(other) {
+          lowest
+        } else {
+          group_of_part(old @joins, other)
+        }
+    }
+  }
 }
 
 fn History.parts_by_group(self) -> Map<GroupId, List<GroupId>> {
+  claim every group in @groups { result.has(group_of_part(@joins, group.id)) }
+  claim every id, parts in result { @has_parts(id, parts) }
+
   var parts = Map<GroupId, List<GroupId>>()
-  for group in @groups {
+  for done, group in @groups {
+    invariant every known in @groups[..done] {
+      parts.get(group_of_part(@joins, known.id)) is some(so_far) and so_far.has(known.id)
+    }
+
+    invariant every id, so_far in parts {
+      (every at in 1..so_far.size { so_far[at - 1] < so_far[at] })
+        and every one in so_far { one <= done and group_of_part(@joins, one) == id }
+    }
+
     parts.get_or_insert(group_of_part(@joins, group.id), []).push(group.id)
   }
 
@@ -86,11 +230,84 @@ fn group_of_part(joins: Joins, id: GroupId) -> GroupId { joins.get(id) else id }
 
 // Makes these parts a group that goes by `lowest`.
 fn put_under(edit joins: Joins, parts: [GroupId], lowest: GroupId) {
+  claim every id: GroupId {
+    joins.get(id)
+      == if id == lowest {
+        none
+      } else if parts.has(id) {
+        some(lowest)
+      } else {
+        (old joins).get(id)
+      }
+  }
+
   for id in parts { joins[id] = lowest }
   joins.swap_remove(lowest)
 }
 
 // Gives every part the mark of its group's lowest part.
 fn share_marks(edit groups: List<KnownGroup>, joins: Joins) {
-  for id, lowest in joins { groups[id - 1].is_fixed = groups[lowest - 1].is_fixed }
+  proved require every id, lowest in joins { lowest < id <= groups.size and not joins.has(lowest) }
+  claim have_same_examples(groups, old groups)
+  claim every at in 0..groups.size {
+    groups[at].is_fixed == (old groups)[group_of_part(joins, at + 1) - 1].is_fixed
+  }
+
+  for id, lowest in joins {
+    invariant have_same_examples(groups, old groups)
+    invariant every at in 0..groups.size {
+      source = if _rest.has(at + 1) { at + 1 } else { group_of_part(joins, at + 1) }
+      groups[at].is_fixed == (old groups)[source - 1].is_fixed
+    }
+
+    groups[id - 1].is_fixed = groups[lowest - 1].is_fixed
+  }
+}
+
+// These are all the numbers that lead to the group, in rising order.
+spec fn History.has_parts(self, id: Int, parts: [GroupId]) -> Bool {
+  (every at in 1..parts.size { parts[at - 1] < parts[at] })
+    and (every one in parts { @current_id(one) == id })
+    and every known in @groups {
+      if @current_id(known.id) == id { parts.has(known.id) }
+    }
+}
+
+// The part is in a group that one of the numbers leads to.
+spec fn History.is_named(self, ids: [Int], id: Int) -> Bool {
+  any named in ids { @current_id(named) == @current_id(id) }
+}
+
+spec fn History.mixes_kinds(self, ids: [Int]) -> Bool {
+  any a in ids {
+    any b in ids {
+      1 <= a <= @groups.size
+        and 1 <= b <= @groups.size
+        and @groups[a - 1].example.kind != @groups[b - 1].example.kind
+    }
+  }
+}
+
+// Joining these groups would put together the two failures of a decision.
+spec fn History.overrides(self, ids: [Int], pair: (Report, Report)) -> Bool {
+  @part_of(pair.0) is some(first)
+    and @part_of(pair.1) is some(second)
+    and @is_named(ids, first)
+    and @is_named(ids, second)
+}
+
+// The part is alone, and any other two are together just if they were.
+spec fn History.takes_out(self, earlier: History, id: Int) -> Bool {
+  every a in 1..=earlier.groups.size {
+    every b in 1..=earlier.groups.size {
+      (@current_id(a) == @current_id(b))
+        == (a == b or (a != id and b != id and earlier.current_id(a) == earlier.current_id(b)))
+    }
+  }
+}
+
+spec fn have_same_examples(groups: [KnownGroup], earlier: [KnownGroup]) -> Bool {
+  groups.size == earlier.size and every at, group in groups {
+    group.id == earlier[at].id and group.example == earlier[at].example
+  }
 }
