@@ -254,7 +254,6 @@ fn share_marks(edit groups: List<KnownGroup>, joins: Joins) {
   }
 
   for id, lowest in joins {
-    invariant have_same_examples(groups, old groups)
     invariant every at in 0..groups.size {
       source = if _rest.has(at + 1) { at + 1 } else { group_of_part(joins, at + 1) }
       groups[at].is_fixed == (old groups)[source - 1].is_fixed

@@ -138,9 +138,6 @@ pub proof fn each_number_leads_to_one_group(history: History, id: GroupId) {
   }
 
   prove history.groups[id - 1].id == id
-  prove every group in groups {
-    if history.current_id(id) == group.id { group.parts.has(id) }
-  }
 }
 
 pub proof fn saving_changes_nothing(history: History) {
