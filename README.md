@@ -40,13 +40,18 @@ demo/main.stet is a longer example, in which a person also keeps two failures ap
 |-|-|
 | `add_run(reports, options)` | Groups a run's failures, and returns the groups that got any, largest first. |
 | `mark_fixed(id)` | Records a fix, so that the group is labeled `back` if it fails again. |
-| `keep_apart(first, second, options)` | Records that two failures have different causes. If they share a group, its stacks are divided between them, and one side gets a new number. |
-| `group_of(report)` | Returns the number of a failure that has been seen before. |
-| `groups`, `kept_apart` | List every group and every decision so far. |
+| `join(ids)` | Makes one group of several, which become its parts, and returns its number. |
+| `take_out(id)` | Makes a part a group by itself again. |
+| `keep_apart(first, second, options)` | Records that two failures have different causes. If they share a part, its stacks are divided between them, and one side gets a new number. If they're in two parts of one group, the higher-numbered is taken out. |
+| `group_of(report)` | Returns the current group of a failure that has been seen before. |
+| `current_id(id)` | Returns the group that a number now leads to, or none if it was never given out. |
+| `current_groups()` | Lists each group once, by number, with its `id`, `is_fixed` and `parts`. |
+| `groups`, `kept_apart` | List every part, with its example and its group's mark, and every decision so far. |
 | `to_json()`, `History.from_json(saved)` | Save and load. A history that's cut short or contradicts itself is refused. |
 
-A `Group` has an `id`, a `status` (`new`, `continuing` or `back`), its `members` as positions in the
-run, a `representative`, and the `shared_frames`, each of which says whether it `is_framework`.
+A `Group` has an `id`, the numbers of its `parts`, a `status` (`new`, `continuing` or `back`), its
+`members` as positions in the run, a `representative`, and the `shared_frames`, each of which says
+whether it `is_framework`. A group that was never joined is its own only part.
 
 You can leave out the `Options`. They only affect where stacks go when they're first seen or divided.
 
@@ -59,15 +64,57 @@ You can leave out the `Options`. They only affect where stacks go when they're f
 Kinds and frames are compared exactly as they're spelled, so leave out addresses and anything else
 that changes from build to build. Messages are only shown.
 
+## Joining groups
+One bug can get several groups. Join them once, and later runs return them as one.
+
+```stet
+import local/failure_groups { History, Report }
+
+fn main() {
+  run = [
+    Report { kind: "KeyError", message: "'NZ'", stack: ["price", "test_cart"] },
+    Report { kind: "KeyError", message: "'NZ'", stack: ["ship", "test_order"] },
+  ]
+
+  var history = History.new()
+  Console.print("{history.add_run(run).size} groups")
+
+  id = history.join([2, 1])
+  history.mark_fixed(2)  // An old number stands for the whole group.
+  group = history.add_run(run)[0]
+  Console.print("#{id} is {group.status.name}, with parts {group.parts} and members {group.members}")
+
+  history.take_out(2)  // They weren't one bug after all.
+  Console.print("{history.current_groups().size} groups")
+}
+```
+```text
+2 groups
+#1 is back, with parts [1, 2] and members [0, 1]
+2 groups
+```
+A joined group goes by its lowest part's number, and is marked as fixed if any that you joined was.
+Each part keeps its own number, stacks and examples. One that's taken out has all of its stacks, even
+those that came after the join, and both sides have the group's mark. You can join them again.
+
+A join that's refused changes nothing. It fails with the first `CantJoin` that applies: `no_groups`,
+`unknown_group(id)` with the lowest such number, `different_kinds`, or `kept_apart(first, second)` with
+the earliest such decision.
+
+- **A join doesn't teach the grouping anything.** A new stack lands in the part where it would have
+  landed with no join, and the same frames are discounted. So a stack that's near no example still
+  starts a new group, even if it's the same bug, and you have to join that one too.
+- **The versions before joins refuse a history that has one.**
+
 ## How it groups
 1. Recursion is folded out of each stack. A stack that has been seen before goes where it went then.
 2. Frames that are in most of the stacks are discounted, unless they look like one bug's own. So is a
    helper that's on top of most of the groups.
-3. A new stack is aligned with each group's example. A frame counts for three fifths of the one
+3. A new stack is aligned with each part's example. A frame counts for three fifths of the one
    above it, so by default two innermost frames in common are about enough, and a different innermost
    frame is about too much. The frames of a cycle count for less, but two stacks are also near enough
    if they would be once they're folded.
-4. It joins the nearest of the groups of its kind that are near enough, or starts one if none is.
+4. It lands in the nearest of the parts of its kind that are near enough, or starts a group if none is.
 
 **Name your frameworks and your own code if you can.** Stacks alone don't always show which is which:
 - **Different bugs may be joined** under a helper that isn't noticed. The known cases are when:
@@ -85,8 +132,8 @@ A bug with only one frame of its own, such as a function that calls itself for e
 group for each caller. A `min_similarity` of 40 joins those, but also different failures that have
 the same callers.
 
-A group can be divided later, but groups are never merged. To try some options first, add the run
-to a `copy` of the history.
+You can divide or join groups later, but a run never merges them. To try some options first, add the
+run to a `copy` of the history.
 
 4,000 failures of six bugs take under half a second. If all 4,000 are unrelated, they take about
 three, and longer once there are thousands of groups. If they're all alike but `min_similarity` parts
@@ -97,7 +144,9 @@ Deeper recursion takes no more room, except in the examples, which are kept whol
 ## How it divides a group
 The two failures that you name go to their own sides. Each other stack goes with the one that it would
 join if it were new, or with the nearer if neither is near enough. For that, a history keeps an outline
-of each stack, which has the innermost and outermost call of each function.
+of each stack, which has the innermost and outermost call of each function. In a joined group, only the
+part that has both failures is divided. The side with the new number is a group by itself, and the
+other stays joined.
 
 - **A dispatcher that's on the stack twice looks like recursion,** so what's between its calls counts
   for little. If that's where your two failures differ, name the dispatcher in `framework_prefixes`.
@@ -139,16 +188,26 @@ is checked as it's loaded.
 - Two failures of one kind are in the same group if one only adds calls to functions that are already
   on its stack, as going round a cycle more often does.
 - Adding runs never changes the number of a failure that has one, or a group's example.
-- A new stack starts a group only if no earlier example of its kind is near enough. Otherwise it joins
-  the group of the nearest example among those that are, and a tie goes to the older group. The
-  examples are each group's own, and both failures of each decision.
+- A new stack starts a group only if no earlier example of its kind is near enough. Otherwise it lands
+  in the part of the nearest example among those that are, and a tie goes to the older part. The
+  examples are each part's own, and both failures of each decision.
 - After `keep_apart` succeeds, the decision is recorded, and the two are in different groups whatever
-  is added, fixed or kept apart later. It only refuses a failure that it hasn't seen, or two that are
-  the same once they're folded, and then it changes nothing.
-- When a group is divided, the two failures go to their own sides. Each other stack, as it's rebuilt
+  is added, fixed, joined, taken out or kept apart later. It only refuses a failure that it hasn't seen,
+  or two that are the same once they're folded, and then it changes nothing. It only undoes a join if
+  the two are in different parts of one group, and then takes out just the higher-numbered part.
+- When a part is divided, the two failures go to their own sides. Each other stack, as it's rebuilt
   from its outline, leaves just if the failure that leaves is the only one that's near enough, or is the
-  nearer when both or neither are. With no outline, all three are compared folded. The group's example
-  stays, both sides have its mark as fixed, and no other group changes.
+  nearer when both or neither are. With no outline, all three are compared folded. The part's example
+  stays, both sides have its mark as fixed, and no other part or join changes.
+- A join puts all the parts of the named groups under the lowest of their numbers, marked as fixed just
+  if one was, and changes no other group and no part's stacks or example. It's refused exactly for the
+  reasons above, gives the first that applies, and then changes nothing.
+- A part that's taken out is alone, any other two are together just if they were, and no stack or mark
+  changes. Only an unknown number is refused.
+- Two joined parts stay together until you take out one of those two, or keep apart two failures of
+  their group. A group's parts all have one mark.
+- Every number that was given out is a part of exactly one current group, and keeps its example. A run
+  and `current_groups` list all of a group's parts, rising, and no others.
 - Each stack of a run has an outline afterwards, which is made from its shallowest report if it had
   none, and no call changes one.
 - A group is labeled `new` exactly when this run made it. Any other is `back` if it was marked as
@@ -174,7 +233,9 @@ were followed, and that the shortcut for ruling out distant stacks changes no an
 - The five ways above that recursion can part two stacks. Each has an example. That they land
   together otherwise is tried on generated recursions, through one cycle of up to 12 functions.
 - That recursion never parts a pair of stacks that would land together without it.
+- That a join doesn't change which frames are discounted. Generated steps are given to two histories,
+  of which only one gets the joins, and each stack has to land in the same part of both.
 - That the order of a run's reports doesn't affect the groups or their numbers.
 - That a history which an earlier version saved is read with its numbers, marks and decisions, and
   that one that's cut short or contradicts itself is refused. Other damage, such as a changed frame,
-  outline or mark, may go unnoticed.
+  outline, mark or join, may go unnoticed.
