@@ -171,9 +171,12 @@ test "both sides have the mark that the group had when a part was taken out" {
 test "keeping apart failures of two parts takes the higher one out, whole" {
   var history = history_of([a, b, c])
   expect history.join([1, 2, 3]) == 1
+  later_c = failure("c1 c2 c3 t4")
+  _ = history.add_run([later_c])
+
   (first, second) = each((c, b), (b, c))
   history.keep_apart(first, second)
-  expect ids_of(history, [a, b, c]) == [1, 1, 3] and history.current_id(4) is none
+  expect ids_of(history, [a, b, c, later_c]) == [1, 1, 3, 3] and history.current_id(4) is none
   expect history.join([1, 3]) fails CantJoin.kept_apart(first, second)
 }
 
