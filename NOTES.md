@@ -1,14 +1,18 @@
 # Notes
 
 ## Open questions about the spec
-None.
+- **What should a rename do if it would make one stack of two that are in different parts?** That
+  happens when a run had the new name before the history was told. One stack can't keep both numbers
+  (rules 1, 3 and 13), so the rename is refused. It's refused even if the two parts are joined, since
+  each has to have all of its stacks when it's taken out. Allowing that would need a way to merge two
+  parts for good, which the owner hasn't asked for.
 
 ## Rules that must always hold
 1. Every failure is in exactly one group.
 2. Failures of different kinds never share a group.
 3. Stacks that differ only in recursion depth always land together.
 4. Adding reports never renumbers a group: a failure that I've seen before gets the number that it had,
-   until I join, divide or take a part out of its group.
+   until I join, divide or take a part out of its group, or rename one of its frames (see 13).
 5. Two failures that I chose to keep apart stay apart.
 6. A group that I marked as fixed is labeled as back when any of its parts fails again, and only a
    group that I haven't seen is labeled as new.
@@ -21,6 +25,9 @@ None.
 10. Groups that I joined stay one group, whatever is added, marked, saved or loaded, until I part them.
 11. Every number that I've been given leads to exactly one current group, and none is ever reused.
 12. No join mixes kinds or overrides a decision to keep apart.
+13. After I rename a frame, a known failure that's spelled with the new name is in the group that it
+    was in under the old one.
+14. A rename that's refused changes nothing.
 
 A group that was never joined has one part, which is itself.
 
@@ -30,7 +37,7 @@ A group that was never joined has one part, which is itself.
 - Only a person marks a group as fixed. A quiet night isn't taken for a fix.
 - Failures with no stack make one group for each kind.
 - A group's representative and shared frames come from the current run. Its example is the failure
-  that it was made for, and never changes.
+  that it was made for, and only a rename changes it.
 - A run's new groups are numbered starting with the most typical stack, which is usually the largest
   bug's. Groups of the same size are listed by number.
 - A stack that's equally near to two parts' examples goes to the older part, whatever group that's in,
@@ -54,3 +61,12 @@ A group that was never joined has one part, which is itself.
 - Keeping apart two failures of different parts takes out the higher-numbered part, whole. If they're
   in one part, only that is divided, and the side with the new number leaves the joined group.
 - Current groups are listed by number.
+- A rename changes each frame that's spelled exactly as the old name, in every kind of failure, and no
+  kind, message or prefix. It's done once, so the old name is unknown afterwards. It isn't a run.
+- A rename is refused if no remembered stack has the old name. Otherwise a frame can be renamed to its
+  own name, which changes nothing, or to one that's in use.
+- A stack that had both names is recursive after a rename, and is folded like any other.
+- A rename that would put one stack in two parts is refused, and names the lowest such pair.
+- Stacks of one part that a rename makes alike become one. If one of them didn't have the old name and
+  has an outline, that stands for them in later divisions. Otherwise their shortest outline does.
+- Two decisions that a rename makes alike are both still listed.
