@@ -14,6 +14,25 @@ internal fn Report.signature(self) -> Signature {
   Signature { kind: @kind, calls: fold_recursion(@stack) }
 }
 
+internal fn Report.renamed(self, old_name: Str, new_name: Str) -> Report {
+  Report { ..self, stack: @stack.map(frame => if frame == old_name { new_name } else { frame }) }
+}
+
+// Returns the signature that this one's reports have once they're renamed. If they had both names,
+// the inner one's calls are now recursion.
+internal fn Signature.renamed(self, old_name: Str, new_name: Str) -> Signature {
+  var calls = List<Text>()
+  for frame in @calls {
+    if frame == old_name or frame == new_name {
+      calls.push_unique(new_name)
+    } else {
+      calls.push(frame)
+    }
+  }
+
+  Signature { kind: @kind, calls }
+}
+
 // Returns a report that has this signature, and no recursion or message.
 internal fn Signature.plain_report(self) -> Report {
   Report { kind: @kind, message: "", stack: @calls.reversed() }
@@ -24,7 +43,7 @@ internal fn Signature.plain_report(self) -> Report {
 internal type Outline = List<Size>
 
 internal fn Signature.outline(self, stack: [Text]) -> Outline {
-  proved require @calls == folded(stack)
+  proved require every frame in stack { @calls.has(frame) }
   claim @fits(result)
 
   var positions = Map<Str, Size>()
@@ -35,7 +54,6 @@ internal fn Signature.outline(self, stack: [Text]) -> Outline {
     positions[frame] = position
   }
 
-  prove every frame in stack { @calls.has(frame) } by { no_frame_is_lost(stack, frame) }
   whole = stack.map(frame => positions[frame])
   prove every position in whole { position < @calls.size }
 
@@ -58,6 +76,19 @@ internal fn Signature.remembered_report(self, outlines: Map<Signature, Outline>)
 
   outline = outlines.get(self) else return @plain_report()
   Report { kind: @kind, message: "", stack: outline.map(position => @calls[position]) }
+}
+
+// Returns the outline that a stack has once it's renamed.
+internal fn Signature.renamed_outline(
+  self,
+  outline: Outline,
+  old_name: Str,
+  new_name: Str,
+) -> Outline {
+  proved require @fits(outline)
+
+  report = Report { kind: @kind, message: "", stack: outline.map(position => @calls[position]) }
+  @renamed(old_name, new_name).outline(report.renamed(old_name, new_name).stack)
 }
 
 internal fn Signature.fits(self, outline: Outline) -> Bool {

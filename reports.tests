@@ -32,3 +32,24 @@ test "an outline has the innermost and outermost call of each function" {
   expect outline_of("leaf walk walk walk main") == "leaf walk walk main"
   expect outline_of("leaf walk v w walk v w walk v w walk main") == "leaf walk v w v w walk main"
 }
+
+test "a stack that has both names is recursive once it's renamed" {
+  expect signature_of("leaf f walk g main").renamed("f", "g") == signature_of("leaf walk g main")
+  expect signature_of("leaf f walk g main").renamed("g", "f") == signature_of("leaf walk f main")
+}
+
+type Name = a | b | c | d
+
+test "a signature and an outline are renamed as their whole stack would be" (
+  stack: List<Name>,
+  from: Name,
+  to: Name,
+) {
+  report = failure(stack.map(name => name.name).join(" "))
+  renamed = failure(stack.map(name => if name == from { to.name } else { name.name }).join(" "))
+  signature = report.signature()
+  expect report.renamed(from.name, to.name) == renamed
+  expect signature.renamed(from.name, to.name) == renamed.signature()
+  expect signature.renamed_outline(signature.outline(report.stack), from.name, to.name)
+    == renamed.signature().outline(renamed.stack)
+}
