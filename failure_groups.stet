@@ -5,7 +5,7 @@ pub module
 must not panic
 must terminate
 
-part describing, dividing, joining, placing, saving
+part describing, dividing, joining, placing, renaming, saving
 
 import json { Json }
 import ./framework { find_framework }

@@ -98,6 +98,29 @@ test "a join is saved as each other part's number, beside the lowest" {
   expect History.from_json(saved_with("[[3,2]]")) == history
 }
 
+// The version before renames saved this, after it marked 2 as fixed.
+const fields_before_renames = `"groups":[`
+  + `{"id":1,"example":{"kind":"Error","message":"","stack":["a1","a2","a3","t1"]},`
+  + `"is_fixed":false},`
+  + `{"id":2,"example":{"kind":"Error","message":"","stack":["b1","b2","b3","t2"]},`
+  + `"is_fixed":true}],`
+  + `"kept_apart":[],`
+  + `"homes":[[{"kind":"Error","calls":["t1","a3","a2","a1"]},1],`
+  + `[{"kind":"Error","calls":["t2","b3","b2","b1"]},2]]`
+
+const outlines_before_renames = `,"outlines":[`
+  + `[{"kind":"Error","calls":["t1","a3","a2","a1"]},[3,2,1,0]],`
+  + `[{"kind":"Error","calls":["t2","b3","b2","b1"]},[3,2,1,0]]]`
+
+test "a frame can be renamed in an older history, which gets no outlines by that" {
+  text = `{` + fields_before_renames + each(outlines_before_renames, "") + `}`
+  var history = History.from_json(text)
+  history.rename_frame("b1", "y1")
+  expect history == History.from_json(text.replace("b1", "y1"))
+  expect history.add_run([failure("y1 b2 b3 t2")]).map(group => (Int(group.id), group.status))
+    == [(2, :back)]
+}
+
 fn saved_size(turns: Int) -> Int {
   cycle = "v w walk ".repeat(turns)
   var history = History.new()
