@@ -1,6 +1,6 @@
 // Compares the package with a slow, plain model of where each stack goes, which shares no code with
 // it. The model doesn't guess at frameworks, so each step declares what every frame is.
-import failure_groups { CantJoin, History, Options, Percent, Report }
+import failure_groups { CantJoin, CantRename, History, Options, Percent, Report }
 import random
 
 // With few names and short stacks, generated stacks overlap, recurse and tie.
@@ -17,6 +17,7 @@ type Step =
   | keep_apart(u8, u8, Rules)
   | join(List<u8>)
   | take_out(u8)
+  | rename(Name, Name)
   | load_older_format
 
 type Steps = List<Step> where it.size <= 12
@@ -216,6 +217,59 @@ fn Model.take_out(edit self, id: Int) {
   @current.push([id])
 }
 
+fn respelled(report: Report, from: Str, to: Str) -> Report {
+  var stack = List<Text>()
+  for frame in report.stack {
+    stack.push(if frame == from { to } else { frame })
+  }
+
+  Report { ..report, stack }
+}
+
+// Each function's innermost and outermost call, as the number of functions entered before it.
+fn outline_of(report: Report) -> List<Int> {
+  (stack, calls) = (report.stack, without_recursion(report).stack.reversed())
+  var outline = List<Int>()
+  for at, frame in stack {
+    if stack[..at].has(frame) and stack[at + 1..].has(frame) { continue }
+    outline.push(calls.find(frame) else panic("folding keeps every function"))
+  }
+
+  outline
+}
+
+fn Model.rename(edit self, from: Str, to: Str) fails CantRename {
+  if not @seen.any(report => report.stack.has(from)) { fail :unknown_frame(from) }
+
+  known = @homes.map((plain, id) => (without_recursion(respelled(plain, from, to)), id))
+  var clashes = List<(Int, Int)>()
+  for (plain, id) in known {
+    for (other, other_id) in known {
+      if plain == other and id < other_id { clashes.push((id, other_id)) }
+    }
+  }
+
+  if clashes.min() is some((first, second)) { fail :same_stack(first, second) }
+
+  // Of the shapes that now fold alike, one that hasn't changed comes first, and then the shortest.
+  shapes = @first_shapes.values().sorted_by(shape => {
+    outline = outline_of(respelled(shape, from, to))
+    (shape.stack.has(from), outline.size, outline)
+  })
+
+  @first_shapes.clear()
+  for shape in shapes.map(shape => respelled(shape, from, to)) {
+    if not @first_shapes.has(without_recursion(shape)) {
+      @first_shapes[without_recursion(shape)] = shape
+    }
+  }
+
+  @homes = Map.of_pairs(known)
+  @group_examples = @group_examples.map(report => respelled(report, from, to))
+  @decided = @decided.map(report => respelled(report, from, to))
+  @seen = @seen.map(report => respelled(report, from, to))
+}
+
 // A field that's empty isn't saved, and the joins come after the outlines.
 fn without_outlines(history: History) -> History {
   saved = history.to_json()
@@ -274,6 +328,23 @@ fn expect_agreement(steps: [Step]) {
         model.take_out(id)
         history.take_out(id)
       }
+      :rename(from, to) => {
+        (before, old_spellings) = (copy history, copy model.seen)
+        model.rename(from.name, to.name) catch reason {
+          expect history.rename_frame(from.name, to.name) fails reason
+          expect history == before
+          continue
+        }
+
+        history.rename_frame(from.name, to.name)
+        expect history.kept_apart.all(
+          ((one, other)) => model.decided.chunks(2).any(pair => pair == [one, other])
+        )
+        expect history.kept_apart.size == before.kept_apart.size
+        for report in old_spellings {
+          if from != to and report.stack.has(from.name) { expect history.group_of(report) is none }
+        }
+      }
       :load_older_format => {
         history = without_outlines(history)
         model.first_shapes.clear()
@@ -323,6 +394,15 @@ test "each stack goes where the model puts it, after many joins" (seed: u32) {
   expect_agreement(List.filled_by(32, _ => match rng.below(8) {
     0..=2 => :join(List.filled_by(2 + rng.below(2), _ => u8(rng.below(256))))
     3 => :take_out(u8(rng.below(256)))
+    else => busy_step(edit rng)
+  }))
+}
+
+test "each stack goes where the model puts it, after many renames" (seed: u32) {
+  var rng = random.new(seed)
+  expect_agreement(List.filled_by(24, _ => match rng.below(8) {
+    0..=2 => :rename(Name.all[rng.below(Name.all.size)], Name.all[rng.below(Name.all.size)])
+    3 => :join(List.filled_by(2, _ => u8(rng.below(256))))
     else => busy_step(edit rng)
   }))
 }

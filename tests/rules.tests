@@ -9,7 +9,13 @@ type Kind = error | timeout
 type Failure { kind: Kind, message: Name, stack: List<Name> }
 
 // A `u8` picks one of the failures so far.
-type Step = add(List<Failure>, Percent) | fix(u8) | keep_apart(u8, u8) | recur(u8, u8, u8) | reload
+type Step =
+  | add(List<Failure>, Percent)
+  | fix(u8)
+  | keep_apart(u8, u8)
+  | recur(u8, u8, u8)
+  | rename(Name, Name)
+  | reload
 
 fn Failure.report(self) -> Report {
   Report { kind: @kind.name, message: @message.name, stack: @stack.map(name => "{name.name}") }
@@ -71,6 +77,22 @@ fn Model.keep_apart(edit self, edit history: History, first: Report, second: Rep
   }
 }
 
+fn respelled(report: Report, from: Str, to: Str) -> Report {
+  Report { ..report, stack: report.stack.map(frame => "{if frame == from { to } else { frame }}") }
+}
+
+// Every failure keeps its number, however it's spelled afterwards.
+fn Model.rename(edit self, edit history: History, from: Str, to: Str) {
+  before = copy history
+  history.rename_frame(from, to) catch _ {
+    expect history == before
+    return
+  }
+
+  @seen = @seen.map(((report, id)) => (respelled(report, from, to), id))
+  @decisions = @decisions.map(((a, b)) => (respelled(a, from, to), respelled(b, from, to)))
+}
+
 // Repeats a part of the stack, as one more turn of a recursion would.
 fn deepened(report: Report, from: u8, to: u8) -> Report {
   end = Int(to) % (report.stack.size + 1)
@@ -101,6 +123,7 @@ test "the rules hold after any steps" (first_run: List<Failure>, steps: List<Ste
         run = [deepened(report, from, to)]
         expect model.add(edit history, run, Options { min_similarity: 100 })[0].id == id
       }
+      :rename(from, to) => model.rename(edit history, from.name, to.name)
       :reload => {
         loaded = History.from_json(history.to_json())
         expect loaded == history
