@@ -81,6 +81,28 @@ fn check_joins(edit history: History, run: [Report]) {
   check("after the parts were taken out", edit history, run, run.size, :continuing)
 }
 
+// Renames a frame of the largest bug, and then one that's in every stack.
+fn check_renames(take history: History, take run: List<Report>, bug_count: Int) {
+  for old_name in ["org.example.bug0.method0", "org.example.runner.method7"] {
+    new_name = "{old_name}_renamed"
+    start = Clock.monotonic()
+    history.rename_frame(old_name, new_name)
+    Console.print("renamed {old_name} in {Clock.monotonic() - start}")
+
+    for edit report in run {
+      for edit frame in report.stack {
+        if frame == old_name { frame = new_name }
+      }
+    }
+  }
+
+  if run.any(report => history.group_of(report) is none) {
+    fail WrongGroups { run_name: "before a renamed run" }
+  }
+
+  check("after the renames", edit history, run, bug_count, :continuing)
+}
+
 fn main() {
   var rng = random.new(1), history = History.new()
   check("six bugs", edit history, skewed_night(10, edit rng), 6, :new)
@@ -91,7 +113,9 @@ fn main() {
   Console.print("saved and read {saved.size.with_commas()} bytes in {Clock.monotonic() - start}")
 
   check("the next night", edit history, skewed_night(10, edit rng), 6, :continuing)
-  check("deep recursion", edit history, skewed_night(500, edit rng), 6, :continuing)
+  deep = skewed_night(500, edit rng)
+  check("deep recursion", edit history, deep, 6, :continuing)
+  check_renames(history, deep, 6)
 
   check_division(edit rng)
 
@@ -101,4 +125,5 @@ fn main() {
   unrelated = List.filled_by(run_size, bug => failure(bug, 10, edit rng))
   check("a bug for each failure", edit history, unrelated, run_size, :new)
   check_joins(edit history, unrelated)
+  check_renames(history, unrelated, run_size)
 }
