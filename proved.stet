@@ -55,6 +55,7 @@ pub fn add_nights(edit history: History, nights: [Night], report: Report) {
   }
 }
 
+// Every change but a rename, which respells the failures. `rename_a_frame` covers that.
 pub type Change =
   | add(Night)
   | mark_fixed(Int)
@@ -69,7 +70,7 @@ pub fn keep_apart_then_change(
   options: Options,
   changes: [Change],
 ) {
-  // No later change of any sort undoes a decision.
+  // No later change undoes a decision.
   claim if succeeds { are_apart(history, a, b) }
 
   history.keep_apart(a, b, options)
@@ -138,6 +139,26 @@ pub proof fn each_number_leads_to_one_group(history: History, id: GroupId) {
   }
 
   prove history.groups[id - 1].id == id
+}
+
+pub fn rename_a_frame(edit history: History, old_name: Text, new_name: Text, report: Report) {
+  spec renamed = report.renamed(old_name, new_name)
+
+  // A known failure has the number that it had, and is only known by the new name.
+  claim if succeeds and (old history).group_of(report) is some(id) {
+    history.group_of(renamed) == id
+  }
+
+  claim if succeeds and old_name != new_name and report.stack.has(old_name) {
+    history.group_of(report) is none
+  }
+
+  // A frame of any known failure is accepted as the old name.
+  claim if (old history).group_of(report) is not none and report.stack.has(old_name) {
+    never fails :unknown_frame(_)
+  }
+
+  history.rename_frame(old_name, new_name)
 }
 
 pub proof fn saving_changes_nothing(history: History) {

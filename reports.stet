@@ -15,14 +15,26 @@ internal fn Report.signature(self) -> Signature {
 }
 
 internal fn Report.renamed(self, old_name: Str, new_name: Str) -> Report {
-  Report { ..self, stack: @stack.map(frame => if frame == old_name { new_name } else { frame }) }
+  claim result.kind == @kind and result.message == @message and result.stack.size == @stack.size
+  claim folded(result.stack) == renamed_calls(folded(@stack), old_name, new_name)
+  claim every at, frame in @stack {
+    result.stack[at] == if frame == old_name { new_name } else { frame }
+  }
+
+  stack: List<Text> = @stack.map(frame => if frame == old_name { new_name } else { frame })
+  proof renaming_keeps_folding(@stack, stack, old_name, new_name)
+  Report { ..self, stack }
 }
 
 // Returns the signature that this one's reports have once they're renamed. If they had both names,
 // the inner one's calls are now recursion.
 internal fn Signature.renamed(self, old_name: Str, new_name: Str) -> Signature {
+  claim result.kind == @kind and result.calls == renamed_calls(@calls, old_name, new_name)
+
   var calls = List<Text>()
-  for frame in @calls {
+  for at, frame in @calls {
+    invariant calls == renamed_calls(@calls[..at], old_name, new_name)
+
     if frame == old_name or frame == new_name {
       calls.push_unique(new_name)
     } else {
@@ -86,6 +98,7 @@ internal fn Signature.renamed_outline(
   new_name: Str,
 ) -> Outline {
   proved require @fits(outline)
+  claim @renamed(old_name, new_name).fits(result)
 
   report = Report { kind: @kind, message: "", stack: outline.map(position => @calls[position]) }
   @renamed(old_name, new_name).outline(report.renamed(old_name, new_name).stack)
@@ -169,6 +182,8 @@ fn fold_recursion(stack: [Text]) -> List<Text> {
 }
 
 pub spec fn folded(stack: [Text]) -> [Text] {
+  claim every frame in stack { result.has(frame) }
+
   frame = stack.first() else return []
   callers = stack[1..]
   if callers.has(frame) { folded(callers) } else { folded(callers) + [frame] }
@@ -184,4 +199,33 @@ pub proof fn repeats_are_ignored(inner: [Text], repeats: [Text], outer: [Text]) 
 // Folding can't force together two stacks that went through different functions.
 pub proof fn no_frame_is_lost(stack: [Text], frame: Text) {
   claim folded(stack).has(frame) == stack.has(frame)
+}
+
+internal spec fn renamed_calls(calls: [Text], old_name: Text, new_name: Text) -> [Text] {
+  claim result.has(new_name) == (calls.has(old_name) or calls.has(new_name))
+  claim every frame: Text {
+    frame == new_name or result.has(frame) == (frame != old_name and calls.has(frame))
+  }
+
+  claim result.has(new_name) or result == calls
+
+  frame = calls.last() else return []
+  callers = renamed_calls(calls[..calls.size - 1], old_name, new_name)
+  if frame != old_name and frame != new_name { return callers + [frame] }
+  if callers.has(new_name) { callers } else { callers + [new_name] }
+}
+
+// A stack can be renamed before or after it's folded, so a history can do without the whole of it.
+proof fn renaming_keeps_folding(stack: [Text], renamed: [Text], old_name: Text, new_name: Text) {
+  require renamed.size == stack.size and every at, frame in stack {
+    renamed[at] == if frame == old_name { new_name } else { frame }
+  }
+
+  claim folded(renamed) == renamed_calls(folded(stack), old_name, new_name)
+
+  if stack.size > 0 {
+    renaming_keeps_folding(stack[1..], renamed[1..], old_name, new_name)
+    no_frame_is_lost(stack[1..], stack[0])
+    no_frame_is_lost(renamed[1..], renamed[0])
+  }
 }
