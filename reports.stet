@@ -194,6 +194,16 @@ pub proof fn repeats_are_ignored(inner: [Text], repeats: [Text], outer: [Text]) 
   require every frame in repeats { outer.has(frame) }
 
   claim folded(inner + repeats + outer) == folded(inner + outer)
+
+  // Take off one frame at a time, from the innermost.
+  if inner.size > 0 {
+    repeats_are_ignored(inner[1..], repeats, outer)
+    prove (inner + repeats + outer)[1..] == inner[1..] + repeats + outer
+    prove (inner + outer)[1..] == inner[1..] + outer
+  } else if repeats.size > 0 {
+    repeats_are_ignored(inner, repeats[1..], outer)
+    prove (inner + repeats + outer)[1..] == inner + repeats[1..] + outer
+  }
 }
 
 // Folding can't force together two stacks that went through different functions.
