@@ -226,13 +226,7 @@ fn rename_outlines(edit outlines: Map<Signature, Outline>, old_name: Str, new_na
   }
 
   outlines.retain((signature, _) => not signature.calls.has(old_name))
-  spec untouched = outlines
   for signature, outline in shortest {
-    invariant every known, its_outline in untouched { outlines.get(known) == its_outline }
-    invariant every known, its_outline in outlines {
-      untouched.get(known) == its_outline or shortest.get(known) == its_outline
-    }
-
     if not outlines.has(signature) { outlines[signature] = outline }
   }
 }

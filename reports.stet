@@ -32,9 +32,7 @@ internal fn Signature.renamed(self, old_name: Str, new_name: Str) -> Signature {
   claim result.kind == @kind and result.calls == renamed_calls(@calls, old_name, new_name)
 
   var calls = List<Text>()
-  for at, frame in @calls {
-    invariant calls == renamed_calls(@calls[..at], old_name, new_name)
-
+  for frame in @calls {
     if frame == old_name or frame == new_name {
       calls.push_unique(new_name)
     } else {
@@ -236,6 +234,5 @@ proof fn renaming_keeps_folding(stack: [Text], renamed: [Text], old_name: Text, 
   if stack.size > 0 {
     renaming_keeps_folding(stack[1..], renamed[1..], old_name, new_name)
     no_frame_is_lost(stack[1..], stack[0])
-    no_frame_is_lost(renamed[1..], renamed[0])
   }
 }
