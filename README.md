@@ -43,6 +43,7 @@ demo/main.stet is a longer example, in which a person also keeps two failures ap
 | `join(ids)` | Makes one group of several, which become its parts, and returns its number. |
 | `take_out(id)` | Makes a part a group by itself again. |
 | `keep_apart(first, second, options)` | Records that two failures have different causes. If they share a part, its stacks are divided between them, and one side gets a new number. If they're in two parts of one group, the higher-numbered is taken out. |
+| `rename_frame(old_name, new_name)` | Gives a frame its new name in every stack, example and decision. |
 | `group_of(report)` | Returns the current group of a failure that has been seen before. |
 | `current_id(id)` | Returns the group that a number now leads to, or none if it was never given out. |
 | `current_groups()` | Lists each group once, by number, with its `id`, `is_fixed` and `parts`. |
@@ -105,6 +106,46 @@ the earliest such decision.
   landed with no join, and the same frames are discounted. So a stack that's near no example still
   starts a new group, even if it's the same bug, and you have to join that one too.
 - **The versions before joins refuse a history that has one.**
+
+## Renaming a function
+When you rename a function, tell the history **before you add a run that has the new name.** Its
+failures then keep their numbers, marks, joins and decisions.
+
+```stet
+import local/failure_groups { History, Report }
+
+fn main() {
+  var history = History.new()
+  _ = history.add_run([Report { kind: "KeyError", message: "'NZ'", stack: ["price", "test_cart"] }])
+  history.mark_fixed(1)
+
+  history.rename_frame("price", "unit_price")
+  run = [Report { kind: "KeyError", message: "'NZ'", stack: ["unit_price", "test_cart"] }]
+  group = history.add_run(run)[0]
+  Console.print("#{group.id} is {group.status.name}")
+}
+```
+```text
+#1 is back
+```
+Only frames that are spelled exactly as the old name change, in every kind of failure. Kinds and
+messages don't, and your lists of prefixes are yours to update. It isn't an alias, so if the old name
+turns up later, it's a frame that the history hasn't seen. The new name may be one that's in use.
+
+A rename that's refused changes nothing. It fails with a `CantRename`: `unknown_frame(name)` if no
+remembered stack has the old name, or `same_stack(first, second)` with the lowest two parts that would
+have the same stack. Renaming a known frame to its own name succeeds, and changes nothing.
+
+- **Two stacks in different parts can't become one,** since one would lose its number. That includes
+  stacks that would differ only in recursion depth, and parts that are joined, since either can still
+  be taken out. It's what happens if a run has already given the renamed failures new groups. Then
+  rename in a history that you saved before that run, and add the run again. Or do without the rename,
+  and join each new group to its old one.
+- **Renaming to a name that's in use can't be undone,** since renaming it back changes the frames that
+  had it all along too. Stacks of one part may become one, and a stack that had both names is now
+  recursive. To swap two names, go through a third that isn't in use.
+- **Each rename reads every stack.** After 30 full nights, it takes about a fifth of a second for a
+  rare frame, and two or three seconds for one that's in every stack.
 
 ## How it groups
 1. Recursion is folded out of each stack. A stack that has been seen before goes where it went then.
@@ -206,10 +247,14 @@ is checked as it's loaded.
   changes. Only an unknown number is refused.
 - Two joined parts stay together until you take out one of those two, or keep apart two failures of
   their group. A group's parts all have one mark.
-- Every number that was given out is a part of exactly one current group, and keeps its example. A run
-  and `current_groups` list all of a group's parts, rising, and no others.
+- After a rename, each known failure, spelled with the new name and at any depth, is in the group that
+  it was in. None is known by the old name, unless that's the new one too. Examples and decisions only
+  change in that frame, and no number, mark or join changes. It's refused exactly for the two reasons
+  above, and then changes nothing. Nor does renaming a frame to its own name.
+- Every number that was given out is a part of exactly one current group, and keeps its example, which
+  only a rename respells. A run and `current_groups` list all of a group's parts, rising, and no others.
 - Each stack of a run has an outline afterwards, which is made from its shallowest report if it had
-  none, and no call changes one.
+  none. No call changes one, except the rename of a frame that's in that stack.
 - A group is labeled `new` exactly when this run made it. Any other is `back` if it was marked as
   fixed, and otherwise `continuing`. A run clears the marks of just the groups that it returns.
 - Groups are listed largest first, and then by number. A group's representative is one of its
@@ -235,6 +280,8 @@ were followed, and that the shortcut for ruling out distant stacks changes no an
 - That recursion never parts a pair of stacks that would land together without it.
 - That a join doesn't change which frames are discounted. Generated steps are given to two histories,
   of which only one gets the joins, and each stack has to land in the same part of both.
+- That a renamed stack has the outline that it would have had under the new name, which outline is kept
+  when stacks become one, and that a refused rename names the lowest of the pairs that would share a stack.
 - That the order of a run's reports doesn't affect the groups or their numbers.
 - That a history which an earlier version saved is read with its numbers, marks and decisions, and
   that one that's cut short or contradicts itself is refused. Other damage, such as a changed frame,
