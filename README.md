@@ -223,58 +223,71 @@ away. With the same frames above the cycle, and the same callers where they have
 These hold for any reports, options and series of calls, unless memory runs out. They rely on Stet's
 own libraries, such as its JSON reader. No rule is left to a check at run time, except that a history
 is checked as it's loaded.
+
+**It isn't proved that a group is one bug, or that a bug gets one group.** So a `new` group may be an
+old bug, and one that's `back` may be another bug. REVIEWS.md has examples. Where a rule below compares
+stacks, the choice is proved, but what it's made from is only tested: how near two stacks are, what's
+near enough, which frames are discounted, and the shape in which a stack is compared.
+
+**Any call**
 - No call panics or runs for ever.
-- Each failure of a run is listed once, in exactly one of the groups returned, and no group is empty.
 - Failures of different kinds never share a group.
 - Two failures of one kind are in the same group if one only adds calls to functions that are already
-  on its stack, as going round a cycle more often does.
-- Adding runs never changes the number of a failure that has one, or a group's example.
-- A new stack starts a group only if no earlier example of its kind is near enough. Otherwise it lands
-  in the part of the nearest example among those that are, and a tie goes to the older part. The
-  examples are each part's own, and both failures of each decision.
-- After `keep_apart` succeeds, the decision is recorded, and the two are in different groups whatever
-  is added, fixed, joined, taken out or kept apart later. It only refuses a failure that it hasn't seen,
-  or two that are the same once they're folded, and then it changes nothing. It only undoes a join if
-  the two are in different parts of one group, and then takes out just the higher-numbered part.
-- When a part is divided, the two failures go to their own sides. Each other stack, as it's rebuilt
-  from its outline, leaves just if the failure that leaves is the only one that's near enough, or is the
-  nearer when both or neither are. With no outline, all three are compared folded. The part's example
-  stays, both sides have its mark as fixed, and no other part or join changes.
-- A join puts all the parts of the named groups under the lowest of their numbers, marked as fixed just
-  if one was, and changes no other group and no part's stacks or example. It's refused exactly for the
-  reasons above, gives the first that applies, and then changes nothing.
-- A part that's taken out is alone, any other two are together just if they were, and no stack or mark
-  changes. Only an unknown number is refused.
-- Two joined parts stay together until you take out one of those two, or keep apart two failures of
-  their group. A group's parts all have one mark.
-- After a rename, each known failure, spelled with the new name and at any depth, is in the group that
-  it was in. None is known by the old name, unless that's the new one too. Examples and decisions only
-  change in that frame, and no number, mark or join changes. It's refused exactly for the two reasons
-  above, and then changes nothing. Nor does renaming a frame to its own name.
+  further out on its stack, as going round a cycle more often does.
 - Every number that was given out is a part of exactly one current group, and keeps its example, which
-  only a rename respells. A run and `current_groups` list all of a group's parts, rising, and no others.
-- Each stack of a run has an outline afterwards, which is made from its shallowest report if it had
-  none. No call changes one, except the rename of a frame that's in that stack.
+  only a rename respells. A run and `current_groups` list just a group's own parts, all of them, in order.
+- A history that this version saves always loads again, and is the same history.
+
+**Adding a run**
+- Each failure is listed once, in exactly one of the groups returned, and no group is empty.
+- A run never changes the number of a failure that has one.
+- A new stack starts a group only if no earlier example of its kind is near enough. Otherwise it lands
+  in the part with the nearest such example, counting those that this run made, and a tie goes to the
+  older part. The examples are each part's own, and both failures of each decision.
 - A group is labeled `new` exactly when this run made it. Any other is `back` if it was marked as
   fixed, and otherwise `continuing`. A run clears the marks of just the groups that it returns.
 - Groups are listed largest first, and then by number. A group's representative is one of its
   members, and its shared frames are just those that all of them have.
-- Every history that's saved is accepted again, and is the same history.
+- Each of the run's stacks has an outline afterwards. Only renaming one of its frames can change that.
 
-The proofs about "near" take the package's own measures of distance, its limit and its choice of
-framework frames as given. So they don't show that a group is one bug, only that the rules above
-were followed, and that the shortcut for ruling out distant stacks changes no answer.
+**Keeping two failures apart**
+- The decision is recorded, and the two stay in different groups, whatever you do later.
+- It's refused only if one hasn't been seen, or the two are the same once they're folded. Then nothing
+  changes.
+- If they share a part, it's divided. Each other stack in it goes with the failure that's near enough,
+  or with the nearer if both or neither are. The side with the part's example keeps the number, both
+  sides keep its mark as fixed, and no other part or join changes.
+- If they're in two parts of one group, the higher-numbered part is taken out. No other join is undone.
+
+**Joining and taking out**
+- A join puts all the parts of the named groups under their lowest number, and is marked as fixed just
+  if one of them was. Nothing else changes. A group's parts always have the same mark.
+- A join is refused exactly for the reasons in "Joining groups", and gives the first that applies. Then
+  nothing changes.
+- A part that's taken out is a group by itself. The other parts stay together, and no stack or mark
+  changes. Only an unknown number is refused.
+- Two joined parts stay together until you take one of them out, or keep apart two failures of their
+  group.
+
+**Renaming**
+- Each known failure, spelled with the new name and at any depth, is in the group that it was in. None
+  is known by the old name any more.
+- Examples and decisions only change in that frame, and no number, mark or join changes.
+- A rename is refused exactly when no remembered stack has the old name, or two stacks in different
+  parts would become one. Then nothing changes. Nor does renaming a frame to its own name.
 
 ## What's only tested
 - The distance between two stacks and its limit, which of a run's stacks start the groups, which member
   is the representative, and the order and marks of the shared frames. Generated runs and decisions
   are compared with a plain model, in which every frame is declared as framework or not.
+- That a stack which a run has at several depths is compared and outlined at its shallowest, and that
+  a division compares a stack that has no outline, and the two failures, folded.
 - That an outline weighs the same as its stack, and has at most two calls of each function. So it's
   also only tested, on generated stacks, that a known stack takes the side that a new one would. The
   guess at frameworks can still differ, since a division makes it from every known stack.
 - Guessing which frames are a framework's: on made-up nights with known causes, up to 4,000 failures,
   and on generated nights and pairs of nights, with up to six bugs of ten or more failures each.
-  It hasn't been tried on a real project's logs.
+  No test uses a real project's logs.
 - The five ways above that recursion can part two stacks. Each has an example. That they land
   together otherwise is tried on generated recursions, through one cycle of up to 12 functions.
 - That recursion never parts a pair of stacks that would land together without it.
