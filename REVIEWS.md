@@ -84,3 +84,66 @@ I saw each of these. They're documented or may be deliberate, but could hurt a u
   `a b c d a b c d` and `c d a b c d a b w x y z`. Dividing `l d a d t1` from `l d b d t2` sorts other
   stacks by their test, and not by `a` or `b`.
 - **Should a saved history have a checksum?** One whose mark as fixed was changed loads without a word.
+
+## 2027-01-07, a second review, at 219f4d8
+I found two more bugs. Both are wrong groups, given without warning, and neither breaks a claim. The
+code hasn't changed since the review above, so its five bugs are still open.
+
+**What I tried,** from a separate program that imports the package, looking where that review didn't:
+- Adding one failure to a night with known causes, both made up and from the tests of seven Python 3.11
+  library modules.
+- Dividing groups whose causes I knew, and then adding the next night.
+- 1,500 drawn histories that builds of five earlier commits had saved. Each loaded with the same groups,
+  examples and marks, and kept them through a run. Renaming a frame moved no failure.
+- A saved history of 4.6 GB, a run of 100,000 failures, stacks a million frames deep or with 20,000
+  different frames, 4,000 kinds and 2,000 prefixes. No call took over ten seconds or panicked.
+- Floods under several runners, suites and workers, a night added a bug at a time, and `min_similarity`
+  at 0, 1, 99 and 100.
+
+### Bugs, worst first
+Stacks and options are written as above.
+
+**6. One stray failure makes a night's six bugs into one, and is shown as its representative.**
+- Input: one run, in which six bugs `k` have 666 failures each, `a{k} b{k} d1 d2 d3 t{k}_{i} main`. One
+  more failure is in the layer that calls them, `d1 d2 d3 u main`.
+- Right answer: six groups, or seven if the stray has its own. The bugs fail in different functions,
+  and README.md says that a different innermost frame is about too much. They make six groups without
+  the stray, and stay six if it comes a night later.
+- It gave **one group of 3,997.** The stray is its representative and its example, though no other member
+  fails in `d1`. Mark it as fixed, and a seventh bug, `a6 b6 d1 d2 d3 t6_{i} main`, is `back`.
+- **Naming the framework and the program's own code doesn't help.** One failure of each bug is enough.
+- Real stacks do it too, with both named. I added one failure, a frame or two out from one of six bugs,
+  to each of 192 nights. In 18 it joined bugs that had been apart, and was their representative.
+- The first question above asks whether a bug may share a group with its caller's. Whatever the answer,
+  these six don't call each other.
+
+**7. Keeping two odd failures apart from a bug gives it a new group for each new test.**
+- Input: a run of 2,000 failures `b1 b2 b3 t{i} main`, and two `b1 b2 b3 x{j} y{j} u{j} main`. They make
+  group 1. Keep `b1 b2 b3 t0 main` apart from each of the two, which rightly makes groups 2 and 3. Mark
+  group 1 as fixed. Then add a run of `b1 b2 b3 t{i} main`, with `i` from 2,000 to 3,999.
+- Right answer: group 1, as `back`, which is what it gives after one of those decisions or neither. The
+  new stacks differ from its example only in their test, and no decision parted two such stacks.
+  README.md warns of a bug that has most of the groups, but this one has one of three.
+- It gave **2,000 `new` groups,** and didn't return group 1. A decision can't be taken back, and joining
+  them all doesn't end it: the next 2,000 tests made 2,000 more.
+- It also follows a division that's exactly right. Three bugs `k` with 100 failures each,
+  `h1 h2 a{k} p{i} t{k}_{i} main`, make one group. Divide it into the three, and the next 100 of each make
+  300 `new` groups. With two bugs, they make two `continuing` ones.
+- It takes a young history. With three unrelated groups beside it, or with `b` in
+  `application_prefixes`, the first input kept its group.
+
+### For the owner to decide
+I saw each of these. They're documented or may be deliberate, but could hurt a user.
+- **Should naming a framework ever make the groups worse?** 4,000 failures
+  `b1 b2 b3 lambda{i} org.junit.assertAll t{i} org.junit.run` make one group by default, and 4,000 with
+  `org.junit.` in `framework_prefixes`. Naming `b` as the program's own too makes it one again.
+- **Should a division go by the first frame in which the two failures differ?** With `h` in
+  `application_prefixes`, two bugs `h1 h2 a{k} p{i % 4} q{i % 4} r{i % 4} t{k}_{i} main` share a group. Keep
+  apart two that came by different callers, and a quarter of each bug's failures go to the other's side.
+  If the two have the same callers, all go to the right side. README.md doesn't say to pick such a pair.
+- **Should a flood hide another bug's only failure?** `h1 h2 b1 b2 u main` lands in the group of 3,999
+  `h1 h2 a1 a2 t{i} main`, though two such failures get their own. README.md's known cases don't have this.
+- **Should the representative have the usual message?** Of 4,000 failures with one stack, 3,999 said
+  `connection refused`. The one that said `(no message)` was shown.
+- **May callers add failures one at a time, as they come?** With 200 known groups and 63-frame stacks,
+  4,000 calls took 46 s, and one call with all 4,000 took 0.6 s. README.md only gives times for whole runs.
