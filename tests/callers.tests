@@ -1,0 +1,54 @@
+// Checks that a failure in a function isn't taken for one in the code that it calls.
+import failure_groups { History, Options, Report, Status }
+import ../samples { bugs_in, failure, failures }
+
+fn six_bugs(count: Int) -> List<Report> {
+  [0, 1, 2, 3, 4, 5].flat_map(k => failures("bug{k}", count, "a{k} b{k} d1 d2 d3 t{k}_# main"))
+}
+
+fn stray() -> Report { failure("d1 d2 d3 u main", message: "stray") }
+
+fn six_new_groups(count: Int) -> List<(Text, Int, Text)> {
+  List.filled_by(6, k => ("bug{k}", count, "new"))
+}
+
+test "a stray failure in the code that calls six bugs doesn't join them" {
+  options = each(
+    Options {},
+    Options { framework_prefixes: ["main"], application_prefixes: ["a", "b", "d", "t", "u"] },
+  )
+
+  count = each(1, 666)
+  run = six_bugs(count) + [stray()]
+  var history = History.new()
+  expect bugs_in(history.add_run(run, options), run)
+    == six_new_groups(count) + [("stray", 1, "new")]
+}
+
+test "nor does one from an earlier run" {
+  var history = History.new()
+  _ = history.add_run([stray()])
+  run = six_bugs(666)
+  expect bugs_in(history.add_run(run), run) == six_new_groups(666)
+}
+
+// Returns the group and label of a stack that fails after another was fixed.
+fn after_fixing(fixed: Str, stack: Str, options: Options = Options {}) -> (Int, Status) {
+  var history = History.new()
+  _ = history.add_run([failure(fixed)], options)
+  history.mark_fixed(1)
+  group = history.add_run([failure(stack)], options)[0]
+  (group.id, group.status)
+}
+
+test "a failure two frames further in or out isn't a fixed bug that's back" {
+  expect after_fixing("f g t main", "a1 a2 f g t main") == (2, :new)
+  expect after_fixing("a1 a2 f g t main", "f g t main") == (2, :new)
+}
+
+test "one frame on top doesn't part two stacks, nor do those that are discounted or in a cycle" {
+  expect after_fixing("f g t main", "a1 f g t main") == (1, :back)
+  expect after_fixing("f g t main", "a1 a2 f a1 a2 f g t main") == (1, :back)
+  expect after_fixing("f g t main", "h1 h2 f g t main", Options { framework_prefixes: ["h"] })
+    == (1, :back)
+}
