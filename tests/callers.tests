@@ -52,3 +52,43 @@ test "one frame on top doesn't part two stacks, nor do those that are discounted
   expect after_fixing("f g t main", "h1 h2 f g t main", Options { framework_prefixes: ["h"] })
     == (1, :back)
 }
+
+// A frame on top of where the other stack failed.
+type Extra = plain | discounted | recursive
+type Extras = List<Extra> where it.size <= 5
+type FrameCount = Int where 0 <= it <= 8
+type Similarity = Int where 62 <= it <= 100
+
+fn numbered(prefix: Str, count: Int) -> Text { List.filled_by(count, n => "{prefix}{n} ").join("") }
+
+test "two stacks are parted by two frames on top, whatever is around them and whichever is first" (
+  extras: Extras,
+  helper_depth: FrameCount,
+  shared_callers: FrameCount,
+  own_callers: (FrameCount, FrameCount),
+  min_similarity: Similarity?,
+) {
+  top = List
+    .filled_by(extras.size, n => match extras[n] {
+      :plain => "a{n} "
+      :discounted => "lib.{n} "
+      :recursive => "r{n} r{n} "
+    })
+    .join("")
+
+  shared = "f " + numbered("g", shared_callers)
+  inner = failure(top + shared + numbered("p", own_callers.0))
+  outer = failure(numbered("lib.", helper_depth) + shared + numbered("q", own_callers.1))
+  options = Options { min_similarity: min_similarity else 62, framework_prefixes: ["lib."] }
+
+  var history = History.new()
+  nights: List<List<Report>> = each([[inner, outer]], [[inner], [outer]], [[outer], [inner]])
+  for run in nights { _ = history.add_run(run, options) }
+  if extras.count(extra => extra == :plain) >= 2 { expect history.groups.size == 2 }
+
+  // The rule mustn't part stacks that only differ in a frame or in what doesn't count.
+  counted = extras.count(extra => extra != :discounted)
+  if min_similarity is none and own_callers == (0, 0) and counted <= 2 {
+    expect history.groups.size == if extras.count(extra => extra == :plain) == 2 { 2 } else { 1 }
+  }
+}

@@ -90,7 +90,34 @@ fn Rules.distance(self, first: Report, second: Report) -> F64 {
   F64(unmatched(mine, theirs)) / F64(whole)
 }
 
+// Whether a call to one of the program's own functions is at or above a position, and again below.
+fn Rules.cycle_goes_past(self, stack: [Text], at: Size) -> Bool {
+  stack[..at + 1].any(frame => not @is_framework(frame) and stack[at + 1..].has(frame))
+}
+
+fn Rules.is_in_cycle(self, frame: Text, stack: [Text]) -> Bool {
+  stack.find(frame) is some(at) and @cycle_goes_past(stack, at)
+}
+
+// A stack failed in the innermost of its own functions, or in the whole cycle that that's in.
+fn Rules.where_it_failed(self, stack: [Text]) -> List<Text> {
+  start = stack.find_where(frame => not @is_framework(frame)) else return []
+  var end = start
+  while @cycle_goes_past(stack, end) { end += 1 }
+  stack[start..end + 1].filter(frame => not @is_framework(frame))
+}
+
+fn Rules.count_on_top(self, stack: [Text], other: [Text]) -> Int {
+  end = stack.find_where(frame => @where_it_failed(other).has(frame)) else return 0
+  stack[..end].count(frame => {
+    not (@is_framework(frame) or @is_in_cycle(frame, stack) or @is_in_cycle(frame, other))
+  })
+}
+
 fn Rules.are_near(self, first: Report, second: Report) -> Bool {
+  on_top = max(@count_on_top(first.stack, second.stack), @count_on_top(second.stack, first.stack))
+  if @min_similarity >= 62 and on_top >= 2 { return false }
+
   folded_distance = @distance(without_recursion(first), without_recursion(second))
   least = min(@distance(first, second), folded_distance)
   first.kind == second.kind and least <= F64(100 - @min_similarity) / 100.0
@@ -168,12 +195,13 @@ fn Model.prefers(self, member: Report, chosen: Report, other: Report, rules: Rul
   if plain == without_recursion(chosen) { return true }
   if plain == without_recursion(other) { return false }
 
-  shape = @first_shapes.get(plain)
-    else return rules.distance(plain, without_recursion(chosen))
-      < rules.distance(plain, without_recursion(other))
+  (shape, one, another) = match @first_shapes.get(plain) {
+    some(first_shape) => (first_shape, chosen, other)
+    none => (plain, without_recursion(chosen), without_recursion(other))
+  }
 
-  (not rules.are_near(shape, chosen), rules.distance(shape, chosen))
-    < (not rules.are_near(shape, other), rules.distance(shape, other))
+  (not rules.are_near(shape, one), rules.distance(shape, one))
+    < (not rules.are_near(shape, another), rules.distance(shape, another))
 }
 
 fn Model.keep_apart(edit self, first: Report, second: Report, rules: Rules) {
