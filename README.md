@@ -155,7 +155,9 @@ have the same stack. Renaming a known frame to its own name succeeds, and change
    above it, so by default two innermost frames in common are about enough, and a different innermost
    frame is about too much. The frames of a cycle count for less, but two stacks are also near enough
    if they would be once they're folded.
-4. It lands in the nearest of the parts of its kind that are near enough, or starts a group if none is.
+4. Two stacks aren't near enough if one has two or more frames on top of where the other failed.
+   Frames that are discounted or in a cycle don't count.
+5. It lands in the nearest of the parts of its kind that are near enough, or starts a group if none is.
 
 **Name your frameworks and your own code if you can.** Stacks alone don't always show which is which:
 - **Different bugs may be joined** under a helper that isn't noticed. The known cases are when:
@@ -172,6 +174,15 @@ have the same stack. Renaming a known frame to its own name succeeds, and change
 A bug with only one frame of its own, such as a function that calls itself for ever, also gets a
 group for each caller. A `min_similarity` of 40 joins those, but also different failures that have
 the same callers.
+
+**Two frames on top part two stacks,** but that can't tell every bug from its caller's:
+- With one frame on top, `a f g` still joins `f g`. So a failure in `f` can join several bugs that are
+  each one call further in. Keep those apart.
+- Frames in a cycle don't count, so `a a b f g` joins `f g` too, though `a b f g` doesn't.
+- One bug that fails both in a function and two calls further in gets two groups. Join them, or name
+  what's on top in `framework_prefixes`.
+- Only examples are compared, so `a b f g` and `f g` can both land in the group of `b f g`.
+- The rule is off if `min_similarity` is below the default.
 
 You can divide or join groups later, but a run never merges them. To try some options first, add the
 run to a `copy` of the history.

@@ -16,7 +16,9 @@ type Weight = Int where 1 <= it <= full_weight
 // The weights fade, so even a stack that fills the memory adds up to less than this.
 type Total = Int where 0 <= it <= 16 * full_weight
 
-type WeightedFrame { weight: Weight, is_framework: Bool }
+// A stack failed in the innermost frame that isn't discounted. If that's in a cycle, it failed in
+// all of the cycle, since where an overflow stops is chance.
+type WeightedFrame { weight: Weight, is_framework: Bool, is_recursive: Bool, is_failing: Bool }
 type Entry = MapEntry<Str, WeightedFrame>
 
 // A stack that's ready to compare. It has each frame once, starting with the one that failed.
@@ -40,7 +42,7 @@ internal fn Profile.new(stack: [Text], framework: Set<Text>, is_folded: Bool = f
 
   var frames = Map<Str, WeightedFrame>(), total = 0, cycle_end = 0
   var next_own: Weight = full_weight, next_in_cycle: Weight = full_weight
-  var next_any: Weight = full_weight
+  var next_any: Weight = full_weight, is_past_failure = false
   for at, frame in stack {
     invariant total >= 0 and total == frames.entry_list().sum(entry => entry.value.weight)
     invariant 2 * total + 5 * (next_own + next_in_cycle + next_any)
@@ -58,7 +60,10 @@ internal fn Profile.new(stack: [Text], framework: Set<Text>, is_folded: Bool = f
       next_own
     }
 
-    frames[frame] = WeightedFrame { weight, is_framework }
+    is_recursive = is_in_cycle or at < outermost[frame]
+    if not is_framework and not is_in_cycle and next_own < full_weight { is_past_failure = true }
+    is_failing = not is_framework and not is_past_failure
+    frames[frame] = WeightedFrame { weight, is_framework, is_recursive, is_failing }
     total += weight
     next_any = faded(next_any)
 
@@ -82,6 +87,18 @@ internal fn Profile.typicality(self, counts: Map<Str, Int>) -> F64 {
   var sum = 0.0
   for frame, mine in @frames { sum += F64(mine.weight) * F64(counts[frame] - 1) }
   sum
+}
+
+// Counts this stack's frames on top of where the other failed, if it was called from there. Those
+// that are discounted don't count, nor do those that are in a cycle in either stack.
+internal fn Profile.count_on_top_of(self, other: Profile) -> Int {
+  frames = @frames.entry_list()
+  end = frames.find_where(entry => other.frames.get(entry.key)?.is_failing == true) else return 0
+  frames[..end].count(entry => {
+    not entry.value.is_framework
+      and not entry.value.is_recursive
+      and other.frames.get(entry.key)?.is_recursive != true
+  })
 }
 
 // Each frame counts for three fifths of the one before it, and never for nothing.

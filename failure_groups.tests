@@ -85,7 +85,7 @@ test "small changes don't add up to carry a group away" {
   var history = History.new()
   expect ids_after(edit history, ["a b c"]) == [1]
   expect ids_after(edit history, ["x a b c"]) == [1]
-  expect ids_after(edit history, ["y x a b c"]) == [1]
+  expect ids_after(edit history, ["y x a b c"]) == [2]
   expect ids_after(edit history, ["z y x a b c"]) == [2]
 }
 

@@ -1,7 +1,11 @@
 // Decides which failures belong together. A stack is compared with each group's examples and not
 // with all of its members, so that a chain of small differences can't join two bugs.
 import ./alignment { Profile }
+import ./options { Options }
 import ./reports { Outline, Report, Signature, all_fit, frame_counts }
+
+// How many frames a stack may have on top of where another failed, and still be near enough.
+const most_frames_on_top = 1
 
 // A failure that new stacks are compared with, and the number of its group.
 internal data Example { report: Report, group: Int }
@@ -26,9 +30,17 @@ fn Profiled.distance_if_near(self, other: Profiled, limit: F64, framework: Set<T
   claim if result is some(found) { identical(found, distance(@report, other.report, framework)) }
 
   if @report.kind != other.report.kind { return none }
-  if @profile.distance_within(other.profile, limit) is some(found) { return found }
-  if @folded.distance_within(other.folded, limit) is none { return none }
-  @profile.distance(other.profile)
+  found = @profile.distance_within(other.profile, limit)
+  if found is none and @folded.distance_within(other.folded, limit) is none { return none }
+  if fail_far_apart(@profile, other.profile, limit) { return none }
+  found else @profile.distance(other.profile)
+}
+
+// A failure in a function is near by distance to each bug that's two calls further in, and would
+// join them all. Only a caller who has lowered the similarity gets that.
+fn fail_far_apart(first: Profile, second: Profile, limit: F64) -> Bool {
+  limit <= Options {}.max_distance()
+    and max(first.count_on_top_of(second), second.count_on_top_of(first)) > most_frames_on_top
 }
 
 fn Profiled.is_near_any(self, others: [Profiled], limit: F64, framework: Set<Text>) -> Bool {
@@ -208,6 +220,7 @@ internal spec fn is_near(report: Report, other: Report, framework: Set<Text>, li
   report.kind == other.kind
     and (distance(report, other, framework) <= limit
       or folded_distance(report, other, framework) <= limit)
+    and not reports_fail_far_apart(report, other, framework, limit)
 }
 
 internal spec fn is_near_example(
@@ -347,6 +360,16 @@ spec fn would_choose(
 internal spec fn distance(report: Report, other: Report, framework: Set<Text>) -> F64 {
   opaque
   Profile(report.stack, framework).distance(Profile(other.stack, framework))
+}
+
+internal spec fn reports_fail_far_apart(
+  report: Report,
+  other: Report,
+  framework: Set<Text>,
+  limit: F64,
+) -> Bool {
+  opaque
+  fail_far_apart(Profile(report.stack, framework), Profile(other.stack, framework), limit)
 }
 
 internal spec fn folded_distance(report: Report, other: Report, framework: Set<Text>) -> F64 {

@@ -20,5 +20,7 @@ pub fn bugs_in(groups: [Group], run: [Report]) -> List<(Text, Int, Text)> {
     expect group.members.all(member => run[member].message == group.representative.message)
   }
 
-  groups.map(group => (group.representative.message, Int(group.members.size), "{group.status.name}")).sorted()
+  groups
+    .map(group => (group.representative.message, Int(group.members.size), "{group.status.name}"))
+    .sorted()
 }

@@ -53,6 +53,18 @@ test "one frame on top doesn't part two stacks, nor do those that are discounted
     == (1, :back)
 }
 
+test "a lower similarity still joins stacks with two frames on top" {
+  expect after_fixing("f g t main", "a1 a2 f g t main", Options { min_similarity: 61 })
+    == (1, :back)
+}
+
+test "a stack fails in its first frame that isn't discounted, or in all of that one's cycle" {
+  options = Options { framework_prefixes: ["h"] }
+  expect after_fixing("h1 f g t main", "h1 a1 a2 f g t main", options) == (2, :new)
+  expect after_fixing("f f g t main", "a1 a2 f g t main") == (2, :new)
+  expect after_fixing("f g f t main", "g a1 a2 f t main") == (1, :back)
+}
+
 // A frame on top of where the other stack failed.
 type Extra = plain | discounted | recursive
 type Extras = List<Extra> where it.size <= 5

@@ -181,7 +181,7 @@ test "discounting the recursive function parts them, whether it's declared or gu
 test "an older group's example can be near enough to just one of them" {
   run: List<Str> = ["walk w x y z", "walk walk walk"]
   expect ids_after([run]) == [1, 1]
-  expect ids_after([["p q walk w x y z"], run]) == [1, 2]
+  expect ids_after([["w x y z"], run]) == [1, 2]
 }
 
 test "each can be nearest to a different group" {
