@@ -1,6 +1,6 @@
 // Checks that a bug keeps its innermost frames when other failures go through them.
-import failure_groups { History, Report }
-import ../samples { bugs_in, failures }
+import failure_groups { Group, History, Report }
+import ../samples { bugs_in, failure, failures }
 
 fn five_bugs() -> List<Report> {
   [0, 1, 2, 3, 4].flat_map(k => failures("bug{k}", 680, "a{k} b{k} c{k} d1 d2 d3 t{k}_# main"))
@@ -24,4 +24,69 @@ test "and it's back if it was fixed" {
   run = five_bugs() + failures("sixth", 600, "d1 d2 d3 t# main", first: 600)
   expect bugs_in(history.add_run(run), run) == five_new_groups() + [("sixth", 600, "back")]
   expect history.group_of(run[run.size - 1]) == 1
+}
+
+// What's between a bug's frames and its tests.
+type Callers = no_callers | varied | few_chains | private_chains
+
+fn Callers.of_failure(self, i: Int) -> Text {
+  match self {
+    :no_callers => ""
+    :varied => "p{i % 7} q{i % 11}"
+    :few_chains => "p{i % 3} q{i % 3}"
+    :private_chains => "p{i} q{i}"
+  }
+}
+
+fn numbered(prefix: Str, count: Int) -> Text { List.filled_by(count, n => "{prefix}{n} ").join("") }
+
+fn called_by(callers: Callers, bug: Str, count: Int, top: Str) -> List<Report> {
+  List.filled_by(count, i => failure("{top} {callers.of_failure(i)} {bug}_t{i} main", message: bug))
+}
+
+// The frames that all of a group's members have, and that aren't marked as a framework's.
+fn own_frames(group: Group) -> List<Text> {
+  group.shared_frames.filter(frame => not frame.is_framework).map(frame => frame.name)
+}
+
+type HelperDepth = Int where 0 <= it <= 3
+type LayerDepth = Int where 2 <= it <= 5
+type FewFailures = Int where 2 <= it <= 30
+type OtherBugs = List<OtherBug> where 3 <= it.size <= 6
+type OtherBug { depth: OtherDepth, count: OtherCount, has_own_callers: Bool }
+type OtherDepth = Int where 3 <= it <= 6
+type OtherCount = Int where 11 <= it <= 30
+
+test "a bug's innermost frames count for it, however many others are called through them" (
+  helper_depth: HelperDepth,
+  has_leaf: Bool,
+  layer_depth: LayerDepth,
+  callers: Callers,
+  count: FewFailures,
+  others: OtherBugs,
+  is_fixed: Bool,
+) {
+  (helper, layer) = (numbered("assert", helper_depth), numbered("d", layer_depth))
+  top = if has_leaf { "leaf " + layer } else { layer }
+  var run = called_by(callers, "layer", count, helper + top)
+  for k, other in others {
+    own_callers = if other.has_own_callers { numbered("caller{k}_", 2) } else { "" }
+    stack = "{helper}{numbered("a{k}_", other.depth)}{layer}{own_callers}t{k}_# main"
+    run += failures("bug{k}", other.count, stack)
+  }
+
+  var history = History.new()
+  if is_fixed {
+    _ = history.add_run([failure("{helper}{top}old_test main")])
+    history.mark_fixed(1)
+  }
+
+  groups = history.add_run(run)
+  var expected = List<(Text, Int, Text)>()
+  for k, other in others { expected.push(("bug{k}", other.count, "new")) }
+  expected.push(("layer", count, if is_fixed { "back" } else { "new" }))
+  expect bugs_in(groups, run) == expected
+
+  group = groups.first_where(group => group.members.has(0)) else panic("it has a group")
+  expect own_frames(group).join(" ") == top.trim()
 }
