@@ -1,4 +1,5 @@
 // Measures how far apart two stacks are, by lining up their frames.
+import ./framework { Framework }
 
 // The weight of the frame that failed. Weights are whole numbers so that their sums are exact.
 const full_weight = 1 << 36
@@ -33,7 +34,7 @@ internal type Profile {
 
 // Discounted frames fade among themselves, and don't make the frames under them count for less. A
 // folded profile only has the outermost call of each function, so it has no cycles to discount.
-internal fn Profile.new(stack: [Text], framework: Set<Text>, is_folded: Bool = false) -> Profile {
+internal fn Profile.new(stack: [Text], framework: Framework, is_folded: Bool = false) -> Profile {
   claim terminates
   claim every frame, _ in result.frames { stack.has(frame) }
 
@@ -50,7 +51,7 @@ internal fn Profile.new(stack: [Text], framework: Set<Text>, is_folded: Bool = f
 
     if frames.has(frame) or (is_folded and at < outermost[frame]) { continue }
 
-    is_framework = framework.has(frame)
+    is_framework = framework.frames.has(frame)
     is_in_cycle = at < cycle_end
     weight = if is_framework {
       next_any.ceil_div(framework_discount)

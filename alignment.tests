@@ -1,8 +1,11 @@
+import ./framework { Framework }
 import ./reports { Report }
 import ./samples { frames }
 
+fn discounting(names: [Text]) -> Framework { Framework { frames: Set.of(names) } }
+
 fn percent_apart(first: Str, second: Str, framework: Str = "") -> Int {
-  discounted = Set.of(frames(framework))
+  discounted = discounting(frames(framework))
   (a, b) = (frames(first), frames(second))
   distance = Profile(a, discounted).distance(Profile(b, discounted))
   (distance * 100.0).round().to_int() else panic("a distance is finite")
@@ -53,7 +56,7 @@ test "frames between two calls of a framework's dispatcher count in full" {
 test "a difference far from the failure still counts for something" {
   deep = List.filled_by(500, depth => "frame{depth}")
   (a, b) = (deep + frames("a"), deep + frames("b"))
-  expect Profile(a, Set()).distance(Profile(b, Set())) > 0.0
+  expect Profile(a, discounting([])).distance(Profile(b, discounting([]))) > 0.0
 }
 
 // With few names, generated stacks overlap and recurse.
@@ -75,7 +78,7 @@ fn plain_aligned_weight(first: Profile, second: Profile) -> Int {
 }
 
 test "the shortcuts give the plain answers" (first: [Name], second: [Name], discounted: Name) {
-  framework = Set.of(stack_of([discounted]))
+  framework = discounting(stack_of([discounted]))
   (first_stack, second_stack) = (stack_of(first), stack_of(second))
   (a, b) = (Profile(first_stack, framework), Profile(second_stack, framework))
   expect a.aligned_weight(b) == plain_aligned_weight(a, b)
@@ -94,7 +97,7 @@ test "a stack that's rebuilt from its outline weighs the same" (names: [Name], d
   rebuilt = signature.remembered_report(Map.of_pairs([(signature, outline)]))
   expect rebuilt.signature() == signature and outline.size <= 2 * signature.calls.size
 
-  (framework, is_folded) = (Set.of(stack_of(discounted.first_items(2))), each(false, true))
+  (framework, is_folded) = (discounting(stack_of(discounted.first_items(2))), each(false, true))
   expect Profile(rebuilt.stack, framework, is_folded).frames.entry_list()
     == Profile(report.stack, framework, is_folded).frames.entry_list()
 }

@@ -8,7 +8,7 @@ fn History.describe_groups(
   ids: [GroupId],
   known_count: Size,
   run: [Report],
-  framework: Set<Text>,
+  framework: Framework,
 ) -> List<Group> {
   proved require ids.size == run.size
     and every id in ids { id <= @groups.size and not @joins.has(id) }
@@ -80,7 +80,7 @@ fn describe(
   status: Status,
   members: [Size],
   run: [Report],
-  framework: Set<Text>,
+  framework: Framework,
 ) -> Group {
   proved require not members.is_empty() and every member in members { member < run.size }
   proved require are_rising(members)

@@ -8,7 +8,7 @@ fn History.split(
   id: GroupId,
   first: Report,
   second: Report,
-  framework: Set<Text>,
+  framework: Framework,
   limit: F64,
 ) {
   proved require @part_of(first) == id and @part_of(second) == id
@@ -34,7 +34,7 @@ fn History.move_out(
   id: GroupId,
   leaving: Report,
   staying: Report,
-  framework: Set<Text>,
+  framework: Framework,
   limit: F64,
 ) {
   proved require @part_of(leaving) == id and @part_of(staying) == id
@@ -78,7 +78,7 @@ spec fn History.divides(
   earlier: History,
   leaving: Report,
   staying: Report,
-  framework: Set<Text>,
+  framework: Framework,
   limit: F64,
 ) -> Bool {
   earlier.part_of(staying) is some(id)

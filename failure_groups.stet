@@ -8,7 +8,7 @@ must terminate
 part describing, dividing, joining, placing, renaming, saving
 
 import json { Json }
-import ./framework { find_framework }
+import ./framework { Framework, find_framework }
 import ./matching { Example }
 import ./options
 import ./reports { Outline, Signature, distinct_reports }
@@ -276,13 +276,13 @@ pub fn History.keep_apart(edit self, first: Report, second: Report, options: Opt
 }
 
 // The examples stand in for earlier runs, so that a small run is judged as well as a large one.
-fn History.framework_among(self, reports: [Report], options: Options) -> Set<Text> {
+fn History.framework_among(self, reports: [Report], options: Options) -> Framework {
   examples = @groups.map(group => group.example)
   decided = @kept_apart.flat_map(((first, second)) => [first, second])
   find_framework(distinct_reports(reports + examples).values(), examples, decided, options)
 }
 
-fn History.framework_of_all_stacks(self, options: Options) -> Set<Text> {
+fn History.framework_of_all_stacks(self, options: Options) -> Framework {
   @framework_among(@homes.map((signature, _) => signature.remembered_report(@outlines)), options)
 }
 

@@ -24,6 +24,9 @@ const most_leaves = 2
 // How many varying frames there may be between a helper and the causes under it.
 const most_entries = 2
 
+// The frames that are discounted.
+internal data Framework { frames: Set<Text> }
+
 // A frame and its caller.
 type Step = (Str, Str)
 
@@ -40,10 +43,11 @@ internal fn find_framework(
   examples: [Report],
   decided: [Report],
   options: Options,
-) -> Set<Text> {
+) -> Framework {
   // What the caller has declared always wins over the guesses.
-  claim every frame in result { not options.declares_application(frame) }
-  claim has_declared(result, reports, options) and has_declared(result, decided, options)
+  claim every frame in result.frames { not options.declares_application(frame) }
+  claim has_declared(result.frames, reports, options)
+  claim has_declared(result.frames, decided, options)
 
   counts = frame_counts(reports)
   common = common_frames(counts, reports.size)
@@ -71,7 +75,7 @@ internal fn find_framework(
 
   prove has_declared(framework, reports, options) and has_declared(framework, decided, options)
   framework.retain(frame => not options.declares_application(frame))
-  framework
+  Framework { frames: framework }
 }
 
 // Returns the helpers that the groups show, which may be in few of this run's stacks. Being on top

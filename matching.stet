@@ -1,6 +1,7 @@
 // Decides which failures belong together. A stack is compared with each group's examples and not
 // with all of its members, so that a chain of small differences can't join two bugs.
 import ./alignment { Profile }
+import ./framework { Framework }
 import ./options { Options }
 import ./reports { Outline, Report, Signature, all_fit, frame_counts }
 
@@ -13,7 +14,7 @@ internal data Example { report: Report, group: Int }
 // A failure that's ready to compare.
 type Profiled { report: read Report, profile: Profile, folded: Profile }
 
-fn Profiled.new(report: Report, framework: Set<Text>) -> Profiled {
+fn Profiled.new(report: Report, framework: Framework) -> Profiled {
   claim result.report == report and result.is_profiled_with(framework)
 
   Profiled {
@@ -24,7 +25,7 @@ fn Profiled.new(report: Report, framework: Set<Text>) -> Profiled {
 }
 
 // Returns the distance to a failure of the same kind, if it's near enough.
-fn Profiled.distance_if_near(self, other: Profiled, limit: F64, framework: Set<Text>) -> F64? {
+fn Profiled.distance_if_near(self, other: Profiled, limit: F64, framework: Framework) -> F64? {
   proved require @is_profiled_with(framework) and other.is_profiled_with(framework)
   claim (result is not none) == is_near(@report, other.report, framework, limit)
   claim if result is some(found) { identical(found, distance(@report, other.report, framework)) }
@@ -43,7 +44,7 @@ fn fail_far_apart(first: Profile, second: Profile, limit: F64) -> Bool {
     and max(first.count_on_top_of(second), second.count_on_top_of(first)) > most_frames_on_top
 }
 
-fn Profiled.is_near_any(self, others: [Profiled], limit: F64, framework: Set<Text>) -> Bool {
+fn Profiled.is_near_any(self, others: [Profiled], limit: F64, framework: Framework) -> Bool {
   proved require @is_profiled_with(framework)
   proved require every other in others { other.is_profiled_with(framework) }
   claim result == any other in others { is_near(@report, other.report, framework, limit) }
@@ -59,7 +60,7 @@ fn Profiled.is_near_any(self, others: [Profiled], limit: F64, framework: Set<Tex
 internal fn founders(
   reports: [Report],
   examples: [Example],
-  framework: Set<Text>,
+  framework: Framework,
   max_distance: F64,
 ) -> List<Size> {
   claim every position in result { position < reports.size }
@@ -133,7 +134,7 @@ internal fn founders(
 internal fn nearest_groups(
   reports: [Report],
   examples: [Example],
-  framework: Set<Text>,
+  framework: Framework,
   max_distance: F64,
 ) -> List<Int> {
   proved require every report in reports {
@@ -160,7 +161,7 @@ fn nearest_group(
   candidate: Profiled,
   examples: [Example],
   known: [Profiled],
-  framework: Set<Text>,
+  framework: Framework,
   max_distance: F64,
 ) -> Int {
   spec report = candidate.report
@@ -194,13 +195,13 @@ fn nearest_group(
   examples[nearest else never].group
 }
 
-fn profiles_of(examples: [Example], framework: Set<Text>) -> List<Profiled> {
+fn profiles_of(examples: [Example], framework: Framework) -> List<Profiled> {
   claim are_profiles(result, examples, framework)
 
   examples.map(example => Profiled(example.report, framework))
 }
 
-spec fn Profiled.is_profiled_with(self, framework: Set<Text>) -> Bool {
+spec fn Profiled.is_profiled_with(self, framework: Framework) -> Bool {
   opaque
   Profile(@report.stack, framework) returns _
     and identical(@profile, Profile(@report.stack, framework))
@@ -208,7 +209,7 @@ spec fn Profiled.is_profiled_with(self, framework: Set<Text>) -> Bool {
     and identical(@folded, Profile(@report.stack, framework, is_folded: true))
 }
 
-spec fn are_profiles(known: [Profiled], examples: [Example], framework: Set<Text>) -> Bool {
+spec fn are_profiles(known: [Profiled], examples: [Example], framework: Framework) -> Bool {
   known.size == examples.size and every at, example in examples {
     known[at].report == example.report and known[at].is_profiled_with(framework)
   }
@@ -216,7 +217,7 @@ spec fn are_profiles(known: [Profiled], examples: [Example], framework: Set<Text
 
 // Discounting a cycle keeps a stack near to one that never entered it. But two stacks may have
 // nothing else in common, so they're also near if they would be without their recursion.
-internal spec fn is_near(report: Report, other: Report, framework: Set<Text>, limit: F64) -> Bool {
+internal spec fn is_near(report: Report, other: Report, framework: Framework, limit: F64) -> Bool {
   report.kind == other.kind
     and (distance(report, other, framework) <= limit
       or folded_distance(report, other, framework) <= limit)
@@ -226,7 +227,7 @@ internal spec fn is_near(report: Report, other: Report, framework: Set<Text>, li
 internal spec fn is_near_example(
   report: Report,
   examples: [Example],
-  framework: Set<Text>,
+  framework: Framework,
   limit: F64,
 ) -> Bool {
   any example in examples { is_near(report, example.report, framework, limit) }
@@ -237,7 +238,7 @@ internal spec fn is_nearest_group(
   group: Int,
   report: Report,
   examples: [Example],
-  framework: Set<Text>,
+  framework: Framework,
   limit: F64,
 ) -> Bool {
   any example in examples {
@@ -252,7 +253,7 @@ internal spec fn beats(
   rival: Example,
   example: Example,
   report: Report,
-  framework: Set<Text>,
+  framework: Framework,
   limit: F64,
 ) -> Bool {
   (to_rival, to_example) =
@@ -267,7 +268,7 @@ internal fn nearer_to(
   outlines: Map<Signature, Outline>,
   target: Report,
   rival: Report,
-  framework: Set<Text>,
+  framework: Framework,
   limit: F64,
 ) -> List<Signature> {
   proved require all_fit(outlines)
@@ -304,7 +305,7 @@ fn Profiled.is_more_like(
   target: Profiled,
   rival: Profiled,
   limit: F64,
-  framework: Set<Text>,
+  framework: Framework,
 ) -> Bool {
   proved require @is_profiled_with(framework)
   proved require target.is_profiled_with(framework) and rival.is_profiled_with(framework)
@@ -324,7 +325,7 @@ internal spec fn prefers(
   outlines: Map<Signature, Outline>,
   target: Report,
   rival: Report,
-  framework: Set<Text>,
+  framework: Framework,
   limit: F64,
 ) -> Bool {
   opaque
@@ -347,7 +348,7 @@ spec fn would_choose(
   report: Report,
   target: Report,
   rival: Report,
-  framework: Set<Text>,
+  framework: Framework,
   limit: F64,
 ) -> Bool {
   if is_near(report, target, framework, limit) == is_near(report, rival, framework, limit) {
@@ -357,7 +358,7 @@ spec fn would_choose(
   }
 }
 
-internal spec fn distance(report: Report, other: Report, framework: Set<Text>) -> F64 {
+internal spec fn distance(report: Report, other: Report, framework: Framework) -> F64 {
   opaque
   Profile(report.stack, framework).distance(Profile(other.stack, framework))
 }
@@ -365,21 +366,21 @@ internal spec fn distance(report: Report, other: Report, framework: Set<Text>) -
 internal spec fn reports_fail_far_apart(
   report: Report,
   other: Report,
-  framework: Set<Text>,
+  framework: Framework,
   limit: F64,
 ) -> Bool {
   opaque
   fail_far_apart(Profile(report.stack, framework), Profile(other.stack, framework), limit)
 }
 
-internal spec fn folded_distance(report: Report, other: Report, framework: Set<Text>) -> F64 {
+internal spec fn folded_distance(report: Report, other: Report, framework: Framework) -> F64 {
   opaque
   Profile(report.stack, framework, is_folded: true)
     .distance(Profile(other.stack, framework, is_folded: true))
 }
 
 // Returns the reports' positions, starting with the one that has most in common with the others.
-internal fn most_typical_first(reports: [Report], framework: Set<Text>) -> List<Size> {
+internal fn most_typical_first(reports: [Report], framework: Framework) -> List<Size> {
   claim result.size == reports.size and every position in 0..reports.size { result.has(position) }
   claim every i, a in result {
     a < reports.size and every j, b in result { i == j or a != b }

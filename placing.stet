@@ -6,7 +6,7 @@ part of failure_groups
 fn History.place(
   edit self,
   distinct: Map<Signature, Report>,
-  framework: Set<Text>,
+  framework: Framework,
   max_distance: F64,
 ) {
   proved require every signature, report in distinct { report.signature() == signature }
@@ -38,7 +38,7 @@ fn History.place(
 }
 
 // Starts groups for some of the reports, so that each of the others is near an example.
-fn History.start_groups(edit self, unseen: [Report], framework: Set<Text>, max_distance: F64) {
+fn History.start_groups(edit self, unseen: [Report], framework: Framework, max_distance: F64) {
   proved require have_own_signatures(unseen) and every report in unseen { @part_of(report) is none }
   claim @only_adds_to(old self) and @has_fixes_of(old self)
   claim every signature, _ in @homes {
@@ -104,7 +104,7 @@ fn History.start_group(edit self, example: Report) {
 }
 
 // Puts each report in the group of the nearest example.
-fn History.add_to_nearest(edit self, others: [Report], framework: Set<Text>, max_distance: F64) {
+fn History.add_to_nearest(edit self, others: [Report], framework: Framework, max_distance: F64) {
   proved require have_own_signatures(others)
   proved require every report in others {
     @part_of(report) is none and @has_example_near(report, framework, max_distance)
@@ -187,13 +187,13 @@ spec fn is_in_pairs(report: Report, pairs: [(Report, Report)]) -> Bool {
   any pair in pairs { pair.0 == report or pair.1 == report }
 }
 
-spec fn History.has_example_near(self, report: Report, framework: Set<Text>, limit: F64) -> Bool {
+spec fn History.has_example_near(self, report: Report, framework: Framework, limit: F64) -> Bool {
   any example: Example {
     @has_example(example) and matching.is_near(report, example.report, framework, limit)
   }
 }
 
-spec fn History.is_well_placed(self, report: Report, framework: Set<Text>, limit: F64) -> Bool {
+spec fn History.is_well_placed(self, report: Report, framework: Framework, limit: F64) -> Bool {
   opaque
   @is_group_example(report) or @is_in_nearest_group(report, framework, limit)
 }
@@ -202,7 +202,7 @@ spec fn History.is_well_placed(self, report: Report, framework: Set<Text>, limit
 spec fn History.is_in_nearest_group(
   self,
   report: Report,
-  framework: Set<Text>,
+  framework: Framework,
   limit: F64,
 ) -> Bool {
   any example: Example {
@@ -219,7 +219,7 @@ spec fn History.is_in_nearest_group(
 spec fn History.starts_only_needed_groups(
   self,
   earlier: History,
-  framework: Set<Text>,
+  framework: Framework,
   limit: F64,
 ) -> Bool {
   every at in earlier.groups.size..@groups.size {

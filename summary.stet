@@ -1,11 +1,12 @@
 // Describes a group of failures for a person to read.
+import ./framework { Framework }
 import ./matching
 import ./reports { Report, frame_counts }
 
 pub data SharedFrame { name: Text, is_framework: Bool }
 
 // Returns the failure that has most in common with the others.
-internal fn representative(members: [Report], framework: Set<Text>) -> Report {
+internal fn representative(members: [Report], framework: Framework) -> Report {
   require not members.is_empty()
   claim members.has(result)
 
@@ -16,7 +17,7 @@ internal fn representative(members: [Report], framework: Set<Text>) -> Report {
 internal fn shared_frames(
   stack: [Text],
   members: [Report],
-  framework: Set<Text>,
+  framework: Framework,
 ) -> List<SharedFrame> {
   proved require not members.is_empty()
   claim are_shared_frames(result, stack, members)
@@ -31,7 +32,7 @@ internal fn shared_frames(
     if members.all(member => member.stack.has(name)) { shared.has(name) }
   }
 
-  shared.map(name => SharedFrame { name, is_framework: framework.has(name) })
+  shared.map(name => SharedFrame { name, is_framework: framework.frames.has(name) })
 }
 
 internal spec fn are_shared_frames(
