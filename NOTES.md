@@ -37,6 +37,9 @@ A group that was never joined has one part, which is itself.
 - Two frames on top part two stacks at the default similarity and at any higher one, in a division too.
   A stack failed in its innermost frame that isn't discounted, or in the whole cycle if that's in one.
   A frame on top doesn't count if it's in a cycle in either stack, even one that only calls itself.
+- A frame may count for one bug and be discounted for those that pass through it, and each group's
+  shared frames are marked accordingly. It counts for a stack with up to two other frames above it that
+  count, unless nothing under it counts, as with a test runner.
 - Only a person marks a group as fixed. A quiet night isn't taken for a fix.
 - Failures with no stack make one group for each kind.
 - A group's representative and shared frames come from the current run. Its example is the failure

@@ -150,7 +150,8 @@ have the same stack. Renaming a known frame to its own name succeeds, and change
 ## How it groups
 1. Recursion is folded out of each stack. A stack that has been seen before goes where it went then.
 2. Frames that are in most of the stacks are discounted, unless they look like one bug's own. So is a
-   helper that's on top of most of the groups.
+   helper that's on top of most of the groups. A bug's innermost frames still count for it when other
+   bugs are called through them.
 3. A new stack is aligned with each part's example. A frame counts for three fifths of the one
    above it, so by default two innermost frames in common are about enough, and a different innermost
    frame is about too much. The frames of a cycle count for less, but two stacks are also near enough
@@ -161,15 +162,17 @@ have the same stack. Renaming a known frame to its own name succeeds, and change
 
 **Name your frameworks and your own code if you can.** Stacks alone don't always show which is which:
 - **Different bugs may be joined** under a helper that isn't noticed. The known cases are when:
-  - the helper is on half of the stacks or fewer
+  - the helper is on top of half of the stacks or fewer, even if the others pass through it further
+    down. It then looks like one bug in shared code
   - the failures have only one frame of their own under it, as when tests call an assertion directly
   - the largest bug has two varying frames between its own and the helper's
   - over 100 bugs are under it, and ten or more stacks aren't.
 - **One bug may get a group for each caller,** if it looks like a helper. The known cases are when:
   - it's in most of the stacks, and its callers each have frames of their own, as they often do in a
-    run of ten failures or so
+    run of ten failures or so. Other bugs' stacks count for that if they fail within two calls of it
   - it has most of the groups, and three or more of them differ only in their callers, as after a
-    run with a high `min_similarity`.
+    run with a high `min_similarity`, or if an earlier version scattered it. Joining them doesn't end
+    that, and naming its frames in `application_prefixes` does.
 
 A bug with only one frame of its own, such as a function that calls itself for ever, also gets a
 group for each caller. A `min_similarity` of 40 joins those, but also different failures that have

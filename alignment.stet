@@ -41,6 +41,7 @@ internal fn Profile.new(stack: [Text], framework: Framework, is_folded: Bool = f
   var outermost = Map<Str, Size>()
   for at, frame in stack { outermost[frame] = at }
 
+  spared = framework.spared_in(stack)
   var frames = Map<Str, WeightedFrame>(), total = 0, cycle_end = 0
   var next_own: Weight = full_weight, next_in_cycle: Weight = full_weight
   var next_any: Weight = full_weight, is_past_failure = false
@@ -51,7 +52,7 @@ internal fn Profile.new(stack: [Text], framework: Framework, is_folded: Bool = f
 
     if frames.has(frame) or (is_folded and at < outermost[frame]) { continue }
 
-    is_framework = framework.frames.has(frame)
+    is_framework = framework.frames.has(frame) and not spared.has(frame)
     is_in_cycle = at < cycle_end
     weight = if is_framework {
       next_any.ceil_div(framework_discount)
@@ -119,7 +120,10 @@ internal fn Profile.distance(self, other: Profile) -> F64 {
 
   // Stacks that meet in the program's own code are judged as if they went on alike for ever.
   // Otherwise a short one would be parted from its like by the name of the test that called it.
-  shares_own_code = @frames.any((frame, mine) => not mine.is_framework and other.frames.has(frame))
+  shares_own_code = @frames.any((frame, mine) => {
+    not mine.is_framework and other.frames.get(frame)?.is_framework == false
+  })
+
   whole = if shares_own_code { @padded_total(other) } else { @total + other.total }
   F64(unmatched) / F64(whole)
 }

@@ -24,17 +24,48 @@ const most_leaves = 2
 // How many varying frames there may be between a helper and the causes under it.
 const most_entries = 2
 
-// The frames that are discounted.
-internal data Framework { frames: Set<Text> }
+// The frames that are discounted, except in the stacks of a bug whose own they are.
+internal data Framework {
+  frames: Set<Text>,
+  // Those that count at the top of a stack, though other bugs pass through them. There's a set for
+  // each number of leaves that may be above them.
+  layers: List<Set<Text>> = [],
+}
+
+// A stack's frames once each, without those that are declared to be a framework's, or its leaves.
+type Stack { frames: List<Text>, leaf_count: Int }
 
 // A frame and its caller.
 type Step = (Str, Str)
 
 // How the stacks go on from a frame that's the last of the common ones at their top.
-type Fork { branches: List<Branch> = [] }
+type Fork { top_frames: Set<Str> = Set(), branches: List<Branch> = [] }
 
 // One stack's steps under a fork. It's a cycle if the stack comes back to the fork.
-type Branch { steps: List<Step>, is_cycle: Bool }
+type Branch { steps: List<Step>, is_cycle: Bool, leaf_count: Int }
+
+// Returns the frames that count in this stack, though they're discounted in others.
+internal fn Framework.spared_in(self, stack: [Text]) -> Set<Str> {
+  claim every frame in result { @may_spare(frame) }
+
+  var spared = Set<Str>(), top = Set<Str>(), seen = Set<Str>(), leaf_count = 0
+  for frame in stack {
+    layer = @layers.get(leaf_count) else break
+    if not seen.add(frame) { continue }
+    if layer.has(frame) { top.add(frame) }
+    if @frames.has(frame) { continue }
+
+    // A layer with nothing under it that counts is a test runner, so it's only spared here.
+    spared.add_all(top)
+    leaf_count += 1
+  }
+
+  spared
+}
+
+spec fn Framework.may_spare(self, frame: Text) -> Bool {
+  any layer in @layers { layer.has(frame) }
+}
 
 // `reports` has one report for each signature, and `examples` has the known groups' examples. The
 // failures that were `decided` on aren't counted, but their frames may be declared in the options.
@@ -48,35 +79,76 @@ internal fn find_framework(
   claim every frame in result.frames { not options.declares_application(frame) }
   claim has_declared(result.frames, reports, options)
   claim has_declared(result.frames, decided, options)
+  claim every frame: Text {
+    not (options.declares_framework(frame) and result.may_spare(frame))
+  }
 
   counts = frame_counts(reports)
   common = common_frames(counts, reports.size)
   stacks = reports.map(report => {
     frames = Set.of(report.stack).keys().filter(frame => not options.declares_framework(frame))
     prove every frame in frames { report.stack.has(frame) }
-    copy without_leaves(frames, common)
+    rest = without_leaves(frames, common)
+    Stack { frames: rest, leaf_count: frames.size - rest.size }
   })
 
-  prove every stack in stacks { are_counted(stack, counts) }
+  prove every stack in stacks { are_counted(stack.frames, counts) }
   forks = forks_into_causes(reports, stacks, common, counts)
-  own_counts = own_top_frames(stacks, common, counts, forks)
+  own_counts =
+    own_top_frames(stacks.map(stack => top_past_leaf(stack.frames, common, counts)), forks)
 
-  // A quarter is enough to spare a frame, since a bug often fails in some helper that it calls.
   var framework = Set<Text>()
   for frame, count in counts {
-    if common.has(frame) and (own_counts.get(frame) else 0) < count.ceil_div(4) {
+    if common.has(frame) and not is_often_own(own_counts.get(frame) else 0, count) {
       framework.add(frame)
     }
   }
 
-  framework.add_all(helpers_over_groups(examples, reports, counts, options))
+  helpers = helpers_over_groups(examples, reports, counts, options)
+  var layers = find_layers(stacks, common, counts, forks)
+  for edit layer in layers {
+    layer.retain(frame => not helpers.has(frame) and not options.declares_framework(frame))
+  }
+
+  framework.add_all(helpers)
   add_declared(edit framework, counts, options)
   add_declared(edit framework, frame_counts(decided), options)
 
   prove has_declared(framework, reports, options) and has_declared(framework, decided, options)
   framework.retain(frame => not options.declares_application(frame))
-  Framework { frames: framework }
+  Framework { frames: framework, layers }
 }
+
+// Returns the common frames that are a bug's own, judging only by the stacks that have them on top,
+// for each number of leaves. Those that just pass through a frame don't make it a helper.
+fn find_layers(
+  stacks: [Stack],
+  common: Set<Str>,
+  counts: Map<Str, Int>,
+  forks: Map<Str, Fork>,
+) -> List<Set<Text>> {
+  // A bug with only two failures may have a leaf too.
+  all_tops = stacks.map(stack => (top_past_leaf(stack.frames, common, counts, 2), stack.leaf_count))
+  all_top_counts = own_top_frames(all_tops.map(((top, _)) => top), Map())
+  List.filled_by(most_leaves + 1, leaf_count => {
+    helper_forks = forks.filter((frame, fork) => {
+      is_common(all_top_counts.get(frame) else 0, stacks.size)
+        and fork.has_causes_under(leaf_count, counts)
+    })
+
+    tops = all_tops.filter(((_, leaves)) => leaves <= leaf_count).map(((top, _)) => top)
+    own_counts = own_top_frames(tops, helper_forks)
+    var layer = Set<Text>()
+    for frame, count in own_top_frames(tops, Map()) {
+      if is_often_own(own_counts.get(frame) else 0, count) { layer.add(frame) }
+    }
+
+    layer
+  })
+}
+
+// A quarter is enough to spare a frame, since a bug often fails in some helper that it calls.
+fn is_often_own(own_count: Int, count: Int) -> Bool { own_count >= count.ceil_div(4) }
 
 // Returns the helpers that the groups show, which may be in few of this run's stacks. Being on top
 // of most groups isn't enough. One bug has a group for each kind, and a run that was too small to
@@ -167,29 +239,29 @@ fn without_leaves(stack: [Text], common: Set<Str>) -> [Text] {
 // Returns the common frames at the top of a stack, going on past one varying frame among them. A
 // common bug may call a helper from any of several functions, and a helper may do so itself. A
 // test's name isn't such a function, since it's in few stacks, and nothing varies under its runner.
-fn top_past_leaf(stack: [Text], common: Set<Str>, counts: Map<Str, Int>) -> [Text] {
+fn top_past_leaf(
+  stack: [Text],
+  common: Set<Str>,
+  counts: Map<Str, Int>,
+  fewest_stacks_for_leaf: Int = fewest_stacks_for_common,
+) -> [Text] {
   claim result.is_prefix_of(stack)
 
   top = common_top(stack, common)
   leaf = stack.get(top.size) else return top
   under = common_top(stack[top.size + 1..], common)
   end = top.size + 1 + under.size
-  if under.is_empty() or end == stack.size or is_rare(leaf, counts) { top } else { stack[..end] }
+  is_test = (counts.get(leaf) else 0) < fewest_stacks_for_leaf
+  if under.is_empty() or end == stack.size or is_test { top } else { stack[..end] }
 }
 
 // Counts, for each common frame, the stacks in which it seems to be the bug's own: it's at the top,
 // and separate causes don't branch off below it.
-fn own_top_frames(
-  stacks: [List<Text>],
-  common: Set<Str>,
-  counts: Map<Str, Int>,
-  forks: Map<Str, Fork>,
-) -> Map<Str, Int> {
+fn own_top_frames(tops: [[Text]], forks: Map<Str, Fork>) -> Map<Str, Int> {
   var own = Map<Str, Int>()
-  for stack in stacks {
-    top = top_past_leaf(stack, common, counts)
+  for top in tops {
     for at, frame in reverse top {
-      if forks.get(frame) is some(fork) and fork.ends_own_frames(top.size - at - 1) { break }
+      if forks.get(frame) is some(fork) and fork.ends_own_frames(top, at) { break }
       own.increment(frame)
     }
   }
@@ -197,23 +269,22 @@ fn own_top_frames(
   own
 }
 
-// Returns the common frames under which separate causes begin. `stacks` has each report's
-// frames, once each.
+// Returns the common frames under which separate causes begin. There's a stack for each report.
 fn forks_into_causes(
   reports: [Report],
-  stacks: [List<Text>],
+  stacks: [Stack],
   common: Set<Str>,
   counts: Map<Str, Int>,
 ) -> Map<Str, Fork> {
   proved require stacks.size == reports.size
-  proved require every stack in stacks { are_counted(stack, counts) }
+  proved require every stack in stacks { are_counted(stack.frames, counts) }
   proved require every _, count in counts { count >= 1 }
 
   var top_counts = Map<Str, Int>(), under_leaf_counts = Map<Str, Int>()
   for stack in stacks {
-    top = common_top(stack, common)
+    top = common_top(stack.frames, common)
     for frame in top { top_counts.increment(frame) }
-    if top_past_leaf(stack, common, counts).get(top.size + 1) is some(frame) {
+    if top_past_leaf(stack.frames, common, counts).get(top.size + 1) is some(frame) {
       under_leaf_counts.increment(frame)
     }
   }
@@ -222,9 +293,9 @@ fn forks_into_causes(
   for done, stack in stacks {
     invariant every frame, _ in forks { counts.has(frame) }
 
-    top = top_past_leaf(stack, common, counts)
+    top = top_past_leaf(stack.frames, common, counts)
     last = top.last() else continue
-    below = stack[top.size..]
+    below = stack.frames[top.size..]
 
     // An odd frame in the middle of the usual top isn't a branch, even if it's beside a leaf.
     if below.get(1) is some(second) and is_mostly_in(top_counts, second, counts) { continue }
@@ -233,7 +304,10 @@ fn forks_into_causes(
 
     steps = uncommon_steps(below, common)
     is_cycle = steps.first() is some((first, _)) and comes_back_to(last, first, reports[done].stack)
-    forks.get_or_insert(last, Fork {}).branches.push(Branch { steps, is_cycle })
+    branch = Branch { steps, is_cycle, leaf_count: stack.leaf_count }
+    edit fork = forks.get_or_insert(last, Fork {})
+    for frame in top { fork.top_frames.add(frame) }
+    fork.branches.push(branch)
   }
 
   forks.filter((frame, fork) => fork.leads_to_causes(counts, stacks.size - counts[frame]))
@@ -280,6 +354,15 @@ fn Fork.leads_to_causes(self, counts: Map<Str, Int>, other_stack_count: Int) -> 
       or is_most_of(agreeing.count(branch => not branch.is_cycle), outside_cycles))
 }
 
+// The causes under a frame may all be the callers of bugs that are a frame or two further in. So
+// this asks the stacks with no more than `leaf_count` leaves, and is false if most of them have
+// none.
+fn Fork.has_causes_under(self, leaf_count: Int, counts: Map<Str, Int>) -> Bool {
+  causes = @causes(counts)
+  asked = @branches.filter(branch => branch.leaf_count <= leaf_count)
+  not is_most_of(asked.count(branch => not branch.steps.any(step => causes.has(step))), asked.size)
+}
+
 // A cause shows as two frames that mostly go together. A test's name is only one frame, and a
 // helper that many tests call is followed by a different frame each time. Below the first step only
 // frames that are in several stacks count, or a test's own helper or its runner would be a cause.
@@ -311,6 +394,9 @@ spec fn are_counted(stack: [Text], counts: Map<Str, Int>) -> Bool {
   every frame in stack { counts.has(frame) }
 }
 
-fn Fork.ends_own_frames(self, common_frames_below: Int) -> Bool {
-  @branches.size > 1 or common_frames_below >= fewest_own_frames
+// Whether a stack's own frames are only those under this fork, which is at a position in its top.
+// They aren't if it has more than leaves on top of the branches, since it's just passing through.
+fn Fork.ends_own_frames(self, top: [Text], at: Size) -> Bool {
+  is_passing_through = top.first_items(at).count(frame => not @top_frames.has(frame)) > most_leaves
+  not is_passing_through and (@branches.size > 1 or top.size - at - 1 >= fewest_own_frames)
 }

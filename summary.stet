@@ -32,7 +32,10 @@ internal fn shared_frames(
     if members.all(member => member.stack.has(name)) { shared.has(name) }
   }
 
-  shared.map(name => SharedFrame { name, is_framework: framework.frames.has(name) })
+  spared = framework.spared_in(stack)
+  shared.map(name => {
+    SharedFrame { name, is_framework: framework.frames.has(name) and not spared.has(name) }
+  })
 }
 
 internal spec fn are_shared_frames(

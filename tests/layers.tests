@@ -90,3 +90,42 @@ test "a bug's innermost frames count for it, however many others are called thro
   group = groups.first_where(group => group.members.has(0)) else panic("it has a group")
   expect own_frames(group).join(" ") == top.trim()
 }
+
+// Returns the size of each bug's groups, by bug.
+fn sizes_by_bug(run: [Report]) -> List<Int> {
+  var history = History.new()
+  bugs_in(history.add_run(run), run).map(((_, size, _)) => size)
+}
+
+fn three_bugs(pattern: Str) -> List<Report> {
+  [0, 1, 2].flat_map(k => failures("bug{k}", 20, pattern.replace("@", "{k}")))
+}
+
+test "two failures under a helper and a leaf are enough to keep a layer" {
+  others = three_bugs("assert a@ b@ c@ d1 d2 t@_# main")
+  run = others + failures("layer", 2, "assert leaf d1 d2 p# q# t# main")
+  expect sizes_by_bug(run) == [20, 20, 20, 2]
+}
+
+test "a flood that passes through a layer doesn't make it a helper" {
+  flood = failures("flood", 50, "a b c d1 d2 e f t# main")
+  expect sizes_by_bug(flood + failures("layer", 2, "d1 d2 p# q# u# main")) == [50, 2]
+}
+
+test "nor do the callers of bugs that are just two calls further in" {
+  others = three_bugs("a@ b@ d1 d2 d3 p@ q@ t@_# main")
+  expect sizes_by_bug(others + failures("layer", 5, "d1 d2 d3 t# main")) == [20, 20, 20, 5]
+}
+
+test "a layer is still discounted for the bugs that pass through it" {
+  run = three_bugs("a@ b@ c@ d1 d2 d3 t@_# main") + failures("layer", 5, "d1 d2 d3 t# main")
+  var history = History.new()
+  expect history.add_run(run).map(group => own_frames(group).join(" "))
+    == ["a0 b0 c0", "a1 b1 c1", "a2 b2 c2", "d1 d2 d3"]
+}
+
+test "a failure in the test runner doesn't join the tests that it runs" {
+  run = failures("test", 5, "t# run call main") + [failure("run call main", message: "runner")]
+  expect sizes_by_bug(three_bugs("a@ b@ c@ t@_# run call main") + run)
+    == [20, 20, 20, 1, 1, 1, 1, 1, 1]
+}
