@@ -1,5 +1,5 @@
 // Checks that the groups which a division makes don't change what's taken for a helper.
-import failure_groups { History, Report }
+import failure_groups { History, Options, Report }
 import ../samples { bugs_in, failure, failures }
 
 fn odd_failure(j: Int) -> Report { failure("b1 b2 b3 x{j} y{j} u{j} main", message: "odd{j}") }
@@ -34,4 +34,46 @@ test "three bugs that were divided each keep their group" {
   for at in 0..300 {
     expect history.group_of(next[at]) == history.group_of(first[at])
   }
+}
+
+// With few names, generated stacks overlap. They all have the same two frames on top.
+type Name = a | b | c | d | e | f
+type Callers = List<Name> where it.size <= 4
+type Run = List<Callers> where 1 <= it.size <= 8
+
+fn run_of(run: Run, night: Int) -> List<Report> {
+  List.filled_by(run.size, n => {
+    failure("h1 h2 {run[n].map(name => name.name).join(" ")} t{night}_{n} main")
+  })
+}
+
+// Returns the frames that a run discounts in a stack that's added to it, and has a kind of its own.
+fn discounted_in(take history: History, run: [Report]) -> List<Text> {
+  probe = failure("h1 h2 probe a b c d e f main", kind: "Probe")
+  groups = history.add_run(run + [probe])
+  group = groups.first_where(group => group.representative == probe) else panic("it has a group")
+  group.shared_frames.filter(frame => frame.is_framework).map(frame => frame.name)
+}
+
+// A decision that divides nothing mustn't take away the evidence of the groups that a run made.
+test "no decisions change which frames a later run discounts" (
+  first: Run,
+  is_lumped: Bool,
+  decisions: List<(u8, u8)>,
+  next: Run,
+) {
+  run = run_of(first, 1)
+  var plain = History.new()
+  _ = plain.add_run(run, Options { min_similarity: if is_lumped { 0 } else { 90 } })
+
+  var decided = copy plain
+  for (one, other) in decisions {
+    decided.keep_apart(
+      run[Int(one) % run.size],
+      run[Int(other) % run.size],
+    ) catch :same_but_for_recursion {}
+  }
+
+  decided = History.from_json(decided.to_json())
+  expect discounted_in(decided, run_of(next, 2)) == discounted_in(plain, run_of(next, 2))
 }
