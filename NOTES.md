@@ -58,6 +58,8 @@ A group that was never joined has one part, which is itself.
   For a stack from an older history, it's the shallowest in the first run in which it fails again.
 - The two failures of a division are compared in the shapes that the person gives.
 - Both failures of a decision become examples for later stacks, even if they were already apart.
+- No decision changes which frames a later run discounts. The groups that a division makes don't count
+  among the groups or the stacks for that, and the side that keeps its number counts as it did.
 - A decision can't be taken back. A mark as fixed lasts until the group fails again.
 - A joined group goes by its lowest part's number, and is marked as fixed if any that were joined was.
 - A join is refused whole for the first of these: an empty list or an unknown number, different kinds,

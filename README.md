@@ -203,6 +203,12 @@ of each stack, which has the innermost and outermost call of each function. In a
 part that has both failures is divided. The side with the new number is a group by itself, and the
 other stays joined.
 
+- **A division doesn't show a helper.** The groups that it makes are left out when frameworks are
+  guessed. If the frames that they share are a helper's, name it in `framework_prefixes`, or the next
+  bug under it may land in one of them. Their failures still count in any run that has them.
+- **Keeping apart two failures that were already apart is saved as that,** and earlier versions then
+  refuse the history. They didn't record it, so in a history of theirs such a decision may have one
+  group that a run made left out of the guess too.
 - **A dispatcher that's on the stack twice looks like recursion,** so what's between its calls counts
   for little. If that's where your two failures differ, name the dispatcher in `framework_prefixes`.
 - **An older history has no outlines.** Until one of its stacks fails again, a division compares that

@@ -76,6 +76,9 @@ pub type History {
   // How each stack recursed when it was first seen. A history from an older version has none.
   outlines: Map<Signature, Outline> = Map(),
   joins: Joins = Map(),
+  // The positions in `kept_apart` of the decisions that divided nothing, since their failures were
+  // in two parts already. A history from an older version doesn't list them.
+  already_apart: Set<Size> = Set(),
 }
   claim every at, group in @groups { group.id == at + 1 }, "must number its groups from 1"
   claim every signature, id in @homes {
@@ -99,7 +102,7 @@ pub type History {
 pub fn History.new() -> History {
   claim result.groups.is_empty() and result.homes.is_empty()
 
-  History { groups: [], kept_apart: [], homes: Map(), outlines: Map(), joins: Map() }
+  History { groups: [], kept_apart: [], homes: Map() }
 }
 
 // Returns the group of a failure that has been seen before, at any depth of recursion.
@@ -272,12 +275,16 @@ pub fn History.keep_apart(edit self, first: Report, second: Report, options: Opt
     @separate(max(first_id, second_id))
   }
 
-  @kept_apart.push_unique((first, second))
+  if @kept_apart.has((first, second)) { return }
+  @kept_apart.push((first, second))
+  if first_id != second_id { @already_apart.add(@kept_apart.size - 1) }
 }
 
 // The examples stand in for earlier runs, so that a small run is judged as well as a large one.
+// Those that a division made are left out, since they share a bug's frames as often as a helper's.
 fn History.framework_among(self, reports: [Report], options: Options) -> Framework {
-  examples = @groups.map(group => group.example)
+  divided = @made_by_division()
+  examples = @groups.filter(group => not divided.has(group.id)).map(group => group.example)
   decided = @kept_apart.flat_map(((first, second)) => [first, second])
   find_framework(distinct_reports(reports + examples).values(), examples, decided, options)
 }

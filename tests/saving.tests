@@ -121,6 +121,35 @@ test "a frame can be renamed in an older history, which gets no outlines by that
     == [(2, :back)]
 }
 
+test "a decision that divided nothing is saved as that, once" {
+  var history = History.new()
+  _ = history.add_run([failure("a"), failure("b")])
+  for _ in 0..2 { history.keep_apart(failure("a"), failure("b")) }
+  text = history.to_json()
+  expect text.ends_with(`,"already_apart":[0]}`) and History.from_json(text) == history
+}
+
+// An earlier version saved this, after it kept `b1 b2 t` apart from each of two odd failures.
+const twice_divided = `{"groups":[{"id":1,"example":{"kind":"Error","message":"","stack":["b1","b2","t"]},"is_fixed":true},`
+  + `{"id":2,"example":{"kind":"Error","message":"","stack":["b1","b2","x"]},"is_fixed":false},`
+  + `{"id":3,"example":{"kind":"Error","message":"","stack":["b1","b2","y"]},"is_fixed":false}],`
+  + `"kept_apart":[[{"kind":"Error","message":"","stack":["b1","b2","t"]},`
+  + `{"kind":"Error","message":"","stack":["b1","b2","x"]}],`
+  + `[{"kind":"Error","message":"","stack":["b1","b2","t"]},`
+  + `{"kind":"Error","message":"","stack":["b1","b2","y"]}]],`
+  + `"homes":[[{"kind":"Error","calls":["t","b2","b1"]},1],`
+  + `[{"kind":"Error","calls":["x","b2","b1"]},2],[{"kind":"Error","calls":["y","b2","b1"]},3]],`
+  + `"outlines":[[{"kind":"Error","calls":["t","b2","b1"]},[2,1,0]],`
+  + `[{"kind":"Error","calls":["x","b2","b1"]},[2,1,0]],`
+  + `[{"kind":"Error","calls":["y","b2","b1"]},[2,1,0]]]}`
+
+test "the groups that an earlier version's divisions made don't scatter their bug" {
+  var history = History.from_json(twice_divided)
+  groups = history.add_run([failure("b1 b2 t1"), failure("b1 b2 t2"), failure("b1 b2 t3")])
+  expect groups.map(group => (Int(group.id), group.status, group.members))
+    == [(1, :back, [0, 1, 2])]
+}
+
 fn saved_size(turns: Int) -> Int {
   cycle = "v w walk ".repeat(turns)
   var history = History.new()
