@@ -129,3 +129,26 @@ test "a failure in the test runner doesn't join the tests that it runs" {
   expect sizes_by_bug(three_bugs("a@ b@ c@ t@_# run call main") + run)
     == [20, 20, 20, 1, 1, 1, 1, 1, 1]
 }
+
+fn largest_bug(first: Int, end: Int) -> List<Report> {
+  List.filled_by(end - first, n => {
+    i = first + n
+    failure("b1 b2 b3 p{i % 200} q{i % 199} t{i} main", message: "largest")
+  })
+}
+
+fn other_route() -> List<Report> { failures("other", 2, "b1 b2 x1 x2 u# main") }
+
+test "two failures that come by another route don't scatter the largest bug" {
+  run = largest_bug(0, 3998) + other_route()
+  expect sizes_by_bug(run) == [3998, 2]
+}
+
+test "nor do they on its second night" {
+  var history = History.new()
+  _ = history.add_run(largest_bug(0, 2000))
+  run = largest_bug(2000, 3998) + other_route()
+  expect bugs_in(history.add_run(run), run)
+    == [("largest", 1998, "continuing"), ("other", 2, "new")]
+  expect history.group_of(run[0]) == 1
+}
