@@ -152,3 +152,45 @@ test "nor do they on its second night" {
     == [("largest", 1998, "continuing"), ("other", 2, "new")]
   expect history.group_of(run[0]) == 1
 }
+
+type BugDepth = Int where 2 <= it <= 5
+type LargeCount = Int where 80 <= it <= 160
+type Routes = List<Route> where 1 <= it.size <= 4
+
+// Some failures that have only so many of the larger bug's frames, and then two of their own.
+type Route { shared_count: u8, count: RouteCount, is_large: Bool }
+type RouteCount = Int where 1 <= it <= 5
+
+test "failures that branch off inside a larger bug's frames leave it two, and one group" (
+  helper_depth: HelperDepth,
+  depth: BugDepth,
+  count: LargeCount,
+  routes: Routes,
+  nights: (Bool, Bool),
+) {
+  helper = numbered("assert", helper_depth)
+  var others = List<Report>()
+  for k, route in routes {
+    shared = numbered("b", 1 + Int(route.shared_count) % (depth - 1))
+    size = if route.is_large { 70 } else { route.count }
+    others += failures("other{k}", size, "{helper}{shared}x{k} y{k} u{k}_# main")
+  }
+
+  // The others may come in the bug's first run or before it, and it's seen again with them or
+  // alone.
+  (are_others_first, do_others_last) = nights
+  bug = called_by(:varied, "bug", 2 * count, helper + numbered("b", depth))
+  var history = History.new(), ids = Set<Int>()
+  if are_others_first { _ = history.add_run(others) }
+  for run in [bug[..count] + others, bug[count..] + if do_others_last { others } else { [] }] {
+    groups = history.add_run(run).filter(group => group.members[0] < count)
+    [group] = groups else panic("the bug has {groups.size} groups")
+    if group.members.size == count {
+      expect own_frames(group).count(frame => frame.starts_with("b")) >= 2
+    }
+
+    ids.add(group.id)
+  }
+
+  expect ids.size == 1
+}
