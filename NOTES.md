@@ -40,6 +40,8 @@ A group that was never joined has one part, which is itself.
 - A frame may count for one bug and be discounted for those that pass through it, and each group's
   shared frames are marked accordingly. It counts for a stack with up to two other frames above it that
   count, unless nothing under it counts, as with a test runner.
+- Where failures branch off inside a bug's frames, the bug is "larger" if it has three stacks or more,
+  and more than any one other branch. The frame that it keeps by that is still discounted for the others.
 - Only a person marks a group as fixed. A quiet night isn't taken for a fix.
 - Failures with no stack make one group for each kind.
 - A group's representative and shared frames come from the current run. Its example is the failure

@@ -151,7 +151,7 @@ have the same stack. Renaming a known frame to its own name succeeds, and change
 1. Recursion is folded out of each stack. A stack that has been seen before goes where it went then.
 2. Frames that are in most of the stacks are discounted, unless they look like one bug's own. So is a
    helper that's on top of most of the groups. A bug's innermost frames still count for it when other
-   bugs are called through them.
+   bugs are called through them, and failures that branch off inside a larger bug's leave it two.
 3. A new stack is aligned with each part's example. A frame counts for three fifths of the one
    above it, so by default two innermost frames in common are about enough, and a different innermost
    frame is about too much. The frames of a cycle count for less, but two stacks are also near enough
@@ -173,6 +173,13 @@ have the same stack. Renaming a known frame to its own name succeeds, and change
   - it has most of the groups, and three or more of them differ only in their callers, as after a
     run with a high `min_similarity`, or if an earlier version scattered it. Joining them doesn't end
     that, and naming its frames in `application_prefixes` does.
+
+**Failures that branch off inside a larger bug's frames** look just like other bugs under a helper. So:
+- They may share its group, and if that was made for one of them, a later run may give the bug its own.
+- Only the largest bug under those frames is left two, and only if it has three failures or more and
+  its callers don't look like bugs of their own. Otherwise name it in `application_prefixes`.
+- A helper's last frame then counts for that bug. If it's really a function that the helper is entered
+  by, bugs with one frame of their own under it are joined. Name both in `framework_prefixes`.
 
 A bug with only one frame of its own, such as a function that calls itself for ever, also gets a
 group for each caller. A `min_similarity` of 40 joins those, but also different failures that have

@@ -52,7 +52,7 @@ internal fn Profile.new(stack: [Text], framework: Framework, is_folded: Bool = f
 
     if frames.has(frame) or (is_folded and at < outermost[frame]) { continue }
 
-    is_framework = framework.frames.has(frame) and not spared.has(frame)
+    is_framework = framework.discounts(frame, spared)
     is_in_cycle = at < cycle_end
     weight = if is_framework {
       next_any.ceil_div(framework_discount)

@@ -30,6 +30,8 @@ internal data Framework {
   // Those that count at the top of a stack, though other bugs pass through them. There's a set for
   // each number of leaves that may be above them.
   layers: List<Set<Text>> = [],
+  // Each key counts right above its value, which would otherwise be all that's left of a large bug.
+  lone_frames: Map<Text, Text> = Map(),
 }
 
 // A stack's frames once each, without those that are declared to be a framework's, or its leaves.
@@ -44,8 +46,29 @@ type Fork { top_frames: Set<Str> = Set(), branches: List<Branch> = [] }
 // One stack's steps under a fork. It's a cycle if the stack comes back to the fork.
 type Branch { steps: List<Step>, is_cycle: Bool, leaf_count: Int }
 
+// A stack's last discounted frame at the top, its first that counts, and those that count under
+// that.
+type Route { above: Str, first: Str, callers: List<Str>, is_cycle: Bool }
+
+// Whether a frame is discounted in a stack that has these frames spared.
+internal fn Framework.discounts(self, frame: Str, spared: Set<Str>) -> Bool {
+  @frames.has(frame) and not spared.has(frame)
+}
+
 // Returns the frames that count in this stack, though they're discounted in others.
 internal fn Framework.spared_in(self, stack: [Text]) -> Set<Str> {
+  claim every frame in result { @may_spare(frame) }
+
+  var spared = @layers_in(stack)
+  start = stack.find_where(frame => not @discounts(frame, spared)) else return spared
+  for frame in stack[..start] {
+    if @lone_frames.get(frame) == stack[start] { spared.add(frame) }
+  }
+
+  spared
+}
+
+fn Framework.layers_in(self, stack: [Text]) -> Set<Str> {
   claim every frame in result { @may_spare(frame) }
 
   var spared = Set<Str>(), top = Set<Str>(), seen = Set<Str>(), leaf_count = 0
@@ -64,7 +87,7 @@ internal fn Framework.spared_in(self, stack: [Text]) -> Set<Str> {
 }
 
 spec fn Framework.may_spare(self, frame: Text) -> Bool {
-  any layer in @layers { layer.has(frame) }
+  @lone_frames.has(frame) or any layer in @layers { layer.has(frame) }
 }
 
 // `reports` has one report for each signature, and `examples` has the known groups' examples. The
@@ -116,7 +139,76 @@ internal fn find_framework(
 
   prove has_declared(framework, reports, options) and has_declared(framework, decided, options)
   framework.retain(frame => not options.declares_application(frame))
-  Framework { frames: framework, layers }
+  guess = Framework { frames: framework, layers }
+  var lone_frames = find_lone_frames(guess.routes(reports, stacks), counts, stacks.size)
+  lone_frames.retain((above, _) => not options.declares_framework(above))
+  Framework { ..guess, lone_frames }
+}
+
+// Returns the routes of the stacks that start with a discounted frame.
+fn Framework.routes(self, reports: [Report], stacks: [Stack]) -> List<Route> {
+  proved require stacks.size == reports.size
+
+  var routes = List<Route>()
+  for at, stack in stacks {
+    spared = @layers_in(stack.frames)
+    start = stack.frames.find_where(frame => not @discounts(frame, spared)) else continue
+    if start == 0 or stack.leaf_count > 0 { continue }
+
+    var callers = List<Str>()
+    for frame in stack.frames[start + 1..] {
+      if not @discounts(frame, spared) { callers.push(frame) }
+    }
+
+    (above, first) = (stack.frames[start - 1][..], stack.frames[start][..])
+    is_cycle = callers.first() is some(caller) and comes_back_to(first, caller, reports[at].stack)
+    routes.push(Route { above, first, callers, is_cycle })
+  }
+
+  routes
+}
+
+// Failures that branch off inside a bug's frames make those above look like a helper, whether
+// they're in this run or have groups. One frame can't hold the bug together. So this returns each
+// discounted frame under which the largest bug has only one, with that one.
+fn find_lone_frames(routes: [Route], counts: Map<Str, Int>, stack_count: Size) -> Map<Text, Text> {
+  // A helper may be entered by a function with separate causes under it, and that isn't a bug.
+  causes = fork_of(routes).causes(counts)
+
+  var lone_frames = Map<Text, Text>()
+  for above, under_it in routes.group_by(route => route.above) {
+    by_size = under_it.group_by(route => route.first).values().sorted_by(alike => -alike.size)
+    [largest, next_largest, ..] = by_size else continue
+    lone = without_second_frame(largest)
+    if lone.size < fewest_stacks_for_common or lone.size <= next_largest.size { continue }
+    if fork_of(lone).leads_to(causes, stack_count - largest.size) { continue }
+    lone_frames[above] = lone[0].first
+  }
+
+  lone_frames
+}
+
+// Leaves out the routes that have the frame which most of them go on to, even under an odd one.
+fn without_second_frame(routes: [Route]) -> List<Route> {
+  var second_counts = Map<Str, Int>()
+  for route in routes {
+    if route.callers.first() is some(second) { second_counts.increment(second) }
+  }
+
+  second_counts.retain((_, count) => is_most_of(count, routes.size))
+  routes.filter(
+    route => not route.callers.first_items(most_leaves + 1).any(frame => second_counts.has(frame))
+  )
+}
+
+fn fork_of(routes: [Route]) -> Fork {
+  branches = routes.map(route => {
+    var steps = List<Step>()
+    for at in 1..route.callers.size { steps.push((route.callers[at - 1], route.callers[at])) }
+    Branch { steps, is_cycle: route.is_cycle, leaf_count: 0 }
+  })
+
+  Fork { branches }
 }
 
 // Returns the common frames that are a bug's own, judging only by the stacks that have them on top,
@@ -310,7 +402,7 @@ fn forks_into_causes(
     fork.branches.push(branch)
   }
 
-  forks.filter((frame, fork) => fork.leads_to_causes(counts, stacks.size - counts[frame]))
+  forks.filter((frame, fork) => fork.leads_to(fork.causes(counts), stacks.size - counts[frame]))
 }
 
 // Returns the steps down to the next common frame.
@@ -325,7 +417,7 @@ fn uncommon_steps(below: [Text], common: Set<Str>) -> List<Step> {
 }
 
 // Whether the frame is on the stack again, further out than one of its callers.
-fn comes_back_to(frame: Text, caller: Text, stack: [Text]) -> Bool {
+fn comes_back_to(frame: Str, caller: Str, stack: [Text]) -> Bool {
   stack.find(caller) is some(at) and stack[at..].has(frame)
 }
 
@@ -338,8 +430,7 @@ fn common_top(stack: [Text], common: Set<Str>) -> [Text] {
 // A helper may be entered by several functions, such as `assert_equal` and `assert_true`, and then
 // the causes begin lower down. But the further down one looks, the likelier it is that one bug's
 // callers pass for causes, so there nearly all of the stacks have to show one.
-fn Fork.leads_to_causes(self, counts: Map<Str, Int>, other_stack_count: Int) -> Bool {
-  causes = @causes(counts)
+fn Fork.leads_to(self, causes: Set<Step>, other_stack_count: Int) -> Bool {
   direct = @branches.filter(branch => branch.steps.first() is some(step) and causes.has(step))
   cause_count = Set.of(direct.filter_map(branch => branch.steps.first())).size
   if cause_count > most_likely_causes and other_stack_count >= enough_other_stacks { return false }

@@ -33,9 +33,7 @@ internal fn shared_frames(
   }
 
   spared = framework.spared_in(stack)
-  shared.map(name => {
-    SharedFrame { name, is_framework: framework.frames.has(name) and not spared.has(name) }
-  })
+  shared.map(name => SharedFrame { name, is_framework: framework.discounts(name, spared) })
 }
 
 internal spec fn are_shared_frames(

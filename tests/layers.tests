@@ -180,7 +180,7 @@ test "failures that branch off inside a larger bug's frames leave it two, and on
   // alone.
   (are_others_first, do_others_last) = nights
   bug = called_by(:varied, "bug", 2 * count, helper + numbered("b", depth))
-  var history = History.new(), ids = Set<Int>()
+  var history = History.new(), own_id: Int? = none
   if are_others_first { _ = history.add_run(others) }
   for run in [bug[..count] + others, bug[count..] + if do_others_last { others } else { [] }] {
     groups = history.add_run(run).filter(group => group.members[0] < count)
@@ -189,8 +189,33 @@ test "failures that branch off inside a larger bug's frames leave it two, and on
       expect own_frames(group).count(frame => frame.starts_with("b")) >= 2
     }
 
-    ids.add(group.id)
+    // The bug may share a group with the others. It's only sure to keep one that was made for it.
+    if own_id is some(id) { expect group.id == id }
+    if history.groups[group.id - 1].example.message == "bug" { own_id = group.id }
   }
+}
 
-  expect ids.size == 1
+test "the largest bug keeps two frames even if the others together are more" {
+  run = three_bugs("b1 b2 x@ y@ u@_# main") + called_by(:varied, "largest", 40, "b1 b2 b3")
+  expect sizes_by_bug(run) == [20, 20, 20, 40]
+}
+
+test "or if most of its failures have the same caller" {
+  usual = failures("largest", 160, "b1 b2 b3 p q# t# main", first: 1000)
+  expect sizes_by_bug(usual + called_by(:varied, "largest", 40, "b1 b2 b3") + other_route())
+    == [200, 2]
+}
+
+test "the frame that it keeps is still discounted for the others" {
+  direct = failures("test", 2, "b1 b2 t# main", first: 1000)
+  run = three_bugs("b1 b2 x@ y@ u@_# main") + largest_bug(0, 400) + direct
+  expect sizes_by_bug(run) == [20, 20, 20, 400, 1, 1]
+}
+
+test "a function that a helper is entered by isn't taken for a bug with one frame" {
+  run = three_bugs("assert equal a@ b@ t@_# main")[5..]
+    + three_bugs("assert true a@ b@ u@_# main")[10..]
+    + three_bugs("assert none a@ b@ v@_# main")[15..]
+  var history = History.new()
+  expect bugs_in(history.add_run(run), run).size == 9
 }
