@@ -250,3 +250,20 @@ test "a prefix only names the frames that start with it, and the application's l
 
   expect group.shared_frames.map(frame => frame.is_framework) == [true, false, false, true]
 }
+
+fn shown_message(messages: [Str]) -> Text {
+  var history = History.new()
+  history.add_run(
+    messages.map(message => failure("connect send t main", message: message))
+  )[0].representative.message
+}
+
+test "a freak message isn't the one that's shown" {
+  var messages = List<Str>.filled(3999, "connection refused")
+  messages.insert(each(0, 2000, 3999), "(no message)")
+  expect shown_message(messages) == "connection refused"
+}
+
+test "of messages that are equally common, the first in order is shown" {
+  expect shown_message(["x", "x", "m", "m", "a"]) == "m"
+}
