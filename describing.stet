@@ -96,8 +96,8 @@ fn describe(
   Group { id, parts, status, members, representative, shared_frames }
 }
 
-// No member is listed twice, the representative is one of them, and the shared frames are just
-// those that all of them have.
+// No member is listed twice, the representative is one of them and has its stack's commonest
+// message, and the shared frames are just those that all of them have.
 spec fn Group.describes(self, run: [Report]) -> Bool {
   opaque
   if not @members.all(member => member < run.size) { return false }
@@ -105,6 +105,7 @@ spec fn Group.describes(self, run: [Report]) -> Bool {
   failures = @members.map(member => run[member])
   are_rising(@members)
     and failures.has(@representative)
+    and summary.has_commonest_message(@representative, failures)
     and summary.are_shared_frames(@shared_frames, @representative.stack, failures)
 }
 

@@ -8,7 +8,7 @@ pub data SharedFrame { name: Text, is_framework: Bool }
 // Returns the failure that has most in common with the others.
 internal fn representative(members: [Report], framework: Framework) -> Report {
   require not members.is_empty()
-  claim members.has(result)
+  claim members.has(result) and has_commonest_message(result, members)
 
   members[matching.most_typical_first(members, framework)[0]]
 }
@@ -34,6 +34,18 @@ internal fn shared_frames(
 
   spared = framework.spared_in(stack)
   shared.map(name => SharedFrame { name, is_framework: framework.discounts(name, spared) })
+}
+
+// No message is more common than this one's, among the members that have exactly its stack.
+internal spec fn has_commonest_message(shown: Report, members: [Report]) -> Bool {
+  opaque
+  every message: Text {
+    count_saying(members, shown.stack, message) <= count_saying(members, shown.stack, shown.message)
+  }
+}
+
+spec fn count_saying(members: [Report], stack: [Text], message: Str) -> Int {
+  members.count(member => member.stack == stack and member.message == message)
 }
 
 internal spec fn are_shared_frames(

@@ -137,6 +137,11 @@ fn Rules.most_typical_first(self, reports: [Report]) -> List<Report> {
   })
 }
 
+fn Rules.representative(self, members: [Report]) -> Report {
+  alike = members.filter(member => member.stack == @most_typical_first(members)[0].stack)
+  shallowest_first(alike).sorted_by(member => -alike.count(other => other == member))[0]
+}
+
 type Model {
   group_examples: List<Report> = [],
   decided: List<Report> = [],
@@ -317,7 +322,7 @@ fn expect_agreement(steps: [Step]) {
           members = run.filter(report => model.group_of(report) == group.id)
           expect group.members.map(member => run[member]) == members
           expect group.parts.map(id => Int(id)) == model.parts_with(group.id)
-          expect group.representative == rules.most_typical_first(members)[0]
+          expect group.representative == rules.representative(members)
           expect group.shared_frames.map(frame => (frame.name, frame.is_framework))
             == rules.weights(group.representative.stack)
               .filter(((frame, _)) => members.all(member => member.stack.has(frame)))
