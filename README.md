@@ -63,7 +63,11 @@ You can leave out the `Options`. They only affect where stacks go when they're f
 | `application_prefixes` | none | Frames that start with one of these never are. This list wins. |
 
 Kinds and frames are compared exactly as they're spelled, so leave out addresses and anything else
-that changes from build to build. Messages are only shown.
+that changes from build to build. Messages are only shown, and never move a failure.
+
+The representative has the stack that has most in common with the others, and the commonest message of
+the members with exactly that stack. A tie goes to the message that sorts first. Members with other
+stacks aren't asked, so if each test has its own stack, an odd message can still be shown.
 
 ## Joining groups
 One bug can get several groups. Join them once, and later runs return them as one.
@@ -274,7 +278,8 @@ near enough, which frames are discounted, and the shape in which a stack is comp
 - A group is labeled `new` exactly when this run made it. Any other is `back` if it was marked as
   fixed, and otherwise `continuing`. A run clears the marks of just the groups that it returns.
 - Groups are listed largest first, and then by number. A group's representative is one of its
-  members, and its shared frames are just those that all of them have.
+  members, and no message is more common than its own among those with exactly its stack. Its shared
+  frames are just those that all of them have.
 - Each of the run's stacks has an outline afterwards. Only renaming one of its frames can change that.
 
 **Keeping two failures apart**
@@ -304,8 +309,8 @@ near enough, which frames are discounted, and the shape in which a stack is comp
   parts would become one. Then nothing changes. Nor does renaming a frame to its own name.
 
 ## What's only tested
-- The distance between two stacks and its limit, which of a run's stacks start the groups, which member
-  is the representative, and the order and marks of the shared frames. Generated runs and decisions
+- The distance between two stacks and its limit, which of a run's stacks start the groups, which stack
+  the representative has and how a tie of messages goes, and the order and marks of the shared frames. Generated runs and decisions
   are compared with a plain model, in which every frame is declared as framework or not.
 - That a stack which a run has at several depths is compared and outlined at its shallowest, and that
   a division compares a stack that has no outline, and the two failures, folded.

@@ -56,7 +56,7 @@ pub data Group {
   status: Status,
   // Positions in the run's list of reports, in rising order.
   members: List<Size>,
-  // The member that has most in common with the others.
+  // A member whose stack has most in common with the others, with that stack's commonest message.
   representative: Report,
   // The frames that all of the members have, in the order of the representative's stack.
   shared_frames: List<SharedFrame>,

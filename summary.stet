@@ -5,12 +5,24 @@ import ./reports { Report, frame_counts }
 
 pub data SharedFrame { name: Text, is_framework: Bool }
 
-// Returns the failure that has most in common with the others.
+// Returns a failure whose stack has most in common with the others, with that stack's usual
+// message.
 internal fn representative(members: [Report], framework: Framework) -> Report {
   require not members.is_empty()
   claim members.has(result) and has_commonest_message(result, members)
 
-  members[matching.most_typical_first(members, framework)[0]]
+  stack = members[matching.most_typical_first(members, framework)[0]].stack
+  var counts = Map<Str, Int>()
+  for done, member in members {
+    invariant every message: Str {
+      (counts.get(message) else 0) == count_saying(members[..done], stack, message)
+    }
+
+    if member.stack == stack { counts.increment(member.message) }
+  }
+
+  alike = members.filter(member => member.stack == stack)
+  alike.min_by(member => (-counts[member.message], member.message[..])) else never
 }
 
 // Returns the frames of a stack that every member has, once each, in that stack's order.
