@@ -62,7 +62,7 @@ internal fn Profile.new(stack: [Text], framework: Framework, is_folded: Bool = f
       next_own
     }
 
-    is_recursive = is_in_cycle or at < outermost[frame]
+    is_recursive = not is_framework and (is_in_cycle or at < outermost[frame])
     if not is_framework and not is_in_cycle and next_own < full_weight { is_past_failure = true }
     is_failing = not is_framework and not is_past_failure
     frames[frame] = WeightedFrame { weight, is_framework, is_recursive, is_failing }

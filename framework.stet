@@ -52,7 +52,7 @@ type Route { above: Str, first: Str, callers: List<Str>, is_cycle: Bool }
 
 // Whether a frame is discounted in a stack that has these frames spared.
 internal fn Framework.discounts(self, frame: Str, spared: Set<Str>) -> Bool {
-  @frames.has(frame) and not spared.has(frame)
+  @frames.has(frame) and (spared.is_empty() or not spared.has(frame))
 }
 
 // Returns the frames that count in this stack, though they're discounted in others.
@@ -60,6 +60,8 @@ internal fn Framework.spared_in(self, stack: [Text]) -> Set<Str> {
   claim every frame in result { @may_spare(frame) }
 
   var spared = @layers_in(stack)
+  if @lone_frames.is_empty() { return spared }
+
   start = stack.find_where(frame => not @discounts(frame, spared)) else return spared
   for frame in stack[..start] {
     if @lone_frames.get(frame) == stack[start] { spared.add(frame) }
@@ -71,8 +73,13 @@ internal fn Framework.spared_in(self, stack: [Text]) -> Set<Str> {
 fn Framework.layers_in(self, stack: [Text]) -> Set<Str> {
   claim every frame in result { @may_spare(frame) }
 
+  if @layers.all(layer => layer.is_empty()) { return Set() }
+
   var spared = Set<Str>(), top = Set<Str>(), seen = Set<Str>(), leaf_count = 0
   for frame in stack {
+    invariant every name in top { @may_spare(name) }
+    invariant every name in spared { @may_spare(name) }
+
     layer = @layers.get(leaf_count) else break
     if not seen.add(frame) { continue }
     if layer.has(frame) { top.add(frame) }
@@ -130,7 +137,9 @@ internal fn find_framework(
   helpers = helpers_over_groups(examples, reports, counts, options)
   var layers = find_layers(stacks, common, counts, forks)
   for edit layer in layers {
-    layer.retain(frame => not helpers.has(frame) and not options.declares_framework(frame))
+    layer.retain(frame => {
+      framework.has(frame) and not helpers.has(frame) and not options.declares_framework(frame)
+    })
   }
 
   framework.add_all(helpers)
