@@ -94,13 +94,17 @@ internal fn Profile.typicality(self, counts: Map<Str, Int>) -> F64 {
 // Counts this stack's frames on top of where the other failed, if it was called from there. Those
 // that are discounted don't count, nor do those that are in a cycle in either stack.
 internal fn Profile.count_on_top_of(self, other: Profile) -> Int {
-  frames = @frames.entry_list()
-  end = frames.find_where(entry => other.frames.get(entry.key)?.is_failing == true) else return 0
-  frames[..end].count(entry => {
-    not entry.value.is_framework
-      and not entry.value.is_recursive
-      and other.frames.get(entry.key)?.is_recursive != true
-  })
+  claim never panics
+  claim terminates
+
+  var count = 0
+  for at in 0..@frames.size {
+    (mine, theirs) = (@frames.value_at(at), other.frames.get(@frames.key_at(at)))
+    if theirs?.is_failing == true { return count }
+    if not (mine.is_framework or mine.is_recursive or theirs?.is_recursive == true) { count += 1 }
+  }
+
+  0
 }
 
 // Each frame counts for three fifths of the one before it, and never for nothing.

@@ -271,13 +271,12 @@ pub fn History.keep_apart(edit self, first: Report, second: Report, options: Opt
 
   if first_id == second_id {
     @split(first_id, first, second, @framework_of_all_stacks(options), options.max_distance())
-  } else if not @are_apart(first, second) {
-    @separate(max(first_id, second_id))
+  } else {
+    if not @are_apart(first, second) { @separate(max(first_id, second_id)) }
+    if not @kept_apart.has((first, second)) { @already_apart.add(@kept_apart.size) }
   }
 
-  if @kept_apart.has((first, second)) { return }
-  @kept_apart.push((first, second))
-  if first_id != second_id { @already_apart.add(@kept_apart.size - 1) }
+  @kept_apart.push_unique((first, second))
 }
 
 // The examples stand in for earlier runs, so that a small run is judged as well as a large one.

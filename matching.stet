@@ -8,6 +8,8 @@ import ./reports { Outline, Report, Signature, all_fit, frame_counts }
 // How many frames a stack may have on top of where another failed, and still be near enough.
 const most_frames_on_top = 1
 
+const default_max_distance = Options {}.max_distance()
+
 // A failure that new stacks are compared with, and the number of its group.
 internal data Example { report: Report, group: Int }
 
@@ -40,7 +42,10 @@ fn Profiled.distance_if_near(self, other: Profiled, limit: F64, framework: Frame
 // A failure in a function is near by distance to each bug that's two calls further in, and would
 // join them all. Only a caller who has lowered the similarity gets that.
 fn fail_far_apart(first: Profile, second: Profile, limit: F64) -> Bool {
-  limit <= Options {}.max_distance()
+  claim never panics
+  claim terminates
+
+  limit <= default_max_distance
     and max(first.count_on_top_of(second), second.count_on_top_of(first)) > most_frames_on_top
 }
 
@@ -148,7 +153,12 @@ internal fn nearest_groups(
 
   known = profiles_of(examples, framework)
   var groups = List<Int>()
-  for report in reports {
+  for done, report in reports {
+    invariant groups.size == done
+    invariant every at in 0..done {
+      is_nearest_group(groups[at], reports[at], examples, framework, max_distance)
+    }
+
     groups.push(
       nearest_group(Profiled(report, framework), examples, known, framework, max_distance)
     )
@@ -330,7 +340,9 @@ internal spec fn prefers(
 ) -> Bool {
   opaque
 
-  require all_fit(outlines)
+  // A history's outlines always fit. A `require` would have the prover show that there's room for
+  // each profile below, which it can't.
+  if not all_fit(outlines) { return false }
 
   report = candidate.remembered_report(outlines)
   (one, other) = if outlines.has(candidate) {

@@ -34,7 +34,17 @@ fn History.place(
   prove have_own_signatures(others)
   @add_to_nearest(others, framework, max_distance)
   prove every report in unseen { others.has(report) or founded.is_group_example(report) }
-  prove every report in unseen { @is_well_placed(report, framework, max_distance) }
+  prove every report in unseen { others.has(report) or @is_group_example(report) }
+  prove every report in unseen { @is_well_placed(report, framework, max_distance) } by {
+    either_is_well_placed(self, report, framework, max_distance)
+  }
+
+  prove every report in unseen { @homes.has(report.signature()) }
+  prove every signature, _ in distinct { @homes.has(signature) }
+  prove every signature, report in distinct { (old @homes).has(signature) or unseen.has(report) }
+  prove every signature, report in distinct {
+    (old @homes).has(signature) or @is_well_placed(report, framework, max_distance)
+  }
 }
 
 // Starts groups for some of the reports, so that each of the others is near an example.
@@ -196,6 +206,12 @@ spec fn History.has_example_near(self, report: Report, framework: Framework, lim
 spec fn History.is_well_placed(self, report: Report, framework: Framework, limit: F64) -> Bool {
   opaque
   @is_group_example(report) or @is_in_nearest_group(report, framework, limit)
+}
+
+proof fn either_is_well_placed(history: History, report: Report, framework: Framework, limit: F64) {
+  require history.is_group_example(report) or history.is_in_nearest_group(report, framework, limit)
+
+  claim history.is_well_placed(report, framework, limit)
 }
 
 // The report's group has an example that's near enough, and that no other example beats.
