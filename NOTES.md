@@ -1,11 +1,7 @@
 # Notes
 
 ## Open questions about the spec
-- **What should a rename do if it would make one stack of two that are in different parts?** That
-  happens when a run had the new name before the history was told. One stack can't keep both numbers
-  (rules 1, 3 and 13), so the rename is refused. It's refused even if the two parts are joined, since
-  each has to have all of its stacks when it's taken out. Allowing that would need a way to merge two
-  parts for good, which the owner hasn't asked for.
+None.
 
 ## Rules that must always hold
 1. Every failure is in exactly one group.
@@ -28,13 +24,15 @@
 13. After I rename a frame, a known failure that's spelled with the new name is in the group that it
     was in under the old one.
 14. A rename that's refused changes nothing.
+15. At the default similarity, two stacks aren't near enough if one has two or more frames on top of
+    where the other failed, whichever came first. Frames that are discounted or in a cycle don't count.
 
 A group that was never joined has one part, which is itself.
 
 ## Other rules
 - Stacks that fold alike can't be kept apart, even if they fail in different functions, as
   `log a b log main` and `a b log main` do.
-- Two frames on top part two stacks at the default similarity and at any higher one, in a division too.
+- Rule 15 also holds at any higher similarity, and in a division.
   A stack failed in its innermost frame that isn't discounted, or in the whole cycle if that's in one.
   A frame on top doesn't count if it's in a cycle in either stack, even one that only calls itself.
 - A frame may count for one bug and be discounted for those that pass through it, and each group's
@@ -76,7 +74,8 @@ A group that was never joined has one part, which is itself.
 - A rename is refused if no remembered stack has the old name. Otherwise a frame can be renamed to its
   own name, which changes nothing, or to one that's in use.
 - A stack that had both names is recursive after a rename, and is folded like any other.
-- A rename that would put one stack in two parts is refused, and names the lowest such pair.
+- A rename that would put one stack in two parts is refused, even if they're joined, and names the
+  lowest such pair.
 - Stacks of one part that a rename makes alike become one. If one of them didn't have the old name and
   has an outline, that stands for them in later divisions. Otherwise their shortest outline does.
 - Two decisions that a rename makes alike are both still listed.

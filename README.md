@@ -162,7 +162,8 @@ have the same stack. Renaming a known frame to its own name succeeds, and change
    if they would be once they're folded.
 4. Two stacks aren't near enough if one has two or more frames on top of where the other failed.
    Frames that are discounted or in a cycle don't count.
-5. It lands in the nearest of the parts of its kind that are near enough, or starts a group if none is.
+5. A new stack lands in the nearest of the parts of its kind that are near enough, or starts a group if
+   none is.
 
 **Name your frameworks and your own code if you can.** Stacks alone don't always show which is which:
 - **Different bugs may be joined** under a helper that isn't noticed. The known cases are when:
@@ -170,7 +171,14 @@ have the same stack. Renaming a known frame to its own name succeeds, and change
     down. It then looks like one bug in shared code
   - the failures have only one frame of their own under it, as when tests call an assertion directly
   - the largest bug has two varying frames between its own and the helper's
-  - over 100 bugs are under it, and ten or more stacks aren't.
+  - over 100 bugs are under it, and ten or more stacks aren't
+  - the night is small and the history is long, since old groups count among the stacks. That also
+    holds real bugs together: twenty one-bug nights of real tracebacks gave 31 groups with a long
+    history, and 112 without
+  - each night has one failure. Those never show a helper, so a new bug under it may be labeled as
+    `back`.
+
+  Name the helper in `framework_prefixes`, and keep apart any bugs that it has already joined.
 - **One bug may get a group for each caller,** if it looks like a helper. The known cases are when:
   - it's in most of the stacks, and its callers each have frames of their own, as they often do in a
     run of ten failures or so. Other bugs' stacks count for that if they fail within two calls of it
@@ -203,9 +211,11 @@ run to a `copy` of the history.
 
 4,000 failures of six bugs take under half a second. If all 4,000 are unrelated, they take about
 three, and longer once there are thousands of groups. If they're all alike but `min_similarity` parts
-them, they take half a minute. A history remembers every distinct stack, in about 3.5 KB for 60 frames,
-and never shrinks. Dividing a group reads them all, and takes about five seconds after 30 full nights.
-Deeper recursion takes no more room, except in the examples, which are kept whole.
+them, they take half a minute. **A lower `min_similarity` can make thousands of unrelated failures
+take minutes,** so leave it at the default for such runs, and join groups instead. A history remembers
+every distinct stack, in about 3.5 KB for 60 frames, and never shrinks. Dividing a group reads them
+all, and takes about five seconds after 30 full nights. Deeper recursion takes no more room, except in
+the examples, which are kept whole.
 
 ## How it divides a group
 The two failures that you name go to their own sides. Each other stack goes with the one that it would
@@ -256,9 +266,9 @@ own libraries, such as its JSON reader. No rule is left to a check at run time, 
 is checked as it's loaded.
 
 **It isn't proved that a group is one bug, or that a bug gets one group.** So a `new` group may be an
-old bug, and one that's `back` may be another bug. REVIEWS.md has examples. Where a rule below compares
-stacks, the choice is proved, but what it's made from is only tested: how near two stacks are, what's
-near enough, which frames are discounted, and the shape in which a stack is compared.
+old bug, and one that's `back` may be another bug. "How it groups" says when. Where a rule below
+compares stacks, the choice is proved, but what it's made from is only tested: how near two stacks
+are, what's near enough, which frames are discounted, and the shape in which a stack is compared.
 
 **Any call**
 - No call panics or runs for ever.
@@ -310,8 +320,12 @@ near enough, which frames are discounted, and the shape in which a stack is comp
 
 ## What's only tested
 - The distance between two stacks and its limit, which of a run's stacks start the groups, which stack
-  the representative has and how a tie of messages goes, and the order and marks of the shared frames. Generated runs and decisions
-  are compared with a plain model, in which every frame is declared as framework or not.
+  the representative has and how a tie of messages goes, and the order and marks of the shared frames.
+  Generated runs and decisions are compared with a plain model, in which every frame is declared as
+  framework or not.
+- That two frames on top part two stacks. The model has that rule, and it's tried on generated pairs.
+- That a bug's innermost frames count for it when others pass through them or branch off inside them,
+  and that no decision changes which frames a later run discounts. Each is tried on generated nights.
 - That a stack which a run has at several depths is compared and outlined at its shallowest, and that
   a division compares a stack that has no outline, and the two failures, folded.
 - That an outline weighs the same as its stack, and has at most two calls of each function. So it's

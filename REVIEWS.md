@@ -1,5 +1,9 @@
 # Reviews
 
+Each review describes the commit that it names. Bugs 1, 2, 6 and 7 have since been fixed, and so have
+the representative's message and the join of `a1 a2 f g t main` with `f g t main`. The owner has kept
+the rest as it is, and README.md lists bugs 3, 4 and 5 among its limits.
+
 ## 2027-01-07, at dd2e2f5
 I found five bugs. Four are wrong groups, given without warning, and one is a slow run. None is in
 renaming, joining or saving, and none breaks a claim.

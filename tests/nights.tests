@@ -373,3 +373,23 @@ test "causes stay whole on their second night, however many groups each has" (
     expect_whole_causes(history.add_run(run, options_for(bugs)), run)
   }
 }
+
+test "the caller can name a helper that a long history hides" {
+  var history = History.new()
+  _ = history.add_run(List.filled_by(200, n => failure("x{n} y{n} z{n} u{n} main", kind: "Other")))
+  expect_causes(edit history, bugs_of([30, 30, 30], 3), 1, Options {
+    framework_prefixes: ["assert."],
+  })
+}
+
+test "the caller can name a helper that nights of one failure don't show" {
+  var history = History.new()
+  for bug in bugs_of([1, 1, 1], 3) {
+    [group] = history.add_run(night([bug]), Options { framework_prefixes: ["assert."] }) else {
+      panic("one failure has one group")
+    }
+
+    expect group.status == :new
+    history.mark_fixed(group.id)
+  }
+}
