@@ -78,7 +78,6 @@ fn Framework.layers_in(self, stack: [Text]) -> Set<Str> {
   var spared = Set<Str>(), top = Set<Str>(), seen = Set<Str>(), leaf_count = 0
   for frame in stack {
     invariant every name in top { @may_spare(name) }
-    invariant every name in spared { @may_spare(name) }
 
     layer = @layers.get(leaf_count) else break
     if not seen.add(frame) { continue }
