@@ -1,4 +1,4 @@
-import ./samples { failure }
+import ./samples { failure, ids_after, ids_of, lumped, run_of, statuses }
 
 fn memberships(groups: [Group]) -> List<(Int, List<Size>)> {
   groups.map(group => (Int(group.id), group.members))
@@ -27,13 +27,6 @@ test "a group keeps its number in later runs" {
   expect memberships(history.add_run([failure("parse parse main")])) == [(1, [0])]
   expect history.group_of(failure("draw main")) == 2
   expect history.group_of(failure("save main")) is none
-}
-
-// Returns the group of each stack, after they're added as one run.
-fn ids_after(edit history: History, stacks: [Str], options: Options = Options {}) -> List<Int> {
-  run = stacks.map(stack => failure(stack))
-  _ = history.add_run(run, options)
-  run.map(report => history.group_of(report) else panic("it was just added"))
 }
 
 fn land_together(first: Str, second: Str, options: Options = Options {}) -> Bool {
@@ -89,21 +82,17 @@ test "small changes don't add up to carry a group away" {
   expect ids_after(edit history, ["z y x a b c"]) == [2]
 }
 
-fn statuses(edit history: History, stacks: [Str]) -> List<(Int, Status)> {
-  history.add_run(stacks.map(stack => failure(stack))).map(group => (Int(group.id), group.status))
-}
-
 test "a group is new, then continuing, and back once after it's fixed" {
   var history = History.new()
-  expect statuses(edit history, ["a b c"]) == [(1, :new)]
-  expect statuses(edit history, ["x y"]) == [(2, :new)]
-  expect statuses(edit history, ["a b c"]) == [(1, :continuing)]
+  expect statuses(edit history, [failure("a b c")]) == [(1, :new)]
+  expect statuses(edit history, [failure("x y")]) == [(2, :new)]
+  expect statuses(edit history, [failure("a b c")]) == [(1, :continuing)]
 
   history.mark_fixed(1)
-  expect statuses(edit history, ["x y"]) == [(2, :continuing)]
+  expect statuses(edit history, [failure("x y")]) == [(2, :continuing)]
   expect history.groups[0].is_fixed
-  expect statuses(edit history, [each("a b c", "a b d")]) == [(1, :back)]
-  expect statuses(edit history, ["a b c"]) == [(1, :continuing)]
+  expect statuses(edit history, [failure(each("a b c", "a b d"))]) == [(1, :back)]
+  expect statuses(edit history, [failure("a b c")]) == [(1, :continuing)]
 }
 
 test "only a group that exists can be fixed" {
@@ -159,30 +148,12 @@ test "failures with no stack have one group for each kind" {
 const load_bug = "get lookup load open test_1"
 const save_bug = "get lookup save close test_2"
 
-const mixed_bugs: List<Text> = [
-  load_bug,
-  save_bug,
-  "get lookup load open test_3",
-  "get lookup save close test_4",
-]
-
-// Puts all of the stacks in group 1, with the first as its example.
-fn lumped(stacks: [Text]) -> History {
-  var history = History.new()
-  for stack in stacks {
-    _ = history.add_run([failure(stack)], Options { min_similarity: 0 })
-  }
-
-  history
-}
-
-fn ids_of(history: History, stacks: [Text]) -> List<Int> {
-  stacks.map(stack => history.group_of(failure(stack)) else panic("it was added"))
-}
+const mixed_bugs =
+  run_of([load_bug, save_bug, "get lookup load open test_3", "get lookup save close test_4"])
 
 test "keeping two failures apart divides their group, and the example's side keeps the number" {
   var history = lumped(mixed_bugs)
-  (load, save) = (failure(mixed_bugs[each(0, 2)]), failure(mixed_bugs[each(1, 3)]))
+  (load, save) = (mixed_bugs[each(0, 2)], mixed_bugs[each(1, 3)])
   if each(true, false) { history.keep_apart(load, save) } else { history.keep_apart(save, load) }
   expect ids_of(history, mixed_bugs) == [1, 2, 1, 2]
   expect history.groups.map(group => group.example) == [failure(load_bug), save]
@@ -197,20 +168,20 @@ test "later stacks take sides, however loosely they're matched" {
 }
 
 test "a stack like the failure that stayed stays too, even if the group's example is less like it" {
-  var history = lumped(["a b c", "a b c x y p", "a b d x y p"])
+  var history = lumped(run_of(["a b c", "a b c x y p", "a b d x y p"]))
   history.keep_apart(failure("a b c x y p"), failure("a b d x y p"))
   expect ids_after(edit history, ["a b c x y q", "a b d x y q"]) == [1, 2]
 }
 
 test "a stack that's equally near to both failures of a decision joins the older group" {
-  var history = lumped(["a", "a b c", "a b d"])
+  var history = lumped(run_of(["a", "a b c", "a b d"]))
   history.keep_apart(failure("a b c"), failure("a b d"))
-  expect ids_of(history, ["a b c", "a b d"]) == [1, 2]
+  expect ids_of(history, run_of(["a b c", "a b d"])) == [1, 2]
   expect ids_after(edit history, ["a b e"]) == [1]
 }
 
 test "a framework's frame is discounted even if only a decision's failure has it" {
-  var history = lumped(["a b", "junit.check x y", "p q"])
+  var history = lumped(run_of(["a b", "junit.check x y", "p q"]))
   options = Options { framework_prefixes: ["junit."], min_similarity: 90 }
   history.keep_apart(failure("junit.check x y"), failure("p q"), options)
   expect ids_after(edit history, ["x y"], options) == [1]
@@ -230,15 +201,15 @@ test "both sides of a divided group keep its label" {
   history.keep_apart(failure(load_bug), failure(save_bug))
 
   status: Status = if is_fixed { :back } else { :continuing }
-  expect statuses(edit history, [load_bug, save_bug]) == [(1, status), (2, status)]
+  expect statuses(edit history, run_of([load_bug, save_bug])) == [(1, status), (2, status)]
 }
 
 test "failures can't be kept apart if they're unknown, or differ only in recursion depth" {
-  var history = lumped(["a b"])
+  var history = lumped(run_of(["a b"]))
   expect history.keep_apart(failure("a b"), failure("a c")) fails :never_seen
   expect history.keep_apart(failure("a b", kind: "Timeout"), failure("a b")) fails :never_seen
   expect history.keep_apart(failure("a b"), failure("a b b")) fails :same_but_for_recursion
-  expect history == lumped(["a b"])
+  expect history == lumped(run_of(["a b"]))
 }
 
 test "a prefix only names the frames that start with it, and the application's list wins" {

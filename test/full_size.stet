@@ -6,19 +6,19 @@ const run_size = 4000
 
 data WrongGroups { run_name: Text }
 
-fn numbered(prefix: Str, count: Int) -> List<Text> {
-  List.filled_by(count, n => "org.example.{prefix}.method{n}")
+fn methods_of(class: Str, count: Int) -> List<Text> {
+  List.filled_by(count, n => "org.example.{class}.method{n}")
 }
 
 // The message names the bug, which the grouping doesn't look at.
 fn failure(bug: Int, depth: Int, edit rng: random.Rng) -> Report {
-  var stack = numbered("assert", 5)
+  var stack = methods_of("assert", 5)
   if rng.chance(0.05) { stack.push("org.example.inlined{rng.below(20)}") }
-  stack += numbered("bug{bug}", 4)
-  for _ in 0..rng.below(depth) { stack += numbered("bug{bug}", 4)[2..] }
+  stack += methods_of("bug{bug}", 4)
+  for _ in 0..rng.below(depth) { stack += methods_of("bug{bug}", 4)[2..] }
   for _ in 0..2 + rng.below(10) { stack.push("org.example.app{rng.below(500)}") }
   stack.push("org.example.test{rng.below(100_000)}")
-  Report { kind: "AssertionError", message: "{bug}", stack: stack + numbered("runner", 40) }
+  Report { kind: "AssertionError", message: "{bug}", stack: stack + methods_of("runner", 40) }
 }
 
 fn skewed_night(depth: Int, edit rng: random.Rng) -> List<Report> {
@@ -44,10 +44,10 @@ fn has_one_cause(group: Group, run: [Report]) -> Bool {
 // Two bugs that fail under one recursion share a group, until a person keeps them apart.
 fn check_division(edit rng: random.Rng) {
   run = List.filled_by(run_size, n => {
-    var stack = numbered("tree", 2)
-    for _ in 0..rng.below(3) * 250 { stack += numbered("visit", 2) + [stack[1]] }
+    var stack = methods_of("tree", 2)
+    for _ in 0..rng.below(3) * 250 { stack += methods_of("visit", 2) + [stack[1]] }
     stack += ["org.example.bug{n % 2}", "org.example.test{n}"]
-    Report { kind: "AssertionError", message: "{n % 2}", stack: stack + numbered("runner", 40) }
+    Report { kind: "AssertionError", message: "{n % 2}", stack: stack + methods_of("runner", 40) }
   })
 
   var history = History.new()

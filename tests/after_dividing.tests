@@ -1,6 +1,6 @@
 // Checks that the groups which a division makes don't change what's taken for a helper.
 import failure_groups { History, Options, Report }
-import ../samples { bugs_in, failure, failures }
+import ../samples { bugs_in, failure, failures, several_bugs }
 
 fn odd_failure(j: Int) -> Report { failure("b1 b2 b3 x{j} y{j} u{j} main", message: "odd{j}") }
 
@@ -19,12 +19,9 @@ test "a fixed bug is back after two odd failures were kept apart from it" {
     == [(1, :back, 2000)]
 }
 
-fn three_bugs(first: Int) -> List<Report> {
-  [0, 1, 2].flat_map(k => failures("bug{k}", 100, "h1 h2 a{k} p# t{k}_# main", first))
-}
-
 test "three bugs that were divided each keep their group" {
-  (first, next) = (three_bugs(0), three_bugs(100))
+  pattern = "h1 h2 a@ p# t@_# main"
+  (first, next) = (several_bugs(3, 100, pattern), several_bugs(3, 100, pattern, first: 100))
   var history = History.new()
   expect history.add_run(first).size == 1
   for k in 1..3 { history.keep_apart(first[0], first[100 * k]) }
@@ -41,7 +38,7 @@ type Name = a | b | c | d | e | f
 type Callers = List<Name> where it.size <= 4
 type Run = List<Callers> where 1 <= it.size <= 8
 
-fn run_of(run: Run, night: Int) -> List<Report> {
+fn under_one_helper(run: Run, night: Int) -> List<Report> {
   List.filled_by(run.size, n => {
     failure("h1 h2 {run[n].map(name => name.name).join(" ")} t{night}_{n} main")
   })
@@ -62,7 +59,7 @@ test "no decisions change which frames a later run discounts" (
   decisions: List<(u8, u8)>,
   next: Run,
 ) {
-  run = run_of(first, 1)
+  run = under_one_helper(first, 1)
   var plain = History.new()
   _ = plain.add_run(run, Options { min_similarity: if is_lumped { 0 } else { 90 } })
 
@@ -75,5 +72,6 @@ test "no decisions change which frames a later run discounts" (
   }
 
   decided = History.from_json(decided.to_json())
-  expect discounted_in(decided, run_of(next, 2)) == discounted_in(plain, run_of(next, 2))
+  expect discounted_in(decided, under_one_helper(next, 2))
+    == discounted_in(plain, under_one_helper(next, 2))
 }

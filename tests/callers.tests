@@ -1,16 +1,10 @@
 // Checks that a failure in a function isn't taken for one in the code that it calls.
 import failure_groups { History, Options, Report, Status }
-import ../samples { bugs_in, failure, failures }
+import ../samples { bugs_in, failure, frames, new_groups, numbered, several_bugs }
 
-fn six_bugs(count: Int) -> List<Report> {
-  [0, 1, 2, 3, 4, 5].flat_map(k => failures("bug{k}", count, "a{k} b{k} d1 d2 d3 t{k}_# main"))
-}
+fn six_bugs(count: Int) -> List<Report> { several_bugs(6, count, "a@ b@ d1 d2 d3 t@_# main") }
 
 fn stray() -> Report { failure("d1 d2 d3 u main", message: "stray") }
-
-fn six_new_groups(count: Int) -> List<(Text, Int, Text)> {
-  List.filled_by(6, k => ("bug{k}", count, "new"))
-}
 
 test "a stray failure in the code that calls six bugs doesn't join them" {
   options = each(
@@ -21,15 +15,14 @@ test "a stray failure in the code that calls six bugs doesn't join them" {
   count = each(1, 666)
   run = six_bugs(count) + [stray()]
   var history = History.new()
-  expect bugs_in(history.add_run(run, options), run)
-    == six_new_groups(count) + [("stray", 1, "new")]
+  expect bugs_in(history.add_run(run, options), run) == new_groups(6, count) + [("stray", 1, "new")]
 }
 
 test "nor does one from an earlier run" {
   var history = History.new()
   _ = history.add_run([stray()])
   run = six_bugs(666)
-  expect bugs_in(history.add_run(run), run) == six_new_groups(666)
+  expect bugs_in(history.add_run(run), run) == new_groups(6, 666)
 }
 
 // Returns the group and label of a stack that fails after another was fixed.
@@ -71,8 +64,6 @@ type Extras = List<Extra> where it.size <= 5
 type FrameCount = Int where 0 <= it <= 8
 type Similarity = Int where 62 <= it <= 100
 
-fn numbered(prefix: Str, count: Int) -> Text { List.filled_by(count, n => "{prefix}{n} ").join("") }
-
 test "two stacks are parted by two frames on top, whatever is around them and whichever is first" (
   extras: Extras,
   helper_depth: FrameCount,
@@ -88,9 +79,9 @@ test "two stacks are parted by two frames on top, whatever is around them and wh
     })
     .join("")
 
-  shared = "f " + numbered("g", shared_callers)
-  inner = failure(top + shared + numbered("p", own_callers.0))
-  outer = failure(numbered("lib.", helper_depth) + shared + numbered("q", own_callers.1))
+  (helper, shared) = (numbered("lib.", helper_depth), frames("f") + numbered("g", shared_callers))
+  inner = failure(top + (shared + numbered("p", own_callers.0)).join(" "))
+  outer = failure((helper + shared + numbered("q", own_callers.1)).join(" "))
   options = Options { min_similarity: min_similarity else 62, framework_prefixes: ["lib."] }
 
   var history = History.new()

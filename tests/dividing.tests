@@ -1,17 +1,11 @@
 // Checks how a group is divided when its stacks recurse.
 import failure_groups { History, Options, Percent, Report }
 import random
-import ../samples { failure }
+import ../samples { failure, ids_of, lumped, run_of }
 
 const deep_load = "leaf walk v w walk load t1"
 const shallow_save = "leaf walk save t2"
 const deep_save = "leaf walk v w walk save t2"
-
-fn run_of(stacks: [Str]) -> List<Report> { stacks.map(stack => failure(stack)) }
-
-fn ids_of(history: History, run: [Report]) -> List<Int> {
-  run.map(report => history.group_of(report) else panic("it was added"))
-}
 
 fn one_group_of(run: [Report], options: Options = Options {}) -> History {
   var history = History.new()
@@ -78,13 +72,6 @@ fn declaring(framework: [Name], min_similarity: Percent) -> Options {
     framework_prefixes: [""],
     application_prefixes: Name.all.filter(name => not framework.has(name)).map(n => "{n.name}"),
   }
-}
-
-// Puts them all in group 1, with the first as its example.
-fn lumped(run: [Report]) -> History {
-  var history = History.new()
-  for report in run { _ = history.add_run([report], Options { min_similarity: 0 }) }
-  history
 }
 
 fn expect_side_of_new_stack(first: Report, second: Report, other: Report, options: Options) {

@@ -1,30 +1,14 @@
 // Checks how groups are joined, and how their parts are taken out.
 import failure_groups { CantJoin, CurrentGroup, History, Report, Status, UnknownGroup }
 import random
-import ../samples { failure }
+import ../samples { failure, history_of, ids_of, statuses }
 
 const a = failure("a1 a2 a3 t1")
 const b = failure("b1 b2 b3 t2")
 const c = failure("c1 c2 c3 t3")
 
-// Gives each failure a run of its own, so that their groups are numbered in this order.
-fn history_of(reports: [Report]) -> History {
-  var history = History.new()
-  for report in reports { _ = history.add_run([report]) }
-  expect history.groups.size == reports.size
-  history
-}
-
 fn parts_of(history: History) -> List<List<Int>> {
   history.current_groups().map(group => group.parts.map(id => Int(id)))
-}
-
-fn ids_of(history: History, reports: [Report]) -> List<Int> {
-  reports.map(report => history.group_of(report) else panic("it was added"))
-}
-
-fn statuses(edit history: History, run: [Report]) -> List<(Int, Status)> {
-  history.add_run(run).map(group => (Int(group.id), group.status))
 }
 
 test "a run returns a joined group once, under its lowest number" {

@@ -1,19 +1,15 @@
 // Checks that a bug keeps its innermost frames when other failures go through them.
 import failure_groups { Group, History, Report }
-import ../samples { bugs_in, failure, failures }
+import ../samples { bugs_in, failure, failures, frames, new_groups, numbered, several_bugs }
 
-fn five_bugs() -> List<Report> {
-  [0, 1, 2, 3, 4].flat_map(k => failures("bug{k}", 680, "a{k} b{k} c{k} d1 d2 d3 t{k}_# main"))
-}
-
-fn five_new_groups() -> List<(Text, Int, Text)> { List.filled_by(5, k => ("bug{k}", 680, "new")) }
+fn five_bugs() -> List<Report> { several_bugs(5, 680, "a@ b@ c@ d1 d2 d3 t@_# main") }
 
 test "a bug in code that five others pass through has one group" {
   kind = each("Error", "Timeout")
   sixth = failures("sixth", 600, "d1 d2 d3 t# main").map(report => Report { ..report, kind })
   run = five_bugs() + sixth
   var history = History.new()
-  expect bugs_in(history.add_run(run), run) == five_new_groups() + [("sixth", 600, "new")]
+  expect bugs_in(history.add_run(run), run) == new_groups(5, 680) + [("sixth", 600, "new")]
 }
 
 test "and it's back if it was fixed" {
@@ -22,7 +18,7 @@ test "and it's back if it was fixed" {
   history.mark_fixed(1)
 
   run = five_bugs() + failures("sixth", 600, "d1 d2 d3 t# main", first: 600)
-  expect bugs_in(history.add_run(run), run) == five_new_groups() + [("sixth", 600, "back")]
+  expect bugs_in(history.add_run(run), run) == new_groups(5, 680) + [("sixth", 600, "back")]
   expect history.group_of(run[run.size - 1]) == 1
 }
 
@@ -38,10 +34,10 @@ fn Callers.of_failure(self, i: Int) -> Text {
   }
 }
 
-fn numbered(prefix: Str, count: Int) -> Text { List.filled_by(count, n => "{prefix}{n} ").join("") }
-
-fn called_by(callers: Callers, bug: Str, count: Int, top: Str) -> List<Report> {
-  List.filled_by(count, i => failure("{top} {callers.of_failure(i)} {bug}_t{i} main", message: bug))
+fn called_by(callers: Callers, bug: Str, count: Int, top: [Text]) -> List<Report> {
+  List.filled_by(count, i => {
+    failure("{top.join(" ")} {callers.of_failure(i)} {bug}_t{i} main", message: bug)
+  })
 }
 
 // The frames that all of a group's members have, and that aren't marked as a framework's.
@@ -67,17 +63,17 @@ test "a bug's innermost frames count for it, however many others are called thro
   is_fixed: Bool,
 ) {
   (helper, layer) = (numbered("assert", helper_depth), numbered("d", layer_depth))
-  top = if has_leaf { "leaf " + layer } else { layer }
+  top = if has_leaf { frames("leaf") + layer } else { layer }
   var run = called_by(callers, "layer", count, helper + top)
   for k, other in others {
-    own_callers = if other.has_own_callers { numbered("caller{k}_", 2) } else { "" }
-    stack = "{helper}{numbered("a{k}_", other.depth)}{layer}{own_callers}t{k}_# main"
-    run += failures("bug{k}", other.count, stack)
+    own_callers = numbered("caller{k}_", if other.has_own_callers { 2 } else { 0 })
+    stack = helper + numbered("a{k}_", other.depth) + layer + own_callers
+    run += failures("bug{k}", other.count, "{stack.join(" ")} t{k}_# main")
   }
 
   var history = History.new()
   if is_fixed {
-    _ = history.add_run([failure("{helper}{top}old_test main")])
+    _ = history.add_run([failure("{(helper + top).join(" ")} old_test main")])
     history.mark_fixed(1)
   }
 
@@ -88,7 +84,7 @@ test "a bug's innermost frames count for it, however many others are called thro
   expect bugs_in(groups, run) == expected
 
   group = groups.first_where(group => group.members.has(0)) else panic("it has a group")
-  expect own_frames(group).join(" ") == top.trim()
+  expect own_frames(group) == top
 }
 
 // Returns the size of each bug's groups, by bug.
@@ -97,12 +93,8 @@ fn sizes_by_bug(run: [Report]) -> List<Int> {
   bugs_in(history.add_run(run), run).map(((_, size, _)) => size)
 }
 
-fn three_bugs(pattern: Str) -> List<Report> {
-  [0, 1, 2].flat_map(k => failures("bug{k}", 20, pattern.replace("@", "{k}")))
-}
-
 test "two failures under a helper and a leaf are enough to keep a layer" {
-  others = three_bugs("assert a@ b@ c@ d1 d2 t@_# main")
+  others = several_bugs(3, 20, "assert a@ b@ c@ d1 d2 t@_# main")
   run = others + failures("layer", 2, "assert leaf d1 d2 p# q# t# main")
   expect sizes_by_bug(run) == [20, 20, 20, 2]
 }
@@ -113,12 +105,13 @@ test "a flood that passes through a layer doesn't make it a helper" {
 }
 
 test "nor do the callers of bugs that are just two calls further in" {
-  others = three_bugs("a@ b@ d1 d2 d3 p@ q@ t@_# main")
+  others = several_bugs(3, 20, "a@ b@ d1 d2 d3 p@ q@ t@_# main")
   expect sizes_by_bug(others + failures("layer", 5, "d1 d2 d3 t# main")) == [20, 20, 20, 5]
 }
 
 test "a layer is still discounted for the bugs that pass through it" {
-  run = three_bugs("a@ b@ c@ d1 d2 d3 t@_# main") + failures("layer", 5, "d1 d2 d3 t# main")
+  run = several_bugs(3, 20, "a@ b@ c@ d1 d2 d3 t@_# main")
+    + failures("layer", 5, "d1 d2 d3 t# main")
   var history = History.new()
   expect history.add_run(run).map(group => own_frames(group).join(" "))
     == ["a0 b0 c0", "a1 b1 c1", "a2 b2 c2", "d1 d2 d3"]
@@ -126,7 +119,7 @@ test "a layer is still discounted for the bugs that pass through it" {
 
 test "a failure in the test runner doesn't join the tests that it runs" {
   run = failures("test", 5, "t# run call main") + [failure("run call main", message: "runner")]
-  expect sizes_by_bug(three_bugs("a@ b@ c@ t@_# run call main") + run)
+  expect sizes_by_bug(several_bugs(3, 20, "a@ b@ c@ t@_# run call main") + run)
     == [20, 20, 20, 1, 1, 1, 1, 1, 1]
 }
 
@@ -173,7 +166,7 @@ test "failures that branch off inside a larger bug's frames leave it two, and on
   for k, route in routes {
     shared = numbered("b", 1 + Int(route.shared_count) % (depth - 1))
     size = if route.is_large { 70 } else { route.count }
-    others += failures("other{k}", size, "{helper}{shared}x{k} y{k} u{k}_# main")
+    others += failures("other{k}", size, "{(helper + shared).join(" ")} x{k} y{k} u{k}_# main")
   }
 
   // The others may come in the bug's first run or before it, and it's seen again with them or
@@ -196,26 +189,27 @@ test "failures that branch off inside a larger bug's frames leave it two, and on
 }
 
 test "the largest bug keeps two frames even if the others together are more" {
-  run = three_bugs("b1 b2 x@ y@ u@_# main") + called_by(:varied, "largest", 40, "b1 b2 b3")
+  run = several_bugs(3, 20, "b1 b2 x@ y@ u@_# main")
+    + called_by(:varied, "largest", 40, frames("b1 b2 b3"))
   expect sizes_by_bug(run) == [20, 20, 20, 40]
 }
 
 test "or if most of its failures have the same caller" {
   usual = failures("largest", 160, "b1 b2 b3 p q# t# main", first: 1000)
-  expect sizes_by_bug(usual + called_by(:varied, "largest", 40, "b1 b2 b3") + other_route())
+  expect sizes_by_bug(usual + called_by(:varied, "largest", 40, frames("b1 b2 b3")) + other_route())
     == [200, 2]
 }
 
 test "the frame that it keeps is still discounted for the others" {
   direct = failures("test", 2, "b1 b2 t# main", first: 1000)
-  run = three_bugs("b1 b2 x@ y@ u@_# main") + largest_bug(0, 400) + direct
+  run = several_bugs(3, 20, "b1 b2 x@ y@ u@_# main") + largest_bug(0, 400) + direct
   expect sizes_by_bug(run) == [20, 20, 20, 400, 1, 1]
 }
 
 test "a function that a helper is entered by isn't taken for a bug with one frame" {
-  run = three_bugs("assert equal a@ b@ t@_# main")[5..]
-    + three_bugs("assert true a@ b@ u@_# main")[10..]
-    + three_bugs("assert none a@ b@ v@_# main")[15..]
+  run = several_bugs(3, 20, "assert equal a@ b@ t@_# main")[5..]
+    + several_bugs(3, 20, "assert true a@ b@ u@_# main")[10..]
+    + several_bugs(3, 20, "assert none a@ b@ v@_# main")[15..]
   var history = History.new()
   expect bugs_in(history.add_run(run), run).size == 9
 }

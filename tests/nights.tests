@@ -1,7 +1,7 @@
 // Makes up runs whose causes are known, and checks that the groups are exactly those causes.
 import failure_groups { Group, History, Options, Report }
 import random
-import ../samples { failure }
+import ../samples { failure, numbered, run_of }
 
 // What's between a bug's own frames and the test runner.
 type Callers = one_test | helper_and_test | shared_code | private_code
@@ -16,8 +16,6 @@ type Bug {
   leaf_count: Int = 0,          // If it fails in any of several functions that it calls, how many.
   callers: Callers = :one_test,
 }
-
-fn numbered(prefix: Str, count: Int) -> List<Text> { List.filled_by(count, n => "{prefix}{n}") }
 
 // The message names the bug, which the grouping doesn't look at.
 fn Bug.report(self, serial: Int, edit rng: random.Rng) -> Report {
@@ -286,7 +284,7 @@ test "a helper is still found if its last frame is a dispatcher that the runner 
 }
 
 test "a recursive function isn't taken for a helper above its own cycle" {
-  run = ["a", "a c b a c b a", "a c b a c b a c"].map(stack => failure(stack))
+  run = run_of(["a", "a c b a c b a", "a c b a c b a c"])
   var history = History.new()
   expect history.add_run(run).size == 1
 }

@@ -1,7 +1,7 @@
 // Checks what README.md says of stacks that differ in depth and aren't the same once they're
 // folded: when they land together, and each way that they can be parted.
 import failure_groups { History, Options, Percent, Report }
-import ../samples { failure }
+import ../samples { failure, ids_after, numbered }
 
 type FewFrames = Int where 0 <= it <= 12
 type CycleSize = Int where 1 <= it <= 12
@@ -13,8 +13,6 @@ type Recursion { above: FewFrames, cycle_size: CycleSize, callers: FewFrames }
 // How many calls were made in the cycle. A stack that's cut off has lost the callers, and some of
 // those calls, but still shows every function of the cycle twice.
 type Descent { depth: Depth, is_cut_off: Bool }
-
-fn numbered(prefix: Str, count: Int) -> List<Text> { List.filled_by(count, n => "{prefix}{n}") }
 
 fn Recursion.report(self, descent: Descent) -> Report {
   (lost, depth) = if descent.is_cut_off {
@@ -137,57 +135,53 @@ test "recursion never parts two stacks that would land together without it" (
   }
 }
 
-// Returns the groups of the last run's stacks.
-fn ids_after(nights: [List<Str>], options: Options = Options {}) -> List<Int> {
-  var history = History.new(), run = List<Report>()
-  for night in nights {
-    run = night.map(stack => failure(stack))
-    _ = history.add_run(run, options)
-  }
-
-  run.map(report => history.group_of(report) else panic("it was just added"))
+// Adds the nights to a new history, and returns the groups of the last one's stacks.
+fn last_ids(nights: [List<Str>], options: Options = Options {}) -> List<Int> {
+  var history = History.new(), ids = List<Int>()
+  for night in nights { ids = ids_after(edit history, night, options) }
+  ids
 }
 
 const never_entered = "leaf walk main"
 const went_round = "leaf walk a b c walk main"
 
 test "stacks that fail in different functions may be parted if just one is cut off" {
-  expect ids_after([["a b c d a b c d"], ["c d a b c d a b", "c d a b c d a b w x y z"]]) == [1, 2]
-  expect ids_after([["a b c a b c a"], ["b c a b c a", "b c a b c a w x y z"]]) == [1, 1]
-  expect ids_after([["a b c a b c a"], ["b c a b c a", "a b c a w x y z"]]) == [1, 1]
+  expect last_ids([["a b c d a b c d"], ["c d a b c d a b", "c d a b c d a b w x y z"]]) == [1, 2]
+  expect last_ids([["a b c a b c a"], ["b c a b c a", "b c a b c a w x y z"]]) == [1, 1]
+  expect last_ids([["a b c a b c a"], ["b c a b c a", "a b c a w x y z"]]) == [1, 1]
 }
 
 test "or if neither went round" {
-  expect ids_after([["a main"], ["a main", "e d c b a main"]]) == [1, 2]
+  expect last_ids([["a main"], ["a main", "e d c b a main"]]) == [1, 2]
 }
 
 test "a higher similarity parts them" {
   nights: List<List<Str>> = [[never_entered], [never_entered, went_round]]
-  expect ids_after(nights, Options { min_similarity: 98 }) == [1, 1]
-  expect ids_after(nights, Options { min_similarity: 99 }) == [1, 2]
+  expect last_ids(nights, Options { min_similarity: 98 }) == [1, 1]
+  expect last_ids(nights, Options { min_similarity: 99 }) == [1, 2]
 }
 
 test "discounting the recursive function parts them, whether it's declared or guessed" {
   nights: List<List<Str>> = [["walk main"], ["walk main", "walk a b c walk main"]]
-  expect ids_after(nights) == [1, 1]
-  expect ids_after(nights, Options { framework_prefixes: ["walk"] }) == [1, 2]
+  expect last_ids(nights) == [1, 1]
+  expect last_ids(nights, Options { framework_prefixes: ["walk"] }) == [1, 2]
 
   // Here `a` looks like a helper above two causes, `x y` and `c b`.
   run: List<Str> = ["a c b a c b a", "a c b a c b a c", "a x y"]
-  expect ids_after([run]) == [1, 1, 2]
-  expect ids_after([run], Options { application_prefixes: ["a"] }) == [1, 1, 1]
+  expect last_ids([run]) == [1, 1, 2]
+  expect last_ids([run], Options { application_prefixes: ["a"] }) == [1, 1, 1]
 }
 
 test "an older group's example can be near enough to just one of them" {
   run: List<Str> = ["walk w x y z", "walk walk walk"]
-  expect ids_after([run]) == [1, 1]
-  expect ids_after([["w x y z"], run]) == [1, 2]
+  expect last_ids([run]) == [1, 1]
+  expect last_ids([["w x y z"], run]) == [1, 2]
 }
 
 test "each can be nearest to a different group" {
   run: List<Str> = ["a b a b", "b a b a"]
-  expect ids_after([run]) == [1, 1]
-  expect ids_after([["a x", "b y"], run]) == [1, 2]
+  expect last_ids([run]) == [1, 1]
+  expect last_ids([["a x", "b y"], run]) == [1, 2]
 }
 
 test "a person can keep them apart" {

@@ -1,24 +1,12 @@
 // Checks how a frame is renamed.
-import failure_groups { CantJoin, CantRename, History, Options, Report, Status }
-import ../samples { failure }
+import failure_groups { CantJoin, CantRename, History, Options, Report }
+import ../samples { failure, history_of, run_of, statuses }
 
 const a = failure("a1 a2 a3 t1")
 const b = failure("b1 b2 b3 t2")
 
-// Gives each failure a run of its own, so that their groups are numbered in this order.
-fn history_of(reports: [Report]) -> History {
-  var history = History.new()
-  for report in reports {
-    _ = history.add_run([report], Options { min_similarity: 100 })
-  }
-
-  expect history.groups.size == reports.size
-  history
-}
-
-fn statuses(edit history: History, run: [Report]) -> List<(Int, Status)> {
-  history.add_run(run).map(group => (Int(group.id), group.status))
-}
+// With these, stacks that are much alike still get a group each.
+const strict = Options { min_similarity: 100 }
 
 test "a fixed bug is back under its new name" {
   var history = history_of([a, b])
@@ -111,7 +99,7 @@ test "a rename that would put one stack in two parts is refused" {
   // The last pair both have the old name, and are only alike once they're renamed and folded.
   (first, second) =
     each(("f x t", "g x t"), ("g x t", "f x t"), ("f g x t", "g x t"), ("g x f t", "x f t"))
-  var history = history_of([failure("f y z"), failure(first), failure(second)])
+  var history = history_of([failure("f y z"), failure(first), failure(second)], strict)
   match each(0..3) {
     0 => history.mark_fixed(2)
     1 => history.keep_apart(failure(first), failure(second))
@@ -131,7 +119,7 @@ test "that's so even if neither stack is an example" {
 }
 
 test "a refusal says why, and names the lowest pair of parts" {
-  var history = history_of(["f x", "f y", "g y", "g x", "g f x"].map(stack => failure(stack)))
+  var history = history_of(run_of(["f x", "f y", "g y", "g x", "g f x"]), strict)
   expect history.rename_frame("f", "g") fails CantRename.same_stack(1, 4)
   expect "{CantRename.same_stack(1, 4)}" == "groups 1 and 4 would have the same stack"
   expect "{CantRename.unknown_frame("q1")}" == "no remembered stack has the frame q1"

@@ -1,5 +1,5 @@
 import failure_groups { CantJoin, History, UnreadableHistory }
-import ../samples { failure }
+import ../samples { failure, run_of }
 
 const first_fields = `"groups":[`
   + `{"id":1,"example":{"kind":"Error","message":"","stack":["a","b","c"]},"is_fixed":false},`
@@ -48,9 +48,7 @@ const wrongly_divided = `{"groups":[{"id":1,"example":{"kind":"Error","message":
   + `[{"kind":"Error","calls":["t2","save","walk","leaf"]},2]]}`
 
 test "an older history keeps every number, mark and decision" {
-  run = ["leaf walk v w walk load t1", "leaf walk save t2", "leaf walk v w walk save t2"].map(
-    stack => failure(stack)
-  )
+  run = run_of(["leaf walk v w walk load t1", "leaf walk save t2", "leaf walk v w walk save t2"])
   var history = History.from_json(wrongly_divided)
   if each(false, true) { history = History.from_json(history.to_json()) }
   expect run.map(report => history.group_of(report)) == [1, 2, 1]
