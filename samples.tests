@@ -1,4 +1,5 @@
 // Helpers that the other tests share.
+import json
 import ./failure_groups { Group, History, Options, Status }
 import ./reports { Report }
 
@@ -76,4 +77,11 @@ pub fn bugs_in(groups: [Group], run: [Report]) -> List<(Text, Int, Text)> {
 // What `bugs_in` gives for `several_bugs`, if each has a new group to itself.
 pub fn new_groups(bug_count: Int, count: Int) -> List<(Text, Int, Text)> {
   List.filled_by(bug_count, k => ("bug{k}", count, "new"))
+}
+
+// Returns the history as it loads from a version that didn't save these fields.
+pub fn without_fields(history: History, names: [Str]) -> History {
+  var saved = json.parse(history.to_json()).tree()
+  for name in names { _ = saved.remove(name) }
+  History.from_json(saved.json())
 }

@@ -1,7 +1,7 @@
 // Checks how a group is divided when its stacks recurse.
 import failure_groups { History, Options, Percent, Report }
 import random
-import ../samples { failure, ids_of, lumped, run_of }
+import ../samples { failure, ids_of, lumped, run_of, without_fields }
 
 const deep_load = "leaf walk v w walk load t1"
 const shallow_save = "leaf walk save t2"
@@ -175,8 +175,7 @@ test "of stacks that fold alike, the shallowest in the first run that had one st
 
 test "an older history's stacks are divided without their recursion, until they fail again" {
   run = run_of([deep_load, shallow_save, deep_save])
-  (first_fields, _) = lumped(run).to_json().cut_text(`,"outlines":`)
-  var history = History.from_json(first_fields + "}")
+  var history = without_fields(lumped(run), ["outlines"])
   has_failed_again = each(false, true)
   if has_failed_again { _ = history.add_run(run) }
   history.keep_apart(run[0], run[1])

@@ -2,6 +2,7 @@
 // it. The model doesn't guess at frameworks, so each step declares what every frame is.
 import failure_groups { CantJoin, CantRename, History, Options, Percent, Report }
 import random
+import ../samples { without_fields }
 
 // With few names and short stacks, generated stacks overlap, recurse and tie.
 type Name = a | b | c | d | e | f
@@ -18,7 +19,10 @@ type Step =
   | join(List<u8>)
   | take_out(u8)
   | rename(Name, Name)
-  | load_older_format
+  | load_older_format(Lacking)
+
+// What an older history lacks. Its joins are kept, so that they're tried without outlines too.
+type Lacking = outlines | outlines_and_already_apart
 
 type Steps = List<Step> where it.size <= 12
 
@@ -303,14 +307,6 @@ fn Model.rename(edit self, from: Str, to: Str) fails CantRename {
   @seen = @seen.map(report => respelled(report, from, to))
 }
 
-// A field that's empty isn't saved, and the joins come after the outlines.
-fn without_outlines(history: History) -> History {
-  saved = history.to_json()
-  (first_fields, rest) = saved.cut_text(`,"outlines":`)
-  (_, joins) = (rest else return history).cut_text(`,"joins":`)
-  History.from_json(first_fields + if joins is some(last) { `,"joins":` + last } else { "}" })
-}
-
 fn expect_agreement(steps: [Step]) {
   var history = History.new(), model = Model {}
   for step in steps {
@@ -378,8 +374,12 @@ fn expect_agreement(steps: [Step]) {
           if from != to and report.stack.has(from.name) { expect history.group_of(report) is none }
         }
       }
-      :load_older_format => {
-        history = without_outlines(history)
+      :load_older_format(lacking) => {
+        history = match lacking {
+          :outlines => without_fields(history, ["outlines"])
+          :outlines_and_already_apart => without_fields(history, ["outlines", "already_apart"])
+        }
+
         model.first_shapes.clear()
       }
     }
@@ -403,7 +403,7 @@ fn busy_step(edit rng: random.Rng) -> Step {
     framework: Name.all.filter(_ => rng.chance(0.15)),
   }
 
-  if rng.chance(0.05) { return :load_older_format }
+  if rng.chance(0.05) { return :load_older_format(Lacking.all[rng.below(2)]) }
   if rng.chance(0.4) {
     return :keep_apart(u8(rng.below(256)), u8(rng.below(256)), rules)
   }
@@ -440,4 +440,6 @@ test "each stack goes where the model puts it, after many renames" (seed: u32) {
   }))
 }
 
-test "an empty history can be loaded in the older format" { expect_agreement([:load_older_format]) }
+test "an empty history can be loaded in the older format" {
+  expect_agreement([:load_older_format(each(Lacking.all))])
+}

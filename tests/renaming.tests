@@ -1,5 +1,6 @@
 // Checks how a frame is renamed.
 import failure_groups { CantJoin, CantRename, History, Options, Report }
+import json
 import ../samples { failure, history_of, run_of, statuses }
 
 const a = failure("a1 a2 a3 t1")
@@ -142,8 +143,10 @@ test "stacks of one part can become one, and both of their decisions are still l
   expect History.from_json(history.to_json()) == history
 }
 
-// Only a history's outlines are compared here, and they're the last thing that it saves.
-fn outlines_of(history: History) -> Text { history.to_json().cut_text(`"outlines":`).1 else "" }
+fn outlines_of(history: History) -> json.Tree {
+  saved = json.parse(history.to_json()).tree()
+  saved.get("outlines") else panic("it has had a run")
+}
 
 test "stacks that become one keep the outline that the new name had, or else the shortest" {
   (one, other, kept) = each(
