@@ -1,4 +1,4 @@
-import ./samples { failure, ids_after, ids_of, lumped, run_of, statuses }
+import ./samples { failure, ids_after, statuses }
 
 fn memberships(groups: [Group]) -> List<(Int, List<Size>)> {
   groups.map(group => (Int(group.id), group.members))
@@ -143,73 +143,6 @@ test "failures with no stack have one group for each kind" {
   groups = history.add_run(run)
   expect memberships(groups) == [(1, [0, 2]), (2, [1])]
   expect groups[0].representative.message == "a" and groups[0].shared_frames.is_empty()
-}
-
-const load_bug = "get lookup load open test_1"
-const save_bug = "get lookup save close test_2"
-
-const mixed_bugs =
-  run_of([load_bug, save_bug, "get lookup load open test_3", "get lookup save close test_4"])
-
-test "keeping two failures apart divides their group, and the example's side keeps the number" {
-  var history = lumped(mixed_bugs)
-  (load, save) = (mixed_bugs[each(0, 2)], mixed_bugs[each(1, 3)])
-  if each(true, false) { history.keep_apart(load, save) } else { history.keep_apart(save, load) }
-  expect ids_of(history, mixed_bugs) == [1, 2, 1, 2]
-  expect history.groups.map(group => group.example) == [failure(load_bug), save]
-}
-
-test "later stacks take sides, however loosely they're matched" {
-  var history = lumped(mixed_bugs)
-  history.keep_apart(failure(load_bug), failure(save_bug))
-
-  later = [save_bug, load_bug, "get lookup save close test_5", "get lookup load open test_6"]
-  expect ids_after(edit history, later, Options { min_similarity: each(0, 62) }) == [2, 1, 2, 1]
-}
-
-test "a stack like the failure that stayed stays too, even if the group's example is less like it" {
-  var history = lumped(run_of(["a b c", "a b c x y p", "a b d x y p"]))
-  history.keep_apart(failure("a b c x y p"), failure("a b d x y p"))
-  expect ids_after(edit history, ["a b c x y q", "a b d x y q"]) == [1, 2]
-}
-
-test "a stack that's equally near to both failures of a decision joins the older group" {
-  var history = lumped(run_of(["a", "a b c", "a b d"]))
-  history.keep_apart(failure("a b c"), failure("a b d"))
-  expect ids_of(history, run_of(["a b c", "a b d"])) == [1, 2]
-  expect ids_after(edit history, ["a b e"]) == [1]
-}
-
-test "a framework's frame is discounted even if only a decision's failure has it" {
-  var history = lumped(run_of(["a b", "junit.check x y", "p q"]))
-  options = Options { framework_prefixes: ["junit."], min_similarity: 90 }
-  history.keep_apart(failure("junit.check x y"), failure("p q"), options)
-  expect ids_after(edit history, ["x y"], options) == [1]
-}
-
-test "failures that are already apart stay where they are, and a decision is recorded once" {
-  var history = History.new()
-  _ = history.add_run([failure("a"), failure("b")])
-  for _ in 0..2 { history.keep_apart(failure("a"), failure("b")) }
-  expect history.groups.size == 2 and history.kept_apart == [(failure("a"), failure("b"))]
-}
-
-test "both sides of a divided group keep its label" {
-  var history = lumped(mixed_bugs)
-  is_fixed = each(true, false)
-  if is_fixed { history.mark_fixed(1) }
-  history.keep_apart(failure(load_bug), failure(save_bug))
-
-  status: Status = if is_fixed { :back } else { :continuing }
-  expect statuses(edit history, run_of([load_bug, save_bug])) == [(1, status), (2, status)]
-}
-
-test "failures can't be kept apart if they're unknown, or differ only in recursion depth" {
-  var history = lumped(run_of(["a b"]))
-  expect history.keep_apart(failure("a b"), failure("a c")) fails :never_seen
-  expect history.keep_apart(failure("a b", kind: "Timeout"), failure("a b")) fails :never_seen
-  expect history.keep_apart(failure("a b"), failure("a b b")) fails :same_but_for_recursion
-  expect history == lumped(run_of(["a b"]))
 }
 
 test "a prefix only names the frames that start with it, and the application's list wins" {

@@ -1,7 +1,78 @@
-// Checks how a group is divided when its stacks recurse.
-import failure_groups { History, Options, Percent, Report }
+// Checks keeping two failures apart: first plain divisions, then those of stacks that recurse, and
+// then what a decision means for the frames that later runs discount.
+import failure_groups { History, Options, Percent, Report, Status }
 import random
-import ../samples { failure, ids_of, lumped, run_of, without_fields }
+import ../samples {
+  bugs_in, failure, failures, ids_after, ids_of, lumped, run_of, several_bugs, statuses,
+  without_fields,
+}
+
+const load_bug = "get lookup load open test_1"
+const save_bug = "get lookup save close test_2"
+
+const mixed_bugs =
+  run_of([load_bug, save_bug, "get lookup load open test_3", "get lookup save close test_4"])
+
+test "keeping two failures apart divides their group, and the example's side keeps the number" {
+  var history = lumped(mixed_bugs)
+  (load, save) = (mixed_bugs[each(0, 2)], mixed_bugs[each(1, 3)])
+  if each(true, false) { history.keep_apart(load, save) } else { history.keep_apart(save, load) }
+  expect ids_of(history, mixed_bugs) == [1, 2, 1, 2]
+  expect history.groups.map(group => group.example) == [failure(load_bug), save]
+}
+
+test "later stacks take sides, however loosely they're matched" {
+  var history = lumped(mixed_bugs)
+  history.keep_apart(failure(load_bug), failure(save_bug))
+
+  later = [save_bug, load_bug, "get lookup save close test_5", "get lookup load open test_6"]
+  expect ids_after(edit history, later, Options { min_similarity: each(0, 62) }) == [2, 1, 2, 1]
+}
+
+test "a stack like the failure that stayed stays too, even if the group's example is less like it" {
+  var history = lumped(run_of(["a b c", "a b c x y p", "a b d x y p"]))
+  history.keep_apart(failure("a b c x y p"), failure("a b d x y p"))
+  expect ids_after(edit history, ["a b c x y q", "a b d x y q"]) == [1, 2]
+}
+
+test "a stack that's equally near to both failures of a decision joins the older group" {
+  var history = lumped(run_of(["a", "a b c", "a b d"]))
+  history.keep_apart(failure("a b c"), failure("a b d"))
+  expect ids_of(history, run_of(["a b c", "a b d"])) == [1, 2]
+  expect ids_after(edit history, ["a b e"]) == [1]
+}
+
+test "a framework's frame is discounted even if only a decision's failure has it" {
+  var history = lumped(run_of(["a b", "junit.check x y", "p q"]))
+  options = Options { framework_prefixes: ["junit."], min_similarity: 90 }
+  history.keep_apart(failure("junit.check x y"), failure("p q"), options)
+  expect ids_after(edit history, ["x y"], options) == [1]
+}
+
+test "failures that are already apart stay where they are, and a decision is recorded once" {
+  var history = History.new()
+  _ = history.add_run([failure("a"), failure("b")])
+  for _ in 0..2 { history.keep_apart(failure("a"), failure("b")) }
+  expect history.groups.size == 2 and history.kept_apart == [(failure("a"), failure("b"))]
+}
+
+test "both sides of a divided group keep its label" {
+  var history = lumped(mixed_bugs)
+  is_fixed = each(true, false)
+  if is_fixed { history.mark_fixed(1) }
+  history.keep_apart(failure(load_bug), failure(save_bug))
+
+  status: Status = if is_fixed { :back } else { :continuing }
+  expect statuses(edit history, run_of([load_bug, save_bug])) == [(1, status), (2, status)]
+}
+
+test "failures can't be kept apart if they're unknown, or differ only in recursion depth" {
+  var history = lumped(run_of(["a b"]))
+  expect history.keep_apart(failure("a b"), failure("a c")) fails :never_seen
+  expect history.keep_apart(failure("a b", kind: "Timeout"), failure("a b")) fails :never_seen
+  expect history.keep_apart(failure("a b"), failure("a b b")) fails :same_but_for_recursion
+  expect history == lumped(run_of(["a b"]))
+}
 
 const deep_load = "leaf walk v w walk load t1"
 const shallow_save = "leaf walk save t2"
@@ -210,4 +281,76 @@ test "a division can still part two depths, in the ways that README.md gives" {
   // Here the recursive function is discounted, so the frames under it aren't taken for a cycle.
   expect sides_of([deep_load, shallow_save, deep_save], Options { framework_prefixes: ["walk"] })
     == [1, 2, 1]
+}
+
+fn odd_failure(j: Int) -> Report { failure("b1 b2 b3 x{j} y{j} u{j} main", message: "odd{j}") }
+
+test "a fixed bug is back after two odd failures were kept apart from it" {
+  first = failures("bug", 2000, "b1 b2 b3 t# main")
+  var history = History.new()
+  expect history.add_run(first + [odd_failure(0), odd_failure(1)]).size == 1
+  for j in 0..2 { history.keep_apart(first[0], odd_failure(j)) }
+  expect [first[0], odd_failure(0), odd_failure(1)].map(report => history.group_of(report))
+    == [1, 2, 3]
+
+  history.mark_fixed(1)
+  if each(false, true) { history = History.from_json(history.to_json()) }
+  groups = history.add_run(failures("bug", 2000, "b1 b2 b3 t# main", first: 2000))
+  expect groups.map(group => (Int(group.id), group.status, group.members.size))
+    == [(1, :back, 2000)]
+}
+
+test "three bugs that were divided each keep their group" {
+  pattern = "h1 h2 a@ p# t@_# main"
+  (first, next) = (several_bugs(3, 100, pattern), several_bugs(3, 100, pattern, first: 100))
+  var history = History.new()
+  expect history.add_run(first).size == 1
+  for k in 1..3 { history.keep_apart(first[0], first[100 * k]) }
+
+  expect bugs_in(history.add_run(next), next)
+    == [("bug0", 100, "continuing"), ("bug1", 100, "continuing"), ("bug2", 100, "continuing")]
+  for at in 0..300 {
+    expect history.group_of(next[at]) == history.group_of(first[at])
+  }
+}
+
+type Callers = List<Name> where it.size <= 4
+type Run = List<Callers> where 1 <= it.size <= 8
+
+fn under_one_helper(run: Run, night: Int) -> List<Report> {
+  List.filled_by(run.size, n => {
+    failure("h1 h2 {run[n].map(name => name.name).join(" ")} t{night}_{n} main")
+  })
+}
+
+// Returns the frames that a run discounts in a stack that's added to it, and has a kind of its own.
+fn discounted_in(take history: History, run: [Report]) -> List<Text> {
+  probe = failure("h1 h2 probe a b c d e f main", kind: "Probe")
+  groups = history.add_run(run + [probe])
+  group = groups.first_where(group => group.representative == probe) else panic("it has a group")
+  group.shared_frames.filter(frame => frame.is_framework).map(frame => frame.name)
+}
+
+// A decision that divides nothing mustn't take away the evidence of the groups that a run made.
+test "no decisions change which frames a later run discounts" (
+  first: Run,
+  is_lumped: Bool,
+  decisions: List<(u8, u8)>,
+  next: Run,
+) {
+  run = under_one_helper(first, 1)
+  var plain = History.new()
+  _ = plain.add_run(run, Options { min_similarity: if is_lumped { 0 } else { 90 } })
+
+  var decided = copy plain
+  for (one, other) in decisions {
+    decided.keep_apart(
+      run[Int(one) % run.size],
+      run[Int(other) % run.size],
+    ) catch :same_but_for_recursion {}
+  }
+
+  decided = History.from_json(decided.to_json())
+  expect discounted_in(decided, under_one_helper(next, 2))
+    == discounted_in(plain, under_one_helper(next, 2))
 }
