@@ -85,3 +85,34 @@ pub fn without_fields(history: History, names: [Str]) -> History {
   for name in names { _ = saved.remove(name) }
   History.from_json(saved.json())
 }
+
+pub type HelperDepth = Int where 0 <= it <= 3
+
+// What's between a bug's frames and its tests.
+pub type Callers = no_callers | varied | few_chains | private_chains
+
+fn Callers.of_failure(self, i: Int) -> Text {
+  match self {
+    :no_callers => ""
+    :varied => "p{i % 7} q{i % 11}"
+    :few_chains => "p{i % 3} q{i % 3}"
+    :private_chains => "p{i} q{i}"
+  }
+}
+
+pub fn called_by(callers: Callers, bug: Str, count: Int, top: [Text]) -> List<Report> {
+  List.filled_by(count, i => {
+    failure("{top.join(" ")} {callers.of_failure(i)} {bug}_t{i} main", message: bug)
+  })
+}
+
+// The frames that all of a group's members have, and that aren't marked as a framework's.
+pub fn own_frames(group: Group) -> List<Text> {
+  group.shared_frames.filter(frame => not frame.is_framework).map(frame => frame.name)
+}
+
+// Returns the size of each bug's groups, by bug.
+pub fn sizes_by_bug(run: [Report]) -> List<Int> {
+  var history = History.new()
+  bugs_in(history.add_run(run), run).map(((_, size, _)) => size)
+}
