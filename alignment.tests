@@ -31,7 +31,7 @@ test "the same frames in another order don't line up" {
   expect percent_apart("a b c d e", "e d c b a") == 70
 }
 
-test "framework frames neither join stacks nor part them" {
+test "framework frames neither bring stacks together nor set them apart" {
   framework = "raise check assert run main"
   expect percent_apart("raise check assert a b run main", "raise check assert x y run main") == 14
   expect percent_apart("raise check assert a b run", "raise check assert x y run", framework) == 100
@@ -77,7 +77,11 @@ fn plain_aligned_weight(first: Profile, second: Profile) -> Int {
   best[first.frames.size][second.frames.size]
 }
 
-test "the shortcuts give the plain answers" (first: [Name], second: [Name], discounted: Name) {
+test "the shortcuts in aligning two stacks give the plain answers" (
+  first: [Name],
+  second: [Name],
+  discounted: Name,
+) {
   framework = discounting(stack_of([discounted]))
   (first_stack, second_stack) = (stack_of(first), stack_of(second))
   (a, b) = (Profile(first_stack, framework), Profile(second_stack, framework))

@@ -35,7 +35,7 @@ fn land_together(first: Str, second: Str, options: Options = Options {}) -> Bool
   ids[0] == ids[1]
 }
 
-test "the frames near the failure decide" {
+test "the frames near the failure decide whether two stacks land together" {
   expect land_together("a b c d e f g h i main", "a b c p q r s t u v w start")
   expect land_together("a b c main", "helper a b c main")
   expect land_together("a b c d e f g h i main", "helper a b c p q r s t u v w start")
@@ -45,7 +45,7 @@ test "the frames near the failure decide" {
   expect not land_together("", "a")
 }
 
-test "a stack that never entered a cycle, or was cut off inside it, joins the others" {
+test "a stack that never entered a cycle, or was cut off inside it, lands with the others" {
   expect land_together("leaf walk main", "leaf walk a b c d walk a b c d walk main")
   expect land_together("walk main", "walk visit walk main")
   expect land_together("a b c a b c a", each("b c a b c a b", "c a b c a b c"))
@@ -59,7 +59,7 @@ test "the caller can ask for more or less similarity" {
   expect land_together("a", "", Options { min_similarity: 0 })
 }
 
-test "a stack between two groups joins the nearer, or else the older, and they aren't merged" {
+test "a stack between two groups lands in the nearer, or else the older, and they aren't merged" {
   var history = History.new()
   expect ids_after(edit history, ["a c d", "b c d"]) == [1, 2]
   expect ids_after(edit history, ["b a c d"]) == [2]

@@ -21,7 +21,7 @@ test "keeping two failures apart divides their group, and the example's side kee
   expect history.groups.map(group => group.example) == [failure(load_bug), save]
 }
 
-test "later stacks take sides, however loosely they're matched" {
+test "later stacks take sides after a division, however loosely they're matched" {
   var history = lumped(mixed_bugs)
   history.keep_apart(failure(load_bug), failure(save_bug))
 
@@ -35,7 +35,7 @@ test "a stack like the failure that stayed stays too, even if the group's exampl
   expect ids_after(edit history, ["a b c x y q", "a b d x y q"]) == [1, 2]
 }
 
-test "a stack that's equally near to both failures of a decision joins the older group" {
+test "a stack that's equally near to both failures of a decision lands in the older part" {
   var history = lumped(run_of(["a", "a b c", "a b d"]))
   history.keep_apart(failure("a b c"), failure("a b d"))
   expect ids_of(history, run_of(["a b c", "a b d"])) == [1, 2]
@@ -84,7 +84,7 @@ fn one_group_of(run: [Report], options: Options = Options {}) -> History {
   history
 }
 
-test "a failure's deeper copy goes with it, and stays there" {
+test "a failure's deeper copy goes with it in a division, and stays there" {
   run = run_of([deep_load, shallow_save, deep_save])
   var history = one_group_of(run)
   if each(false, true) { history = History.from_json(history.to_json()) }
@@ -115,7 +115,7 @@ test "a stack that went round can be kept apart from one that didn't, and takes 
   expect ids_of(history, run + deeper) == [1, 2, 2]
 }
 
-test "what's between two calls of a dispatcher decides, if it's named as a framework" {
+test "what's between two calls of a dispatcher decides a division, if it's named as a framework" {
   run = run_of([
     "boom raise call parse call main t1",
     "boom raise call print call main t2",

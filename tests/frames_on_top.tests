@@ -6,7 +6,7 @@ fn six_bugs(count: Int) -> List<Report> { several_bugs(6, count, "a@ b@ d1 d2 d3
 
 fn stray() -> Report { failure("d1 d2 d3 u main", message: "stray") }
 
-test "a stray failure in the code that calls six bugs doesn't join them" {
+test "a stray failure in the code that calls six bugs doesn't draw them into one group" {
   options = each(
     Options {},
     Options { framework_prefixes: ["main"], application_prefixes: ["a", "b", "d", "t", "u"] },
@@ -18,7 +18,7 @@ test "a stray failure in the code that calls six bugs doesn't join them" {
   expect bugs_in(history.add_run(run, options), run) == new_groups(6, count) + [("stray", 1, "new")]
 }
 
-test "nor does one from an earlier run" {
+test "an earlier run's failure in the code that calls six bugs doesn't draw them into its group" {
   var history = History.new()
   _ = history.add_run([stray()])
   run = six_bugs(666)
@@ -46,7 +46,7 @@ test "one frame on top doesn't part two stacks, nor do those that are discounted
     == (1, :back)
 }
 
-test "a lower similarity still joins stacks with two frames on top" {
+test "two frames on top don't part stacks below the default similarity" {
   expect after_fixing("f g t main", "a1 a2 f g t main", Options { min_similarity: 61 })
     == (1, :back)
 }

@@ -74,7 +74,7 @@ test "a join is refused whole, for the first reason that applies" {
   expect history.to_json() == saved
 }
 
-test "a refusal names the earliest decision or the lowest unknown number, in any order" {
+test "a refused join names the earliest decision or the lowest unknown number, in any order" {
   d = failure("d1 d2 d3 t4")
   var history = history_of([a, b, c, d])
   for (first, second) in [(d, a), (c, b), (a, b), (b, c)] { history.keep_apart(first, second) }

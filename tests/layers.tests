@@ -15,7 +15,7 @@ test "a bug in code that five others pass through has one group" {
   expect bugs_in(history.add_run(run), run) == new_groups(5, 680) + [("sixth", 600, "new")]
 }
 
-test "and it's back if it was fixed" {
+test "a fixed bug in code that five others pass through is back" {
   var history = History.new()
   _ = history.add_run(failures("sixth", 600, "d1 d2 d3 t# main"))
   history.mark_fixed(1)
@@ -77,7 +77,7 @@ test "a flood that passes through a layer doesn't make it a helper" {
   expect sizes_by_bug(flood + failures("layer", 2, "d1 d2 p# q# u# main")) == [50, 2]
 }
 
-test "nor do the callers of bugs that are just two calls further in" {
+test "the callers of bugs that are just two calls further in don't make a layer a helper" {
   others = several_bugs(3, 20, "a@ b@ d1 d2 d3 p@ q@ t@_# main")
   expect sizes_by_bug(others + failures("layer", 5, "d1 d2 d3 t# main")) == [20, 20, 20, 5]
 }
@@ -90,7 +90,7 @@ test "a layer is still discounted for the bugs that pass through it" {
     == ["a0 b0 c0", "a1 b1 c1", "a2 b2 c2", "d1 d2 d3"]
 }
 
-test "a failure in the test runner doesn't join the tests that it runs" {
+test "a failure in the test runner doesn't draw the tests that it runs into one group" {
   run = failures("test", 5, "t# run call main") + [failure("run call main", message: "runner")]
   expect sizes_by_bug(several_bugs(3, 20, "a@ b@ c@ t@_# run call main") + run)
     == [20, 20, 20, 1, 1, 1, 1, 1, 1]

@@ -19,7 +19,7 @@ test "two failures that come by another route don't scatter the largest bug" {
   expect sizes_by_bug(run) == [3998, 2]
 }
 
-test "nor do they on its second night" {
+test "two failures by another route don't scatter the largest bug on its second night" {
   var history = History.new()
   _ = history.add_run(largest_bug(0, 2000))
   run = largest_bug(2000, 3998) + other_route()
@@ -76,13 +76,13 @@ test "the largest bug keeps two frames even if the others together are more" {
   expect sizes_by_bug(run) == [20, 20, 20, 40]
 }
 
-test "or if most of its failures have the same caller" {
+test "the largest bug keeps two frames even if most of its failures have the same caller" {
   usual = failures("largest", 160, "b1 b2 b3 p q# t# main", first: 1000)
   expect sizes_by_bug(usual + called_by(:varied, "largest", 40, frames("b1 b2 b3")) + other_route())
     == [200, 2]
 }
 
-test "the frame that it keeps is still discounted for the others" {
+test "the frame that the largest bug keeps is still discounted for the others" {
   direct = failures("test", 2, "b1 b2 t# main", first: 1000)
   run = several_bugs(3, 20, "b1 b2 x@ y@ u@_# main") + largest_bug(0, 400) + direct
   expect sizes_by_bug(run) == [20, 20, 20, 400, 1, 1]

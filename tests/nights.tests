@@ -73,7 +73,7 @@ test "a bug that floods the run isn't taken for a framework" {
 }
 
 test "a run with only one bug has one group" {
-  // Callers that no other stack has would look exactly like the separate bugs of the next test.
+  // Callers that no other stack has would look exactly like separate bugs under a helper.
   callers: Callers = each(:one_test, :helper_and_test, :shared_code)
   expect_causes_at_first(bugs_of([200], each(0, 8), callers))
 }
@@ -110,7 +110,7 @@ test "a helper is found whose own frames vary in the middle" {
   expect_causes_at_first(bugs)
 }
 
-test "a few odd frames under those functions don't hide the helper" {
+test "a few odd frames under the functions that a helper is entered by don't hide it" {
   var bugs = bugs_of([200, 10, 10], 1, :shared_code)
   for edit bug in bugs[1..] { bug.entry = "assert_true" }
   var history = History.new()
@@ -206,7 +206,7 @@ test "a flood that fails in a few different functions has a group for each, and 
   expect history.add_run(run).map(group => group.members.size) == [50, 50, 50, 50]
 }
 
-test "a flood that calls a helper from a few different functions has a group for each too" {
+test "a flood that calls a helper from a few different functions has a group for each" {
   var bugs = bugs_of([200, 20, 20, 10], each(1, 8), :shared_code)
   bugs[0].leaf_count = 2
   var history = History.new()
@@ -353,7 +353,7 @@ fn expect_whole_causes(groups: [Group], run: [Report]) {
   }
 }
 
-test "causes are neither joined nor scattered, whatever is above them" (plan: Plan) {
+test "causes are neither mixed nor scattered, whatever is above them" (plan: Plan) {
   run = night(plan.to_bugs(), plan.seed)
   var history = History.new()
   expect_whole_causes(history.add_run(run, options_for(plan.to_bugs())), run)

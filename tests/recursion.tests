@@ -56,7 +56,7 @@ fn expect_together(recursion: Recursion, descents: [Descent]) {
   }
 }
 
-test "stacks that fail in the same function land together" (
+test "depths of a recursion that fail in the same function land together" (
   recursion: Recursion,
   first: Descent,
   others: List<Descent>,
@@ -75,7 +75,7 @@ test "stacks that were all cut off land together, wherever they fail" (
   expect_together(recursion, ([first] + others).map(depth => Descent { depth, is_cut_off: true }))
 }
 
-test "two stacks are only too far apart in the ways that README.md gives" (
+test "two depths of a recursion are only too far apart in the ways that README.md gives" (
   recursion: Recursion,
   first: (Depth, Depth?),
   second: (Depth, Depth?),
@@ -151,17 +151,17 @@ test "stacks that fail in different functions may be parted if just one is cut o
   expect last_ids([["a b c a b c a"], ["b c a b c a", "a b c a w x y z"]]) == [1, 1]
 }
 
-test "or if neither went round" {
+test "two depths of a recursion may be parted if neither went round" {
   expect last_ids([["a main"], ["a main", "e d c b a main"]]) == [1, 2]
 }
 
-test "a higher similarity parts them" {
+test "a higher similarity parts a stack that went round from one that never entered the cycle" {
   nights: List<List<Str>> = [[never_entered], [never_entered, went_round]]
   expect last_ids(nights, Options { min_similarity: 98 }) == [1, 1]
   expect last_ids(nights, Options { min_similarity: 99 }) == [1, 2]
 }
 
-test "discounting the recursive function parts them, whether it's declared or guessed" {
+test "discounting the recursive function parts two depths, whether it's declared or guessed" {
   nights: List<List<Str>> = [["walk main"], ["walk main", "walk a b c walk main"]]
   expect last_ids(nights) == [1, 1]
   expect last_ids(nights, Options { framework_prefixes: ["walk"] }) == [1, 2]
@@ -172,19 +172,19 @@ test "discounting the recursive function parts them, whether it's declared or gu
   expect last_ids([run], Options { application_prefixes: ["a"] }) == [1, 1, 1]
 }
 
-test "an older group's example can be near enough to just one of them" {
+test "an older group's example can be near enough to just one of two depths" {
   run: List<Str> = ["walk w x y z", "walk walk walk"]
   expect last_ids([run]) == [1, 1]
   expect last_ids([["w x y z"], run]) == [1, 2]
 }
 
-test "each can be nearest to a different group" {
+test "two depths of a recursion can each be nearest to a different group" {
   run: List<Str> = ["a b a b", "b a b a"]
   expect last_ids([run]) == [1, 1]
   expect last_ids([["a x", "b y"], run]) == [1, 2]
 }
 
-test "a person can keep them apart" {
+test "a person can keep a stack that went round apart from one that never entered the cycle" {
   var history = History.new()
   (first, second) = (failure(never_entered), failure(went_round))
   expect history.add_run([first, second]).size == 1

@@ -37,7 +37,7 @@ test "every call in a recursion is renamed" {
   expect history.group_of(failure("r1 s2 r3 s2 r3 s2 r3 t3")) == 3
 }
 
-test "joins and decisions last, and decisions show the new name" {
+test "joins and decisions outlast a rename, and decisions show the new name" {
   var history = history_of([a, b])
   expect statuses(edit history, [failure("a1 a2 a3 t4")]) == [(1, :continuing)]
   history.keep_apart(a, failure("a1 a2 a3 t4"))
@@ -60,7 +60,7 @@ test "only frames that are spelled exactly so are renamed, in every kind" {
   expect history.group_of(renamed) == 3
 }
 
-test "the new name may be in use" {
+test "a frame can be renamed to a name that's in use" {
   var history = history_of([a, b])
   history.rename_frame("a3", "b3")
   groups = history.add_run([failure("a1 a2 b3 t1"), b])
@@ -68,7 +68,7 @@ test "the new name may be in use" {
     == [(1, :continuing, [0]), (2, :continuing, [1])]
 }
 
-test "a name that no stack has is refused, even if it's a kind or a message" {
+test "a name that no stack has can't be renamed, even if it's a kind or a message" {
   var history = history_of([a, Report { ..b, message: "oops" }])
   saved = history.to_json()
   name = each("q1", "a", "A1", "", "Error", "oops")
@@ -112,28 +112,28 @@ test "a rename that would put one stack in two parts is refused" {
   expect history.to_json() == saved
 }
 
-test "that's so even if neither stack is an example" {
+test "a rename can't put one stack in two parts, even if neither stack is an example" {
   var history = history_of([failure("f x t1"), failure("g x t2")])
   expect statuses(edit history, [failure("f x t3"), failure("g x t3")])
     == [(1, :continuing), (2, :continuing)]
   expect history.rename_frame("f", "g") fails CantRename.same_stack(1, 2)
 }
 
-test "a refusal says why, and names the lowest pair of parts" {
+test "a refused rename says why, and names the lowest pair of parts" {
   var history = history_of(run_of(["f x", "f y", "g y", "g x", "g f x"]), strict)
   expect history.rename_frame("f", "g") fails CantRename.same_stack(1, 4)
   expect "{CantRename.same_stack(1, 4)}" == "groups 1 and 4 would have the same stack"
   expect "{CantRename.unknown_frame("q1")}" == "no remembered stack has the frame q1"
 }
 
-test "stacks of different kinds never become one" {
+test "a rename never makes one stack of two that differ in kind" {
   var history = history_of([failure("f x t"), failure("g x t", kind: "Timeout")])
   history.rename_frame("f", "g")
   expect history.group_of(failure("g x t")) == 1
   expect history.group_of(failure("g x t", kind: "Timeout")) == 2
 }
 
-test "stacks of one part can become one, and both of their decisions are still listed" {
+test "a rename can make two stacks of a part alike, and both of their decisions are still listed" {
   var history = history_of([a, b])
   _ = history.add_run([failure("a1 a2 a3 t4")])
   history.keep_apart(a, b)
