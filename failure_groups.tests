@@ -155,19 +155,28 @@ test "a prefix only names the frames that start with it, and the application's l
   expect group.shared_frames.map(frame => frame.is_framework) == [true, false, false, true]
 }
 
-fn shown_message(messages: [Str]) -> Text {
+fn saying(messages: [Str], stack: Str = "connect send t main") -> List<Report> {
+  messages.map(message => failure(stack, message: message))
+}
+
+fn shown_message(run: [Report]) -> Text {
   var history = History.new()
-  history.add_run(
-    messages.map(message => failure("connect send t main", message: message))
-  )[0].representative.message
+  [group] = history.add_run(run) else panic("the failures have one cause")
+  group.representative.message
 }
 
 test "a freak message isn't the one that's shown" {
   var messages = List<Str>.filled(3999, "connection refused")
   messages.insert(each(0, 2000, 3999), "(no message)")
-  expect shown_message(messages) == "connection refused"
+  expect shown_message(saying(messages)) == "connection refused"
 }
 
 test "of messages that are equally common, the first in order is shown" {
-  expect shown_message(["x", "x", "m", "m", "a"]) == "m"
+  expect shown_message(saying(["x", "x", "m", "m", "a"])) == "m"
+}
+
+test "only the members with exactly the representative's stack decide which message is shown" {
+  usual = saying(["usual"], "a b c t2") + saying(["usual"], "a b c t3")
+  expect shown_message(saying(["odd"], "a b c t1") + usual) == "odd"
+  expect shown_message(saying(["once"], "a b t") + saying(["often"; 3], "a a b t")) == "once"
 }

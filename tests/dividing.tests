@@ -3,7 +3,7 @@
 import failure_groups { History, Options, Percent, Report, Status }
 import random
 import ../samples {
-  bugs_in, failure, failures, ids_after, ids_of, lumped, run_of, several_bugs, statuses,
+  bugs_in, failure, failures, history_of, ids_after, ids_of, lumped, run_of, several_bugs, statuses,
   without_fields,
 }
 
@@ -64,6 +64,30 @@ test "both sides of a divided group keep its label" {
 
   status: Status = if is_fixed { :back } else { :continuing }
   expect statuses(edit history, run_of([load_bug, save_bug])) == [(1, status), (2, status)]
+}
+
+test "a division doesn't bring back a mark as fixed that the other bug cleared" {
+  (fixed, other) = (failure("h1 h2 a t1"), failure("h1 h2 b t2"))
+  var history = history_of([fixed])
+  history.mark_fixed(1)
+  expect statuses(edit history, [other]) == [(1, :back)]
+  history.keep_apart(fixed, other)
+  expect statuses(edit history, [fixed]) == [(1, :continuing)]
+}
+
+fn bug_with_four_callers(k: Int) -> List<Report> {
+  List.filled_by(100, i => failure("h1 h2 a{k} p{i % 4} q{i % 4} r{i % 4} t{k}_{i} main"))
+}
+
+test "a division of two bugs is only exact if its two failures have the same callers" {
+  (one, other) = (bug_with_four_callers(0), bug_with_four_callers(1))
+  options = Options { application_prefixes: ["h"] }
+  var history = one_group_of(one + other, options)
+  (chosen, misplaced) = each((0, 0), (1, 25))
+  history.keep_apart(one[0], other[chosen], options)
+  expect history.groups.size == 2
+  expect ids_of(history, one).count(id => id == 2) == misplaced
+  expect ids_of(history, other).count(id => id == 1) == misplaced
 }
 
 test "failures can't be kept apart if they're unknown, or differ only in recursion depth" {
@@ -298,6 +322,17 @@ test "a fixed bug is back after two odd failures were kept apart from it" {
   groups = history.add_run(failures("bug", 2000, "b1 b2 b3 t# main", first: 2000))
   expect groups.map(group => (Int(group.id), group.status, group.members.size))
     == [(1, :back, 2000)]
+}
+
+test "a fixed bug is back after the groups that were divided from it are joined, and a rename" {
+  first = failures("bug", 20, "b1 b2 b3 t# main")
+  var history = one_group_of(first + [odd_failure(0), odd_failure(1)])
+  for j in 0..2 { history.keep_apart(first[0], odd_failure(j)) }
+  expect history.join([2, 3]) == 2
+  history.rename_frame("b2", "c2")
+  history.mark_fixed(1)
+  history = History.from_json(history.to_json())
+  expect statuses(edit history, failures("bug", 20, "b1 c2 b3 t# main", first: 20)) == [(1, :back)]
 }
 
 test "three bugs that were divided each keep their group" {

@@ -1,6 +1,8 @@
 // Checks that a failure in a function isn't taken for one in the code that it calls.
 import failure_groups { History, Options, Report, Status }
-import ../samples { bugs_in, failure, frames, new_groups, numbered, several_bugs }
+import ../samples {
+  bugs_in, failure, frames, history_of, new_groups, numbered, run_of, several_bugs, statuses,
+}
 
 fn six_bugs(count: Int) -> List<Report> { several_bugs(6, count, "a@ b@ d1 d2 d3 t@_# main") }
 
@@ -56,6 +58,15 @@ test "a stack fails in its first frame that isn't discounted, or in all of that 
   expect after_fixing("h1 f g t main", "h1 a1 a2 f g t main", options) == (2, :new)
   expect after_fixing("f f g t main", "a1 a2 f g t main") == (2, :new)
   expect after_fixing("f g f t main", "g a1 a2 f t main") == (1, :back)
+}
+
+test "two frames on top don't part stacks that are both near enough to an earlier example" {
+  run = run_of(["a b f g", "f g"])
+  var history = History.new()
+  expect statuses(edit history, run) == [(1, :new), (2, :new)]
+
+  history = history_of([failure("b f g")])
+  expect statuses(edit history, run) == [(1, :continuing)]
 }
 
 // A frame on top of where the other stack failed.

@@ -1,7 +1,7 @@
 // Makes up runs whose causes are known, and checks that the groups are exactly those causes.
 import failure_groups { Group, History, Options, Report }
 import random
-import ../samples { failure, numbered, run_of }
+import ../samples { failure, failures, numbered, run_of, several_bugs }
 
 // What's between a bug's own frames and the test runner.
 type Callers = one_test | helper_and_test | shared_code | private_code
@@ -390,4 +390,30 @@ test "the caller can name a helper that nights of one failure don't show" {
     expect group.status == :new
     history.mark_fixed(group.id)
   }
+}
+
+fn group_sizes(run: [Report], options: Options = Options {}) -> List<Int> {
+  var history = History.new()
+  history.add_run(run, options).map(group => group.members.size)
+}
+
+test "a flood can hide another bug's only failure, unless their helper is named" {
+  run = failures("flood", 200, "h1 h2 a1 a2 t# main") + [failure("h1 h2 b1 b2 u0 main")]
+  expect group_sizes(run) == [201]
+  expect group_sizes(run, Options { framework_prefixes: ["h"] }) == [200, 1]
+  expect group_sizes(run + [failure("h1 h2 b1 b2 u1 main")]) == [200, 2]
+}
+
+test "two bugs that each repeat one stack share a group, unless their helper is named" {
+  run = several_bugs(2, 2000, "h1 h2 a@ b@ t@ main")
+  expect group_sizes(run) == [4000]
+  expect group_sizes(run, Options { framework_prefixes: ["h"] }) == [2000, 2000]
+}
+
+test "naming a framework can scatter a bug, unless the program's own code is named too" {
+  run = failures("bug", 50, "b1 b2 b3 lambda# junit.all t# junit.run")
+  options = Options { framework_prefixes: ["junit."] }
+  expect group_sizes(run) == [50]
+  expect group_sizes(run, options) == List.filled(50, 1)
+  expect group_sizes(run, Options { ..options, application_prefixes: ["b"] }) == [50]
 }
