@@ -4,11 +4,11 @@
 // of the stacks too, and discounting them would leave a group for each test that it broke. So for
 // the common frames at the top of a stack, this also looks at what's under them. Under an assertion
 // helper are the frames of separate bugs, and under a bug are just its many callers.
+import ./guesses/census {
+  Census, common_frames, fewest_stacks_for_common, is_common, is_most_of, most_leaves,
+}
 import ./options { Options }
 import ./reports { Report, frame_counts }
-
-// Two stacks that share a frame are more likely to share a bug than a framework.
-const fewest_stacks_for_common = 3
 
 // More causes than this under a frame are taken for the callers of one bug, provided that enough
 // other stacks show that the frame isn't everywhere.
@@ -17,9 +17,6 @@ const enough_other_stacks = 10
 
 // One stray stack can't leave a common bug with fewer frames than this to be known by.
 const fewest_own_frames = 3
-
-// How many varying frames there may be above a common bug's own.
-const most_leaves = 2
 
 // How many varying frames there may be between a helper and the causes under it.
 const most_entries = 2
@@ -33,9 +30,6 @@ internal data Framework {
   // Each key counts right above its value, which would otherwise be all that's left of a large bug.
   lone_frames: Map<Text, Text> = Map(),
 }
-
-// A stack's frames once each, without those that are declared to be a framework's, or its leaves.
-type Stack { frames: List<Text>, leaf_count: Int }
 
 // A frame and its caller.
 type Step = (Str, Str)
@@ -112,29 +106,19 @@ internal fn find_framework(
     not (options.declares_framework(frame) and result.may_spare(frame))
   }
 
-  counts = frame_counts(reports)
-  common = common_frames(counts, reports.size)
-  stacks = reports.map(report => {
-    frames = Set.of(report.stack).keys().filter(frame => not options.declares_framework(frame))
-    prove every frame in frames { report.stack.has(frame) }
-    rest = without_leaves(frames, common)
-    Stack { frames: rest, leaf_count: frames.size - rest.size }
-  })
-
-  prove every stack in stacks { are_counted(stack.frames, counts) }
-  forks = forks_into_causes(reports, stacks, common, counts)
-  own_counts =
-    own_top_frames(stacks.map(stack => top_past_leaf(stack.frames, common, counts)), forks)
+  census = Census(reports, options)
+  forks = forks_into_causes(census)
+  own_counts = own_top_frames(census.stacks.map(stack => census.top_past_leaf(stack.frames)), forks)
 
   var framework = Set<Text>()
-  for frame, count in counts {
-    if common.has(frame) and not is_often_own(own_counts.get(frame) else 0, count) {
+  for frame, count in census.counts {
+    if census.common.has(frame) and not is_often_own(own_counts.get(frame) else 0, count) {
       framework.add(frame)
     }
   }
 
-  helpers = helpers_over_groups(examples, reports, counts, options)
-  var layers = find_layers(stacks, common, counts, forks)
+  helpers = helpers_over_groups(census, examples, options)
+  var layers = find_layers(census, forks)
   for edit layer in layers {
     layer.retain(frame => {
       framework.has(frame) and not helpers.has(frame) and not options.declares_framework(frame)
@@ -142,23 +126,21 @@ internal fn find_framework(
   }
 
   framework.add_all(helpers)
-  add_declared(edit framework, counts, options)
+  add_declared(edit framework, census.counts, options)
   add_declared(edit framework, frame_counts(decided), options)
 
   prove has_declared(framework, reports, options) and has_declared(framework, decided, options)
   framework.retain(frame => not options.declares_application(frame))
   guess = Framework { frames: framework, layers }
-  var lone_frames = find_lone_frames(guess.routes(reports, stacks), counts, stacks.size)
+  var lone_frames = find_lone_frames(guess.routes(census), census)
   lone_frames.retain((above, _) => not options.declares_framework(above))
   Framework { ..guess, lone_frames }
 }
 
 // Returns the routes of the stacks that start with a discounted frame.
-fn Framework.routes(self, reports: [Report], stacks: [Stack]) -> List<Route> {
-  proved require stacks.size == reports.size
-
+fn Framework.routes(self, census: Census) -> List<Route> {
   var routes = List<Route>()
-  for at, stack in stacks {
+  for stack in census.stacks {
     spared = @layers_in(stack.frames)
     start = stack.frames.find_where(frame => not @discounts(frame, spared)) else continue
     if start == 0 or stack.leaf_count > 0 { continue }
@@ -169,7 +151,7 @@ fn Framework.routes(self, reports: [Report], stacks: [Stack]) -> List<Route> {
     }
 
     (above, first) = (stack.frames[start - 1][..], stack.frames[start][..])
-    is_cycle = callers.first() is some(caller) and comes_back_to(first, caller, reports[at].stack)
+    is_cycle = callers.first() is some(caller) and comes_back_to(first, caller, stack.whole)
     routes.push(Route { above, first, callers, is_cycle })
   }
 
@@ -179,9 +161,9 @@ fn Framework.routes(self, reports: [Report], stacks: [Stack]) -> List<Route> {
 // Failures that branch off inside a bug's frames make those above look like a helper, whether
 // they're in this run or have groups. One frame can't hold the bug together. So this returns each
 // discounted frame under which the largest bug has only one, with that one.
-fn find_lone_frames(routes: [Route], counts: Map<Str, Int>, stack_count: Size) -> Map<Text, Text> {
+fn find_lone_frames(routes: [Route], census: Census) -> Map<Text, Text> {
   // A helper may be entered by a function with separate causes under it, and that isn't a bug.
-  causes = fork_of(routes).causes(counts)
+  causes = fork_of(routes).causes(census)
 
   var lone_frames = Map<Text, Text>()
   for above, under_it in routes.group_by(route => route.above) {
@@ -189,7 +171,7 @@ fn find_lone_frames(routes: [Route], counts: Map<Str, Int>, stack_count: Size) -
     [largest, next_largest, ..] = by_size else continue
     lone = without_second_frame(largest)
     if lone.size < fewest_stacks_for_common or lone.size <= next_largest.size { continue }
-    if fork_of(lone).leads_to(causes, stack_count - largest.size) { continue }
+    if fork_of(lone).leads_to(causes, census.stacks.size - largest.size) { continue }
     lone_frames[above] = lone[0].first
   }
 
@@ -221,19 +203,14 @@ fn fork_of(routes: [Route]) -> Fork {
 
 // Returns the common frames that are a bug's own, judging only by the stacks that have them on top,
 // for each number of leaves. Those that just pass through a frame don't make it a helper.
-fn find_layers(
-  stacks: [Stack],
-  common: Set<Str>,
-  counts: Map<Str, Int>,
-  forks: Map<Str, Fork>,
-) -> List<Set<Text>> {
+fn find_layers(census: Census, forks: Map<Str, Fork>) -> List<Set<Text>> {
   // A bug with only two failures may have a leaf too.
-  all_tops = stacks.map(stack => (top_past_leaf(stack.frames, common, counts, 2), stack.leaf_count))
+  all_tops = census.stacks.map(stack => (census.top_past_leaf(stack.frames, 2), stack.leaf_count))
   all_top_counts = own_top_frames(all_tops.map(((top, _)) => top), Map())
   List.filled_by(most_leaves + 1, leaf_count => {
     helper_forks = forks.filter((frame, fork) => {
-      is_common(all_top_counts.get(frame) else 0, stacks.size)
-        and fork.has_causes_under(leaf_count, counts)
+      is_common(all_top_counts.get(frame) else 0, census.stacks.size)
+        and fork.has_causes_under(leaf_count, census)
     })
 
     tops = all_tops.filter(((_, leaves)) => leaves <= leaf_count).map(((top, _)) => top)
@@ -253,25 +230,20 @@ fn is_often_own(own_count: Int, count: Int) -> Bool { own_count >= count.ceil_di
 // Returns the helpers that the groups show, which may be in few of this run's stacks. Being on top
 // of most groups isn't enough. One bug has a group for each kind, and a run that was too small to
 // judge may have parted it by its callers.
-fn helpers_over_groups(
-  examples: [Report],
-  reports: [Report],
-  counts: Map<Str, Int>,
-  options: Options,
-) -> Set<Text> {
+fn helpers_over_groups(census: Census, examples: [Report], options: Options) -> Set<Text> {
   example_counts = frame_counts(examples)
   common = common_frames(example_counts, examples.size)
   var under_top_counts = Map<Str, Int>()
-  for report in reports {
-    end = end_of_top(report.stack, common, options) else continue
-    under_top_counts.increment(report.stack[end])
+  for stack in census.stacks {
+    end = end_of_top(stack.whole, common, options) else continue
+    under_top_counts.increment(stack.whole[end])
   }
 
   // A frame that's mostly found somewhere other than right under the top is just a caller.
   var tops_by_kind = Map<Str, List<Report>>()
   for example in examples {
     end = end_of_top(example.stack, common, options) else continue
-    if not is_mostly_in(under_top_counts, example.stack[end], counts) { continue }
+    if not census.is_mostly_in(under_top_counts, example.stack[end]) { continue }
     top = Report { kind: example.kind, message: "", stack: example.stack[..end] }
     tops_by_kind.get_or_insert(example.kind, []).push(top)
   }
@@ -307,53 +279,7 @@ fn add_declared(edit framework: Set<Text>, counts: Map<Str, Int>, options: Optio
   }
 }
 
-fn common_frames(counts: Map<Str, Int>, stack_count: Int) -> Set<Str> {
-  Set.of(counts.filter((_, count) => is_common(count, stack_count)).keys())
-}
-
-fn is_common(count: Int, stack_count: Int) -> Bool {
-  count >= fewest_stacks_for_common and is_most_of(count, stack_count)
-}
-
-fn is_rare(frame: Str, counts: Map<Str, Int>) -> Bool {
-  (counts.get(frame) else 0) < fewest_stacks_for_common
-}
-
-fn is_most_of(part: Int, whole: Int) -> Bool { part > whole / 2 }
-
-fn is_mostly_in(part_counts: Map<Str, Int>, frame: Str, counts: Map<Str, Int>) -> Bool {
-  part_counts.get(frame) is some(part) and is_most_of(part, counts.get(frame) else 0)
-}
-
 fn is_nearly_all(part: Size, whole: Size) -> Bool { 10 * part > 9 * whole }
-
-// A bug may fail in any of several functions that it calls, so a frame or two above its own are
-// passed over. That isn't done to reach a test runner, under which nothing varies.
-fn without_leaves(stack: [Text], common: Set<Str>) -> [Text] {
-  claim every frame in result { stack.has(frame) }
-
-  start = stack.first_items(most_leaves + 1).find_where(frame => common.has(frame)) else 0
-  if stack[start..].all(frame => common.has(frame)) { stack } else { stack[start..] }
-}
-
-// Returns the common frames at the top of a stack, going on past one varying frame among them. A
-// common bug may call a helper from any of several functions, and a helper may do so itself. A
-// test's name isn't such a function, since it's in few stacks, and nothing varies under its runner.
-fn top_past_leaf(
-  stack: [Text],
-  common: Set<Str>,
-  counts: Map<Str, Int>,
-  fewest_stacks_for_leaf: Int = fewest_stacks_for_common,
-) -> [Text] {
-  claim result.is_prefix_of(stack)
-
-  top = common_top(stack, common)
-  leaf = stack.get(top.size) else return top
-  under = common_top(stack[top.size + 1..], common)
-  end = top.size + 1 + under.size
-  is_test = (counts.get(leaf) else 0) < fewest_stacks_for_leaf
-  if under.is_empty() or end == stack.size or is_test { top } else { stack[..end] }
-}
 
 // Counts, for each common frame, the stacks in which it seems to be the bug's own: it's at the top,
 // and separate causes don't branch off below it.
@@ -370,47 +296,40 @@ fn own_top_frames(tops: [[Text]], forks: Map<Str, Fork>) -> Map<Str, Int> {
 }
 
 // Returns the common frames under which separate causes begin. There's a stack for each report.
-fn forks_into_causes(
-  reports: [Report],
-  stacks: [Stack],
-  common: Set<Str>,
-  counts: Map<Str, Int>,
-) -> Map<Str, Fork> {
-  proved require stacks.size == reports.size
-  proved require every stack in stacks { are_counted(stack.frames, counts) }
-  proved require every _, count in counts { count >= 1 }
-
+fn forks_into_causes(census: Census) -> Map<Str, Fork> {
   var top_counts = Map<Str, Int>(), under_leaf_counts = Map<Str, Int>()
-  for stack in stacks {
-    top = common_top(stack.frames, common)
+  for stack in census.stacks {
+    top = census.top(stack.frames)
     for frame in top { top_counts.increment(frame) }
-    if top_past_leaf(stack.frames, common, counts).get(top.size + 1) is some(frame) {
+    if census.top_past_leaf(stack.frames).get(top.size + 1) is some(frame) {
       under_leaf_counts.increment(frame)
     }
   }
 
   var forks = Map<Str, Fork>()
-  for done, stack in stacks {
-    invariant every frame, _ in forks { counts.has(frame) }
+  for stack in census.stacks {
+    invariant every frame, _ in forks { census.counts.has(frame) }
 
-    top = top_past_leaf(stack.frames, common, counts)
+    top = census.top_past_leaf(stack.frames)
     last = top.last() else continue
     below = stack.frames[top.size..]
 
     // An odd frame in the middle of the usual top isn't a branch, even if it's beside a leaf.
-    if below.get(1) is some(second) and is_mostly_in(top_counts, second, counts) { continue }
+    if below.get(1) is some(second) and census.is_mostly_in(top_counts, second) { continue }
     nearest = below.first_items(most_leaves + 1)
-    if nearest.any(frame => is_mostly_in(under_leaf_counts, frame, counts)) { continue }
+    if nearest.any(frame => census.is_mostly_in(under_leaf_counts, frame)) { continue }
 
-    steps = uncommon_steps(below, common)
-    is_cycle = steps.first() is some((first, _)) and comes_back_to(last, first, reports[done].stack)
+    steps = uncommon_steps(below, census.common)
+    is_cycle = steps.first() is some((first, _)) and comes_back_to(last, first, stack.whole)
     branch = Branch { steps, is_cycle, leaf_count: stack.leaf_count }
     edit fork = forks.get_or_insert(last, Fork {})
     for frame in top { fork.top_frames.add(frame) }
     fork.branches.push(branch)
   }
 
-  forks.filter((frame, fork) => fork.leads_to(fork.causes(counts), stacks.size - counts[frame]))
+  forks.filter(
+    (frame, fork) => fork.leads_to(fork.causes(census), census.stacks.size - census.counts[frame])
+  )
 }
 
 // Returns the steps down to the next common frame.
@@ -427,12 +346,6 @@ fn uncommon_steps(below: [Text], common: Set<Str>) -> List<Step> {
 // Whether the frame is on the stack again, further out than one of its callers.
 fn comes_back_to(frame: Str, caller: Str, stack: [Text]) -> Bool {
   stack.find(caller) is some(at) and stack[at..].has(frame)
-}
-
-fn common_top(stack: [Text], common: Set<Str>) -> [Text] {
-  claim result.is_prefix_of(stack)
-
-  stack[..stack.find_where(frame => not common.has(frame)) else stack.size]
 }
 
 // A helper may be entered by several functions, such as `assert_equal` and `assert_true`, and then
@@ -456,8 +369,8 @@ fn Fork.leads_to(self, causes: Set<Step>, other_stack_count: Int) -> Bool {
 // The causes under a frame may all be the callers of bugs that are a frame or two further in. So
 // this asks the stacks with no more than `leaf_count` leaves, and is false if most of them have
 // none.
-fn Fork.has_causes_under(self, leaf_count: Int, counts: Map<Str, Int>) -> Bool {
-  causes = @causes(counts)
+fn Fork.has_causes_under(self, leaf_count: Int, census: Census) -> Bool {
+  causes = @causes(census)
   asked = @branches.filter(branch => branch.leaf_count <= leaf_count)
   not is_most_of(asked.count(branch => not branch.steps.any(step => causes.has(step))), asked.size)
 }
@@ -465,17 +378,17 @@ fn Fork.has_causes_under(self, leaf_count: Int, counts: Map<Str, Int>) -> Bool {
 // A cause shows as two frames that mostly go together. A test's name is only one frame, and a
 // helper that many tests call is followed by a different frame each time. Below the first step only
 // frames that are in several stacks count, or a test's own helper or its runner would be a cause.
-fn Fork.causes(self, counts: Map<Str, Int>) -> Set<Step> {
+fn Fork.causes(self, census: Census) -> Set<Step> {
   var reached = Map<Step, Int>()
   for branch in @branches {
     for at, step in branch.steps.first_items(most_entries + 1) {
-      if at == 0 or not is_rare(step.0, counts) { reached.increment(step) }
-      if is_rare(step.0, counts) { break }
+      if at == 0 or not census.is_rare(step.0) { reached.increment(step) }
+      if census.is_rare(step.0) { break }
     }
   }
 
   causes = reached.filter(((first, second), count) => {
-    is_most_of(count, max(counts.get(first) else 0, counts.get(second) else 0))
+    is_most_of(count, max(census.count(first), census.count(second)))
   })
 
   Set.of(causes.keys())
@@ -487,10 +400,6 @@ internal spec fn has_declared(framework: Set<Text>, reports: [Report], options: 
       if options.declares_framework(frame) { framework.has(frame) }
     }
   }
-}
-
-spec fn are_counted(stack: [Text], counts: Map<Str, Int>) -> Bool {
-  every frame in stack { counts.has(frame) }
 }
 
 // Whether a stack's own frames are only those under this fork, which is at a position in its top.
