@@ -132,17 +132,21 @@ internal fn Profile.distance(self, other: Profile) -> F64 {
   F64(unmatched) / F64(whole)
 }
 
-// Returns the distance if it's no more than the limit. Most pairs are ruled out in a few frames.
-internal fn Profile.distance_within(self, other: Profile, limit: F64) -> F64? {
+// Returns the distance if it's no more than `max_distance`. Most pairs are ruled out in a few
+// frames.
+internal fn Profile.distance_within(self, other: Profile, max_distance: F64) -> F64? {
   claim terminates
-  claim identical(result, if @distance(other) <= limit { some(@distance(other)) } else { none })
+  claim identical(
+    result,
+    if @distance(other) <= max_distance { some(@distance(other)) } else { none },
+  )
 
   at_least = @weight_missing_from(other) + other.weight_missing_from(self)
   proof rounding_keeps_order(at_least, @unshared_weight(other), @padded_total(other))
-  if F64(at_least) / F64(@padded_total(other)) > limit { return none }
+  if F64(at_least) / F64(@padded_total(other)) > max_distance { return none }
 
   distance = @distance(other)
-  if distance <= limit { distance } else { none }
+  if distance <= max_distance { distance } else { none }
 }
 
 // This only looks at the heaviest frames, so the true weight may be more.

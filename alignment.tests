@@ -89,8 +89,9 @@ test "the shortcuts in aligning two stacks give the plain answers" (
 
   distance = a.distance(b)
   expect 0.0 <= distance <= 1.0 and distance == b.distance(a)
-  for limit in [0.0, 0.1, 0.3, 0.6, 1.0, distance] {
-    expect a.distance_within(b, limit) == if distance <= limit { some(distance) } else { none }
+  for max_distance in [0.0, 0.1, 0.3, 0.6, 1.0, distance] {
+    expect a.distance_within(b, max_distance)
+      == if distance <= max_distance { some(distance) } else { none }
   }
 }
 

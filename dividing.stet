@@ -3,40 +3,24 @@
 part of failure_groups
 
 // Divides a group between two of its failures.
-fn History.split(
-  edit self,
-  id: GroupId,
-  first: Report,
-  second: Report,
-  framework: Framework,
-  limit: F64,
-) {
+fn History.split(edit self, id: GroupId, first: Report, second: Report, criteria: Criteria) {
   proved require @part_of(first) == id and @part_of(second) == id
   proved require first.signature() != second.signature()
   claim @are_apart(first, second) and @only_divides(old self, id)
   claim (old @groups).is_prefix_of(@groups) and @kept_apart == old @kept_apart
-  claim @divides(old self, first, second, framework, limit)
-    or @divides(old self, second, first, framework, limit)
+  claim @divides(old self, first, second, criteria) or @divides(old self, second, first, criteria)
 
   example = @groups[id - 1].example.signature()
-  is_second_staying =
-    matching.nearer_to([example], @outlines, second, first, framework, limit).has(example)
+  is_second_staying = matching.nearer_to([example], @outlines, second, first, criteria).has(example)
   (staying, leaving) = if is_second_staying { (second, first) } else { (first, second) }
 
   // The example doesn't leave, so the group that keeps the number still holds it.
-  prove not matching.prefers(example, @outlines, leaving, staying, framework, limit)
+  prove not matching.prefers(example, @outlines, leaving, staying, criteria)
 
-  @move_out(id, leaving, staying, framework, limit)
+  @move_out(id, leaving, staying, criteria)
 }
 
-fn History.move_out(
-  edit self,
-  id: GroupId,
-  leaving: Report,
-  staying: Report,
-  framework: Framework,
-  limit: F64,
-) {
+fn History.move_out(edit self, id: GroupId, leaving: Report, staying: Report, criteria: Criteria) {
   proved require @part_of(leaving) == id and @part_of(staying) == id
   proved require leaving.signature() != staying.signature()
   proved require not matching.prefers(
@@ -44,15 +28,14 @@ fn History.move_out(
     @outlines,
     leaving,
     staying,
-    framework,
-    limit,
+    criteria,
   )
   claim @are_apart(leaving, staying) and @only_divides(old self, id)
   claim (old @groups).is_prefix_of(@groups) and @kept_apart == old @kept_apart
-  claim @divides(old self, leaving, staying, framework, limit)
+  claim @divides(old self, leaving, staying, criteria)
 
   members = @homes.filter((_, home) => home == id).keys()
-  followers = matching.nearer_to(members, @outlines, leaving, staying, framework, limit)
+  followers = matching.nearer_to(members, @outlines, leaving, staying, criteria)
   prove every signature: Signature { members.has(signature) == (@homes.get(signature) == id) }
   prove followers.has(leaving.signature()) and not followers.has(staying.signature())
   prove every group in @groups { not followers.has(group.example.signature()) }
@@ -97,8 +80,7 @@ spec fn History.divides(
   earlier: History,
   leaving: Report,
   staying: Report,
-  framework: Framework,
-  limit: F64,
+  criteria: Criteria,
 ) -> Bool {
   earlier.part_of(staying) is some(id)
     and @groups.size == earlier.groups.size + 1
@@ -106,8 +88,8 @@ spec fn History.divides(
     and @groups[@groups.size - 1].is_fixed == earlier.groups[id - 1].is_fixed
     and every signature: Signature {
       home = earlier.homes.get(signature)
-      is_leaving = home == id
-        and matching.prefers(signature, earlier.outlines, leaving, staying, framework, limit)
+      is_leaving =
+        home == id and matching.prefers(signature, earlier.outlines, leaving, staying, criteria)
       if is_leaving { @homes.get(signature) == @groups.size } else { @homes.get(signature) == home }
     }
 }

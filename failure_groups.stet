@@ -9,7 +9,7 @@ part describing, dividing, joining, placing, renaming, saving
 
 import json { Json }
 import ./framework { Framework, find_framework }
-import ./matching { Example }
+import ./matching { Criteria, Example }
 import ./options
 import ./reports { Outline, Signature, distinct_reports }
 import ./summary
@@ -152,11 +152,12 @@ pub fn History.add_run(edit self, run: [Report], options: Options = Options {}) 
   // shallowest report in the run stands for it.
   spec distinct_in_run = distinct_reports(run)
   spec discounted = (old self).framework_among(distinct_in_run.values(), options)
+  spec judged_by = Criteria { framework: discounted, max_distance: options.max_distance() }
   claim every signature, report in distinct_in_run {
-    (old @homes).has(signature) or @is_well_placed(report, discounted, options.max_distance())
+    (old @homes).has(signature) or @is_well_placed(report, judged_by)
   }
 
-  claim @starts_only_needed_groups(old self, discounted, options.max_distance())
+  claim @starts_only_needed_groups(old self, judged_by)
   claim every group in @groups[old @groups.size..] { run.has(group.example) }
   claim every signature, _ in @homes {
     (old @homes).has(signature) or any report in run { report.signature() == signature }
@@ -171,14 +172,15 @@ pub fn History.add_run(edit self, run: [Report], options: Options = Options {}) 
   known_count = @groups.size
   distinct = distinct_reports(run)
   framework = @framework_among(distinct.values(), options)
-  @place(distinct, framework, options.max_distance())
+  criteria = Criteria { framework, max_distance: options.max_distance() }
+  @place(distinct, criteria)
   @remember_outlines(distinct)
 
   ids = run.map(report => @group_of(report) else never)
-  groups = @describe_groups(ids, known_count, run, framework)
+  groups = @describe_groups(ids, known_count, run, criteria.framework)
   @clear_fixes(ids)
   prove every signature, report in distinct {
-    (old @homes).has(signature) or @is_well_placed(report, framework, options.max_distance())
+    (old @homes).has(signature) or @is_well_placed(report, criteria)
   }
 
   groups
@@ -261,8 +263,8 @@ pub fn History.keep_apart(edit self, first: Report, second: Report, options: Opt
 
   claim if succeeds and share_a_part {
     framework = (old self).framework_of_all_stacks(options)
-    @divides(old self, first, second, framework, options.max_distance())
-      or @divides(old self, second, first, framework, options.max_distance())
+    criteria = Criteria { framework, max_distance: options.max_distance() }
+    @divides(old self, first, second, criteria) or @divides(old self, second, first, criteria)
   }
 
   first_id = @part_of(first) else fail :never_seen
@@ -270,7 +272,8 @@ pub fn History.keep_apart(edit self, first: Report, second: Report, options: Opt
   if first.signature() == second.signature() { fail :same_but_for_recursion }
 
   if first_id == second_id {
-    @split(first_id, first, second, @framework_of_all_stacks(options), options.max_distance())
+    framework = @framework_of_all_stacks(options)
+    @split(first_id, first, second, Criteria { framework, max_distance: options.max_distance() })
   } else {
     if not @are_apart(first, second) { @separate(max(first_id, second_id)) }
     if not @kept_apart.has((first, second)) { @already_apart.add(@kept_apart.size) }

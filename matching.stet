@@ -10,6 +10,9 @@ const most_frames_on_top = 1
 
 const default_max_distance = Options {}.max_distance()
 
+// What one run or division judges its stacks by.
+internal data Criteria { framework: Framework, max_distance: F64 }
+
 // A failure that new stacks are compared with, and the number of its group.
 internal data Example { report: Report, group: Int }
 
@@ -27,58 +30,57 @@ fn Profiled.new(report: Report, framework: Framework) -> Profiled {
 }
 
 // Returns the distance to a failure of the same kind, if it's near enough.
-fn Profiled.distance_if_near(self, other: Profiled, limit: F64, framework: Framework) -> F64? {
-  proved require @is_profiled_with(framework) and other.is_profiled_with(framework)
-  claim (result is not none) == is_near(@report, other.report, framework, limit)
-  claim if result is some(found) { identical(found, distance(@report, other.report, framework)) }
+fn Profiled.distance_if_near(self, other: Profiled, criteria: Criteria) -> F64? {
+  proved require @is_profiled_with(criteria.framework)
+    and other.is_profiled_with(criteria.framework)
+  claim (result is not none) == is_near(@report, other.report, criteria)
+  claim if result is some(found) {
+    identical(found, distance(@report, other.report, criteria.framework))
+  }
 
   if @report.kind != other.report.kind { return none }
-  found = @profile.distance_within(other.profile, limit)
-  if found is none and @folded.distance_within(other.folded, limit) is none { return none }
-  if fail_far_apart(@profile, other.profile, limit) { return none }
+  found = @profile.distance_within(other.profile, criteria.max_distance)
+  if found is none and @folded.distance_within(other.folded, criteria.max_distance) is none {
+    return none
+  }
+
+  if fail_far_apart(@profile, other.profile, criteria.max_distance) { return none }
   found else @profile.distance(other.profile)
 }
 
 // A failure in a function is near by distance to each bug that's two calls further in, and would
 // join them all. Only a caller who has lowered the similarity gets that.
-fn fail_far_apart(first: Profile, second: Profile, limit: F64) -> Bool {
+fn fail_far_apart(first: Profile, second: Profile, max_distance: F64) -> Bool {
   claim never panics
   claim terminates
 
-  limit <= default_max_distance
+  max_distance <= default_max_distance
     and max(first.count_on_top_of(second), second.count_on_top_of(first)) > most_frames_on_top
 }
 
-fn Profiled.is_near_any(self, others: [Profiled], limit: F64, framework: Framework) -> Bool {
-  proved require @is_profiled_with(framework)
-  proved require every other in others { other.is_profiled_with(framework) }
-  claim result == any other in others { is_near(@report, other.report, framework, limit) }
+fn Profiled.is_near_any(self, others: [Profiled], criteria: Criteria) -> Bool {
+  proved require @is_profiled_with(criteria.framework)
+  proved require every other in others { other.is_profiled_with(criteria.framework) }
+  claim result == any other in others { is_near(@report, other.report, criteria) }
 
   for other in others {
-    if @distance_if_near(other, limit, framework) is not none { return true }
+    if @distance_if_near(other, criteria) is not none { return true }
   }
 
   false
 }
 
 // Picks the reports that need groups of their own, and returns their positions.
-internal fn founders(
-  reports: [Report],
-  examples: [Example],
-  framework: Framework,
-  max_distance: F64,
-) -> List<Size> {
+internal fn founders(reports: [Report], examples: [Example], criteria: Criteria) -> List<Size> {
   claim every position in result { position < reports.size }
 
   // None of them is near an example, or an earlier one.
-  claim every position in result {
-    not is_near_example(reports[position], examples, framework, max_distance)
-  }
+  claim every position in result { not is_near_example(reports[position], examples, criteria) }
 
   claim every i, earlier in result {
     every j, later in result {
       if i < j {
-        earlier != later and not is_near(reports[later], reports[earlier], framework, max_distance)
+        earlier != later and not is_near(reports[later], reports[earlier], criteria)
       }
     }
   }
@@ -86,48 +88,43 @@ internal fn founders(
   // Every other report is near an example, or one of them.
   claim every position, report in reports {
     result.has(position)
-      or is_near_example(report, examples, framework, max_distance)
-      or any founder in result { is_near(report, reports[founder], framework, max_distance) }
+      or is_near_example(report, examples, criteria)
+      or any founder in result { is_near(report, reports[founder], criteria) }
   }
 
-  known = profiles_of(examples, framework)
+  known = profiles_of(examples, criteria.framework)
   var chosen = List<Size>(), founded = List<Profiled>()
 
   // A group that's built around an odd stack would leave out half of its bug's failures.
-  order = most_typical_first(reports, framework)
+  order = most_typical_first(reports, criteria.framework)
   for done, position in order {
     invariant founded.size == chosen.size
     invariant every at, founder in chosen {
       founder < reports.size
         and order[..done].has(founder)
         and founded[at].report == reports[founder]
-        and founded[at].is_profiled_with(framework)
+        and founded[at].is_profiled_with(criteria.framework)
     }
 
-    invariant every founder in chosen {
-      not is_near_example(reports[founder], examples, framework, max_distance)
-    }
+    invariant every founder in chosen { not is_near_example(reports[founder], examples, criteria) }
 
     invariant every i, earlier in chosen {
       every j, later in chosen {
         if i < j {
-          earlier != later
-            and not is_near(reports[later], reports[earlier], framework, max_distance)
+          earlier != later and not is_near(reports[later], reports[earlier], criteria)
         }
       }
     }
 
     invariant every seen in order[..done] {
       chosen.has(seen)
-        or is_near_example(reports[seen], examples, framework, max_distance)
-        or any founder in chosen {
-          is_near(reports[seen], reports[founder], framework, max_distance)
-        }
+        or is_near_example(reports[seen], examples, criteria)
+        or any founder in chosen { is_near(reports[seen], reports[founder], criteria) }
     }
 
-    candidate = Profiled(reports[position], framework)
-    if candidate.is_near_any(known, max_distance, framework) { continue }
-    if candidate.is_near_any(founded, max_distance, framework) { continue }
+    candidate = Profiled(reports[position], criteria.framework)
+    if candidate.is_near_any(known, criteria) { continue }
+    if candidate.is_near_any(founded, criteria) { continue }
     founded.push(candidate)
     chosen.push(position)
   }
@@ -139,29 +136,22 @@ internal fn founders(
 internal fn nearest_groups(
   reports: [Report],
   examples: [Example],
-  framework: Framework,
-  max_distance: F64,
+  criteria: Criteria,
 ) -> List<Int> {
-  proved require every report in reports {
-    is_near_example(report, examples, framework, max_distance)
-  }
+  proved require every report in reports { is_near_example(report, examples, criteria) }
 
   claim result.size == reports.size
-  claim every at, report in reports {
-    is_nearest_group(result[at], report, examples, framework, max_distance)
-  }
+  claim every at, report in reports { is_nearest_group(result[at], report, examples, criteria) }
 
-  known = profiles_of(examples, framework)
+  known = profiles_of(examples, criteria.framework)
   var groups = List<Int>()
   for done, report in reports {
     invariant groups.size == done
     invariant every at in 0..done {
-      is_nearest_group(groups[at], reports[at], examples, framework, max_distance)
+      is_nearest_group(groups[at], reports[at], examples, criteria)
     }
 
-    groups.push(
-      nearest_group(Profiled(report, framework), examples, known, framework, max_distance)
-    )
+    groups.push(nearest_group(Profiled(report, criteria.framework), examples, known, criteria))
   }
 
   groups
@@ -171,29 +161,25 @@ fn nearest_group(
   candidate: Profiled,
   examples: [Example],
   known: [Profiled],
-  framework: Framework,
-  max_distance: F64,
+  criteria: Criteria,
 ) -> Int {
   spec report = candidate.report
-  proved require candidate.is_profiled_with(framework) and are_profiles(known, examples, framework)
-  proved require is_near_example(report, examples, framework, max_distance)
-  claim is_nearest_group(result, report, examples, framework, max_distance)
+  proved require candidate.is_profiled_with(criteria.framework)
+    and are_profiles(known, examples, criteria.framework)
+  proved require is_near_example(report, examples, criteria)
+  claim is_nearest_group(result, report, examples, criteria)
 
   var nearest: Size? = none, least = 0.0
   for at, example in examples {
     invariant match nearest {
-      none => every other in examples[..at] {
-        not is_near(report, other.report, framework, max_distance)
-      }
+      none => every other in examples[..at] { not is_near(report, other.report, criteria) }
       some(best) => best < at
-        and is_near(report, examples[best].report, framework, max_distance)
-        and identical(least, distance(report, examples[best].report, framework))
-        and every other in examples[..at] {
-          not beats(other, examples[best], report, framework, max_distance)
-        }
+        and is_near(report, examples[best].report, criteria)
+        and identical(least, distance(report, examples[best].report, criteria.framework))
+        and every other in examples[..at] { not beats(other, examples[best], report, criteria) }
     }
 
-    found = candidate.distance_if_near(known[at], max_distance, framework) else continue
+    found = candidate.distance_if_near(known[at], criteria) else continue
     if nearest is some(best)
         and (least < found or (least == found and examples[best].group <= example.group)) {
       continue
@@ -227,20 +213,15 @@ spec fn are_profiles(known: [Profiled], examples: [Example], framework: Framewor
 
 // Discounting a cycle keeps a stack near to one that never entered it. But two stacks may have
 // nothing else in common, so they're also near if they would be without their recursion.
-internal spec fn is_near(report: Report, other: Report, framework: Framework, limit: F64) -> Bool {
+internal spec fn is_near(report: Report, other: Report, criteria: Criteria) -> Bool {
   report.kind == other.kind
-    and (distance(report, other, framework) <= limit
-      or folded_distance(report, other, framework) <= limit)
-    and not reports_fail_far_apart(report, other, framework, limit)
+    and (distance(report, other, criteria.framework) <= criteria.max_distance
+      or folded_distance(report, other, criteria.framework) <= criteria.max_distance)
+    and not reports_fail_far_apart(report, other, criteria)
 }
 
-internal spec fn is_near_example(
-  report: Report,
-  examples: [Example],
-  framework: Framework,
-  limit: F64,
-) -> Bool {
-  any example in examples { is_near(report, example.report, framework, limit) }
+internal spec fn is_near_example(report: Report, examples: [Example], criteria: Criteria) -> Bool {
+  any example in examples { is_near(report, example.report, criteria) }
 }
 
 // The group has an example that's near enough, and that no other example beats.
@@ -248,13 +229,12 @@ internal spec fn is_nearest_group(
   group: Int,
   report: Report,
   examples: [Example],
-  framework: Framework,
-  limit: F64,
+  criteria: Criteria,
 ) -> Bool {
   any example in examples {
     example.group == group
-      and is_near(report, example.report, framework, limit)
-      and every other in examples { not beats(other, example, report, framework, limit) }
+      and is_near(report, example.report, criteria)
+      and every other in examples { not beats(other, example, report, criteria) }
   }
 }
 
@@ -263,12 +243,13 @@ internal spec fn beats(
   rival: Example,
   example: Example,
   report: Report,
-  framework: Framework,
-  limit: F64,
+  criteria: Criteria,
 ) -> Bool {
-  (to_rival, to_example) =
-    (distance(report, rival.report, framework), distance(report, example.report, framework))
-  is_near(report, rival.report, framework, limit)
+  (to_rival, to_example) = (
+    distance(report, rival.report, criteria.framework),
+    distance(report, example.report, criteria.framework),
+  )
+  is_near(report, rival.report, criteria)
     and (to_rival < to_example or (to_rival == to_example and rival.group < example.group))
 }
 
@@ -278,31 +259,28 @@ internal fn nearer_to(
   outlines: Map<Signature, Outline>,
   target: Report,
   rival: Report,
-  framework: Framework,
-  limit: F64,
+  criteria: Criteria,
 ) -> List<Signature> {
   proved require all_fit(outlines)
   claim every candidate: Signature {
     result.has(candidate)
-      == (candidates.has(candidate)
-        and prefers(candidate, outlines, target, rival, framework, limit))
+      == (candidates.has(candidate) and prefers(candidate, outlines, target, rival, criteria))
   }
 
   (target_signature, rival_signature) = (target.signature(), rival.signature())
   (plain_target, plain_rival) = (target_signature.plain_report(), rival_signature.plain_report())
-  whole = (Profiled(target, framework), Profiled(rival, framework))
-  plain = (Profiled(plain_target, framework), Profiled(plain_rival, framework))
+  whole = (Profiled(target, criteria.framework), Profiled(rival, criteria.framework))
+  plain = (Profiled(plain_target, criteria.framework), Profiled(plain_rival, criteria.framework))
   var chosen = List<Signature>()
   for at, candidate in candidates {
     invariant every other: Signature {
       chosen.has(other)
-        == (candidates[..at].has(other)
-          and prefers(other, outlines, target, rival, framework, limit))
+        == (candidates[..at].has(other) and prefers(other, outlines, target, rival, criteria))
     }
 
     report = candidate.remembered_report(outlines)
     sides = if outlines.has(candidate) { whole } else { plain }
-    is_nearer = Profiled(report, framework).is_more_like(sides.0, sides.1, limit, framework)
+    is_nearer = Profiled(report, criteria.framework).is_more_like(sides.0, sides.1, criteria)
     is_chosen = candidate == target_signature or (candidate != rival_signature and is_nearer)
     if is_chosen { chosen.push(candidate) }
   }
@@ -310,18 +288,13 @@ internal fn nearer_to(
   chosen
 }
 
-fn Profiled.is_more_like(
-  self,
-  target: Profiled,
-  rival: Profiled,
-  limit: F64,
-  framework: Framework,
-) -> Bool {
-  proved require @is_profiled_with(framework)
-  proved require target.is_profiled_with(framework) and rival.is_profiled_with(framework)
-  claim result == would_choose(@report, target.report, rival.report, framework, limit)
+fn Profiled.is_more_like(self, target: Profiled, rival: Profiled, criteria: Criteria) -> Bool {
+  proved require @is_profiled_with(criteria.framework)
+  proved require target.is_profiled_with(criteria.framework)
+    and rival.is_profiled_with(criteria.framework)
+  claim result == would_choose(@report, target.report, rival.report, criteria)
 
-  match (@distance_if_near(target, limit, framework), @distance_if_near(rival, limit, framework)) {
+  match (@distance_if_near(target, criteria), @distance_if_near(rival, criteria)) {
     (some(to_target), some(to_rival)) => to_target < to_rival
     (some(_), none) => true
     (none, some(_)) => false
@@ -335,8 +308,7 @@ internal spec fn prefers(
   outlines: Map<Signature, Outline>,
   target: Report,
   rival: Report,
-  framework: Framework,
-  limit: F64,
+  criteria: Criteria,
 ) -> Bool {
   opaque
 
@@ -352,21 +324,15 @@ internal spec fn prefers(
   }
 
   candidate == target.signature()
-    or (candidate != rival.signature() and would_choose(report, one, other, framework, limit))
+    or (candidate != rival.signature() and would_choose(report, one, other, criteria))
 }
 
 // As for a new stack, a failure that's near enough beats one that isn't. Otherwise the nearer wins.
-spec fn would_choose(
-  report: Report,
-  target: Report,
-  rival: Report,
-  framework: Framework,
-  limit: F64,
-) -> Bool {
-  if is_near(report, target, framework, limit) == is_near(report, rival, framework, limit) {
-    distance(report, target, framework) < distance(report, rival, framework)
+spec fn would_choose(report: Report, target: Report, rival: Report, criteria: Criteria) -> Bool {
+  if is_near(report, target, criteria) == is_near(report, rival, criteria) {
+    distance(report, target, criteria.framework) < distance(report, rival, criteria.framework)
   } else {
-    is_near(report, target, framework, limit)
+    is_near(report, target, criteria)
   }
 }
 
@@ -375,14 +341,13 @@ internal spec fn distance(report: Report, other: Report, framework: Framework) -
   Profile(report.stack, framework).distance(Profile(other.stack, framework))
 }
 
-internal spec fn reports_fail_far_apart(
-  report: Report,
-  other: Report,
-  framework: Framework,
-  limit: F64,
-) -> Bool {
+internal spec fn reports_fail_far_apart(report: Report, other: Report, criteria: Criteria) -> Bool {
   opaque
-  fail_far_apart(Profile(report.stack, framework), Profile(other.stack, framework), limit)
+  fail_far_apart(
+    Profile(report.stack, criteria.framework),
+    Profile(other.stack, criteria.framework),
+    criteria.max_distance,
+  )
 }
 
 internal spec fn folded_distance(report: Report, other: Report, framework: Framework) -> F64 {

@@ -3,21 +3,15 @@
 part of failure_groups
 
 // Finds a group for each stack that hasn't been seen before.
-fn History.place(
-  edit self,
-  distinct: Map<Signature, Report>,
-  framework: Framework,
-  max_distance: F64,
-) {
+fn History.place(edit self, distinct: Map<Signature, Report>, criteria: Criteria) {
   proved require every signature, report in distinct { report.signature() == signature }
   claim @only_adds_to(old self) and @has_fixes_of(old self)
   claim every signature, _ in @homes { (old @homes).has(signature) or distinct.has(signature) }
   claim every signature, report in distinct {
-    @homes.has(signature)
-      and ((old @homes).has(signature) or @is_well_placed(report, framework, max_distance))
+    @homes.has(signature) and ((old @homes).has(signature) or @is_well_placed(report, criteria))
   }
 
-  claim @starts_only_needed_groups(old self, framework, max_distance)
+  claim @starts_only_needed_groups(old self, criteria)
   claim every group in @groups[old @groups.size..] {
     distinct.get(group.example.signature()) == group.example
   }
@@ -26,47 +20,47 @@ fn History.place(
   prove every report in unseen { distinct.get(report.signature()) == report }
   prove every signature, report in distinct { @homes.has(signature) or unseen.has(report) }
   prove have_own_signatures(unseen)
-  @start_groups(unseen, framework, max_distance)
+  @start_groups(unseen, criteria)
 
   spec founded = self
   others = unseen.filter(report => @part_of(report) is none)
   prove every report in others { unseen.has(report) }
   prove have_own_signatures(others)
-  @add_to_nearest(others, framework, max_distance)
+  @add_to_nearest(others, criteria)
   prove every report in unseen { others.has(report) or founded.is_group_example(report) }
   prove every report in unseen { others.has(report) or @is_group_example(report) }
-  prove every report in unseen { @is_well_placed(report, framework, max_distance) } by {
-    either_is_well_placed(self, report, framework, max_distance)
+  prove every report in unseen { @is_well_placed(report, criteria) } by {
+    either_is_well_placed(self, report, criteria)
   }
 
   prove every report in unseen { @homes.has(report.signature()) }
   prove every signature, _ in distinct { @homes.has(signature) }
   prove every signature, report in distinct { (old @homes).has(signature) or unseen.has(report) }
   prove every signature, report in distinct {
-    (old @homes).has(signature) or @is_well_placed(report, framework, max_distance)
+    (old @homes).has(signature) or @is_well_placed(report, criteria)
   }
 }
 
 // Starts groups for some of the reports, so that each of the others is near an example.
-fn History.start_groups(edit self, unseen: [Report], framework: Framework, max_distance: F64) {
+fn History.start_groups(edit self, unseen: [Report], criteria: Criteria) {
   proved require have_own_signatures(unseen) and every report in unseen { @part_of(report) is none }
   claim @only_adds_to(old self) and @has_fixes_of(old self)
   claim every signature, _ in @homes {
     (old @homes).has(signature) or any report in unseen { report.signature() == signature }
   }
 
-  claim @starts_only_needed_groups(old self, framework, max_distance)
+  claim @starts_only_needed_groups(old self, criteria)
   claim every group in @groups[old @groups.size..] { unseen.has(group.example) }
   claim every report in unseen {
     if @part_of(report) is none {
-      @has_example_near(report, framework, max_distance)
+      @has_example_near(report, criteria)
     } else {
       @is_group_example(report)
     }
   }
 
   examples = @examples()
-  founders = matching.founders(unseen, examples, framework, max_distance)
+  founders = matching.founders(unseen, examples, criteria)
   for done, founder in founders {
     invariant @groups.size == old @groups.size + done
     invariant every at in 0..done {
@@ -91,7 +85,7 @@ fn History.start_groups(edit self, unseen: [Report], framework: Framework, max_d
   }
 
   prove every position, report in unseen {
-    founders.has(position) or @has_example_near(report, framework, max_distance)
+    founders.has(position) or @has_example_near(report, criteria)
   }
 }
 
@@ -114,10 +108,10 @@ fn History.start_group(edit self, example: Report) {
 }
 
 // Puts each report in the group of the nearest example.
-fn History.add_to_nearest(edit self, others: [Report], framework: Framework, max_distance: F64) {
+fn History.add_to_nearest(edit self, others: [Report], criteria: Criteria) {
   proved require have_own_signatures(others)
   proved require every report in others {
-    @part_of(report) is none and @has_example_near(report, framework, max_distance)
+    @part_of(report) is none and @has_example_near(report, criteria)
   }
 
   claim @only_adds_to(old self) and @groups == old @groups
@@ -125,10 +119,10 @@ fn History.add_to_nearest(edit self, others: [Report], framework: Framework, max
     (old @homes).has(signature) or any report in others { report.signature() == signature }
   }
 
-  claim every report in others { @is_in_nearest_group(report, framework, max_distance) }
+  claim every report in others { @is_in_nearest_group(report, criteria) }
 
   examples = @examples()
-  ids = matching.nearest_groups(others, examples, framework, max_distance)
+  ids = matching.nearest_groups(others, examples, criteria)
   for done, report in others {
     invariant @only_adds_to(old self) and @groups == old @groups
     invariant every at in 0..done { @part_of(others[at]) == ids[at] }
@@ -197,51 +191,41 @@ spec fn is_in_pairs(report: Report, pairs: [(Report, Report)]) -> Bool {
   any pair in pairs { pair.0 == report or pair.1 == report }
 }
 
-spec fn History.has_example_near(self, report: Report, framework: Framework, limit: F64) -> Bool {
+spec fn History.has_example_near(self, report: Report, criteria: Criteria) -> Bool {
   any example: Example {
-    @has_example(example) and matching.is_near(report, example.report, framework, limit)
+    @has_example(example) and matching.is_near(report, example.report, criteria)
   }
 }
 
-spec fn History.is_well_placed(self, report: Report, framework: Framework, limit: F64) -> Bool {
+spec fn History.is_well_placed(self, report: Report, criteria: Criteria) -> Bool {
   opaque
-  @is_group_example(report) or @is_in_nearest_group(report, framework, limit)
+  @is_group_example(report) or @is_in_nearest_group(report, criteria)
 }
 
-proof fn either_is_well_placed(history: History, report: Report, framework: Framework, limit: F64) {
-  require history.is_group_example(report) or history.is_in_nearest_group(report, framework, limit)
+proof fn either_is_well_placed(history: History, report: Report, criteria: Criteria) {
+  require history.is_group_example(report) or history.is_in_nearest_group(report, criteria)
 
-  claim history.is_well_placed(report, framework, limit)
+  claim history.is_well_placed(report, criteria)
 }
 
 // The report's group has an example that's near enough, and that no other example beats.
-spec fn History.is_in_nearest_group(
-  self,
-  report: Report,
-  framework: Framework,
-  limit: F64,
-) -> Bool {
+spec fn History.is_in_nearest_group(self, report: Report, criteria: Criteria) -> Bool {
   any example: Example {
     @has_example(example)
       and @part_of(report) == example.group
-      and matching.is_near(report, example.report, framework, limit)
+      and matching.is_near(report, example.report, criteria)
       and every other: Example {
-        not (@has_example(other) and matching.beats(other, example, report, framework, limit))
+        not (@has_example(other) and matching.beats(other, example, report, criteria))
       }
   }
 }
 
 // No new group's example is near an example that there was before, or that of an older group.
-spec fn History.starts_only_needed_groups(
-  self,
-  earlier: History,
-  framework: Framework,
-  limit: F64,
-) -> Bool {
+spec fn History.starts_only_needed_groups(self, earlier: History, criteria: Criteria) -> Bool {
   every at in earlier.groups.size..@groups.size {
-    not earlier.has_example_near(@groups[at].example, framework, limit)
+    not earlier.has_example_near(@groups[at].example, criteria)
       and every older in earlier.groups.size..at {
-        not matching.is_near(@groups[at].example, @groups[older].example, framework, limit)
+        not matching.is_near(@groups[at].example, @groups[older].example, criteria)
       }
   }
 }
