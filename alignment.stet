@@ -1,5 +1,9 @@
 // Measures how far apart two stacks are, by lining up their frames.
+
+part frames_on_top
+
 import ./framework { Framework }
+import ./options { Options }
 
 // The weight of the frame that failed. Weights are whole numbers so that their sums are exact.
 const full_weight = 1 << 36
@@ -17,9 +21,11 @@ type Weight = Int where 1 <= it <= full_weight
 // The weights fade, so even a stack that fills the memory adds up to less than this.
 type Total = Int where 0 <= it <= 16 * full_weight
 
-// A stack failed in the innermost frame that isn't discounted. If that's in a cycle, it failed in
-// all of the cycle, since where an overflow stops is chance.
-type WeightedFrame { weight: Weight, is_framework: Bool, is_recursive: Bool, is_failing: Bool }
+// What a function's innermost call is. It starts a cycle if the function is called again further
+// out, and the calls between those two are in the cycle.
+type Role = plain | starts_cycle | in_cycle | discounted
+
+type WeightedFrame { weight: Weight, role: Role }
 type Entry = MapEntry<Str, WeightedFrame>
 
 // A stack that's ready to compare. It has each frame once, starting with the one that failed.
@@ -44,7 +50,7 @@ internal fn Profile.new(stack: [Text], framework: Framework, is_folded: Bool = f
   spared = framework.spared_in(stack)
   var frames = Map<Str, WeightedFrame>(), total = 0, cycle_end = 0
   var next_own: Weight = full_weight, next_in_cycle: Weight = full_weight
-  var next_any: Weight = full_weight, is_past_failure = false
+  var next_any: Weight = full_weight
   for at, frame in stack {
     invariant total >= 0 and total == frames.entry_list().sum(entry => entry.value.weight)
     invariant 2 * total + 5 * (next_own + next_in_cycle + next_any)
@@ -52,28 +58,31 @@ internal fn Profile.new(stack: [Text], framework: Framework, is_folded: Bool = f
 
     if frames.has(frame) or (is_folded and at < outermost[frame]) { continue }
 
-    is_framework = framework.discounts(frame, spared)
-    is_in_cycle = at < cycle_end
-    weight = if is_framework {
-      next_any.ceil_div(framework_discount)
-    } else if is_in_cycle {
-      next_in_cycle.ceil_div(recursion_discount)
+    role: Role = if framework.discounts(frame, spared) {
+      :discounted
+    } else if at < cycle_end {
+      :in_cycle
+    } else if at < outermost[frame] {
+      :starts_cycle
     } else {
-      next_own
+      :plain
     }
 
-    is_recursive = not is_framework and (is_in_cycle or at < outermost[frame])
-    if not is_framework and not is_in_cycle and next_own < full_weight { is_past_failure = true }
-    is_failing = not is_framework and not is_past_failure
-    frames[frame] = WeightedFrame { weight, is_framework, is_recursive, is_failing }
+    weight = match role {
+      :plain | :starts_cycle => next_own
+      :in_cycle => next_in_cycle.ceil_div(recursion_discount)
+      :discounted => next_any.ceil_div(framework_discount)
+    }
+
+    frames[frame] = WeightedFrame { weight, role }
     total += weight
     next_any = faded(next_any)
 
     // A dispatcher that's on the stack twice doesn't make what's between its calls a cycle.
-    if is_framework { continue }
+    if role == :discounted { continue }
     cycle_end = max(cycle_end, outermost[frame])
     next_in_cycle = faded(next_in_cycle)
-    if not is_in_cycle { next_own = faded(next_own) }
+    if role != :in_cycle { next_own = faded(next_own) }
   }
 
   by_weight = frames.entry_list().sorted_by(entry => -entry.value.weight)
@@ -89,22 +98,6 @@ internal fn Profile.typicality(self, counts: Map<Str, Int>) -> F64 {
   var sum = 0.0
   for frame, mine in @frames { sum += F64(mine.weight) * F64(counts[frame] - 1) }
   sum
-}
-
-// Counts this stack's frames on top of where the other failed, if it was called from there. Those
-// that are discounted don't count, nor do those that are in a cycle in either stack.
-internal fn Profile.count_on_top_of(self, other: Profile) -> Int {
-  claim never panics
-  claim terminates
-
-  var count = 0
-  for at in 0..@frames.size {
-    (mine, theirs) = (@frames.value_at(at), other.frames.get(@frames.key_at(at)))
-    if theirs?.is_failing == true { return count }
-    if not (mine.is_framework or mine.is_recursive or theirs?.is_recursive == true) { count += 1 }
-  }
-
-  0
 }
 
 // Each frame counts for three fifths of the one before it, and never for nothing.
@@ -125,7 +118,9 @@ internal fn Profile.distance(self, other: Profile) -> F64 {
   // Stacks that meet in the program's own code are judged as if they went on alike for ever.
   // Otherwise a short one would be parted from its like by the name of the test that called it.
   shares_own_code = @frames.any((frame, mine) => {
-    not mine.is_framework and other.frames.get(frame)?.is_framework == false
+    mine.role != :discounted
+      and other.frames.get(frame) is some(theirs)
+      and theirs.role != :discounted
   })
 
   whole = if shares_own_code { @padded_total(other) } else { @total + other.total }

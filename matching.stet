@@ -1,14 +1,8 @@
 // Decides which failures belong together. A stack is compared with each group's examples and not
 // with all of its members, so that a chain of small differences can't join two bugs.
-import ./alignment { Profile }
+import ./alignment { Profile, either_has_too_many_on_top }
 import ./framework { Framework }
-import ./options { Options }
 import ./reports { Outline, Report, Signature, all_fit, frame_counts }
-
-// How many frames a stack may have on top of where another failed, and still be near enough.
-const most_frames_on_top = 1
-
-const default_max_distance = Options {}.max_distance()
 
 // What one run or division judges its stacks by.
 internal data Criteria { framework: Framework, max_distance: F64 }
@@ -44,18 +38,8 @@ fn Profiled.distance_if_near(self, other: Profiled, criteria: Criteria) -> F64? 
     return none
   }
 
-  if fail_far_apart(@profile, other.profile, criteria.max_distance) { return none }
+  if either_has_too_many_on_top(@profile, other.profile, criteria.max_distance) { return none }
   found else @profile.distance(other.profile)
-}
-
-// A failure in a function is near by distance to each bug that's two calls further in, and would
-// join them all. Only a caller who has lowered the similarity gets that.
-fn fail_far_apart(first: Profile, second: Profile, max_distance: F64) -> Bool {
-  claim never panics
-  claim terminates
-
-  max_distance <= default_max_distance
-    and max(first.count_on_top_of(second), second.count_on_top_of(first)) > most_frames_on_top
 }
 
 fn Profiled.is_near_any(self, others: [Profiled], criteria: Criteria) -> Bool {
@@ -217,7 +201,7 @@ internal spec fn is_near(report: Report, other: Report, criteria: Criteria) -> B
   report.kind == other.kind
     and (distance(report, other, criteria.framework) <= criteria.max_distance
       or folded_distance(report, other, criteria.framework) <= criteria.max_distance)
-    and not reports_fail_far_apart(report, other, criteria)
+    and not differ_by_frames_on_top(report, other, criteria)
 }
 
 internal spec fn is_near_example(report: Report, examples: [Example], criteria: Criteria) -> Bool {
@@ -341,9 +325,13 @@ internal spec fn distance(report: Report, other: Report, framework: Framework) -
   Profile(report.stack, framework).distance(Profile(other.stack, framework))
 }
 
-internal spec fn reports_fail_far_apart(report: Report, other: Report, criteria: Criteria) -> Bool {
+internal spec fn differ_by_frames_on_top(
+  report: Report,
+  other: Report,
+  criteria: Criteria,
+) -> Bool {
   opaque
-  fail_far_apart(
+  either_has_too_many_on_top(
     Profile(report.stack, criteria.framework),
     Profile(other.stack, criteria.framework),
     criteria.max_distance,
