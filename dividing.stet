@@ -11,11 +11,11 @@ fn History.split(edit self, id: GroupId, first: Report, second: Report, criteria
   claim @divides(old self, first, second, criteria) or @divides(old self, second, first, criteria)
 
   example = @groups[id - 1].example.signature()
-  is_second_staying = matching.nearer_to([example], @outlines, second, first, criteria).has(example)
+  is_second_staying = sides.nearer_to([example], @outlines, second, first, criteria).has(example)
   (staying, leaving) = if is_second_staying { (second, first) } else { (first, second) }
 
   // The example doesn't leave, so the group that keeps the number still holds it.
-  prove not matching.prefers(example, @outlines, leaving, staying, criteria)
+  prove not sides.prefers(example, @outlines, leaving, staying, criteria)
 
   @move_out(id, leaving, staying, criteria)
 }
@@ -23,7 +23,7 @@ fn History.split(edit self, id: GroupId, first: Report, second: Report, criteria
 fn History.move_out(edit self, id: GroupId, leaving: Report, staying: Report, criteria: Criteria) {
   proved require @part_of(leaving) == id and @part_of(staying) == id
   proved require leaving.signature() != staying.signature()
-  proved require not matching.prefers(
+  proved require not sides.prefers(
     @groups[id - 1].example.signature(),
     @outlines,
     leaving,
@@ -35,7 +35,7 @@ fn History.move_out(edit self, id: GroupId, leaving: Report, staying: Report, cr
   claim @divides(old self, leaving, staying, criteria)
 
   members = @homes.filter((_, home) => home == id).keys()
-  followers = matching.nearer_to(members, @outlines, leaving, staying, criteria)
+  followers = sides.nearer_to(members, @outlines, leaving, staying, criteria)
   prove every signature: Signature { members.has(signature) == (@homes.get(signature) == id) }
   prove followers.has(leaving.signature()) and not followers.has(staying.signature())
   prove every group in @groups { not followers.has(group.example.signature()) }
@@ -89,7 +89,7 @@ spec fn History.divides(
     and every signature: Signature {
       home = earlier.homes.get(signature)
       is_leaving =
-        home == id and matching.prefers(signature, earlier.outlines, leaving, staying, criteria)
+        home == id and sides.prefers(signature, earlier.outlines, leaving, staying, criteria)
       if is_leaving { @homes.get(signature) == @groups.size } else { @homes.get(signature) == home }
     }
 }

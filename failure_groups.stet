@@ -8,10 +8,13 @@ must terminate
 part describing, dividing, joining, placing, renaming, saving
 
 import json { Json }
+import ./founding
 import ./framework { Framework, find_framework }
-import ./matching { Criteria, Example }
+import ./matching { Example }
+import ./nearness { Criteria }
 import ./options
 import ./reports { Outline, Signature, distinct_reports }
+import ./sides
 import ./summary
 
 pub type Report = reports.Report

@@ -60,7 +60,7 @@ fn History.start_groups(edit self, unseen: [Report], criteria: Criteria) {
   }
 
   examples = @examples()
-  founders = matching.founders(unseen, examples, criteria)
+  founders = founding.founders(unseen, examples, criteria)
   for done, founder in founders {
     invariant @groups.size == old @groups.size + done
     invariant every at in 0..done {
@@ -193,7 +193,7 @@ spec fn is_in_pairs(report: Report, pairs: [(Report, Report)]) -> Bool {
 
 spec fn History.has_example_near(self, report: Report, criteria: Criteria) -> Bool {
   any example: Example {
-    @has_example(example) and matching.is_near(report, example.report, criteria)
+    @has_example(example) and nearness.is_near(report, example.report, criteria)
   }
 }
 
@@ -213,7 +213,7 @@ spec fn History.is_in_nearest_group(self, report: Report, criteria: Criteria) ->
   any example: Example {
     @has_example(example)
       and @part_of(report) == example.group
-      and matching.is_near(report, example.report, criteria)
+      and nearness.is_near(report, example.report, criteria)
       and every other: Example {
         not (@has_example(other) and matching.beats(other, example, report, criteria))
       }
@@ -225,7 +225,7 @@ spec fn History.starts_only_needed_groups(self, earlier: History, criteria: Crit
   every at in earlier.groups.size..@groups.size {
     not earlier.has_example_near(@groups[at].example, criteria)
       and every older in earlier.groups.size..at {
-        not matching.is_near(@groups[at].example, @groups[older].example, criteria)
+        not nearness.is_near(@groups[at].example, @groups[older].example, criteria)
       }
   }
 }

@@ -1,6 +1,6 @@
 // Describes a group of failures for a person to read.
 import ./framework { Framework }
-import ./matching
+import ./ranking
 import ./reports { Report, frame_counts }
 
 pub data SharedFrame { name: Text, is_framework: Bool }
@@ -11,7 +11,7 @@ internal fn representative(members: [Report], framework: Framework) -> Report {
   require not members.is_empty()
   claim members.has(result) and has_commonest_message(result, members)
 
-  stack = members[matching.most_typical_first(members, framework)[0]].stack
+  stack = members[ranking.most_typical_first(members, framework)[0]].stack
   var counts = Map<Str, Int>()
   for done, member in members {
     invariant every message: Str {
