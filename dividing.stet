@@ -54,25 +54,6 @@ fn move_all(edit homes: Map<Signature, GroupId>, signatures: [Signature], id: Gr
   for signature in signatures { homes[signature] = id }
 }
 
-// Returns the parts that a division made, and not a run. Each has a failure of that decision as its
-// example. So may an older part, or one that a later decision made, which is why those come first.
-fn History.made_by_division(self) -> Set<GroupId> {
-  var made = Set<GroupId>()
-  for position, (first, second) in reverse @kept_apart {
-    if @already_apart.has(position) { continue }
-
-    parts = [first, second].filter_map(report => @part_made_for(report))
-    if parts.filter(id => not made.has(id)).max() is some(id) { made.add(id) }
-  }
-
-  made
-}
-
-fn History.part_made_for(self, report: Report) -> GroupId? {
-  id = try @part_of(report)
-  if @groups[id - 1].example == report { id } else { none }
-}
-
 // The group that two failures shared has lost just the stacks that are more like `leaving` than
 // `staying`, to one new group that has the same mark.
 spec fn History.divides(

@@ -5,7 +5,7 @@ pub module
 must not panic
 must terminate
 
-part describing, dividing, joining, placing, renaming, saving
+part deciding, describing, dividing, joining, placing, renaming, saving
 
 import json { Json }
 import ./founding
@@ -39,18 +39,6 @@ UnknownGroup is Shown {
   fn text(self) -> Text { "there's no group {@id}" }
 }
 
-// Why two failures can't be kept apart.
-pub type CantKeepApart = never_seen | same_but_for_recursion
-
-CantKeepApart is Shown {
-  fn text(self) -> Text {
-    match self {
-      :never_seen => "one of the failures hasn't been in any run"
-      :same_but_for_recursion => "the stacks are the same, or differ only in recursion depth"
-    }
-  }
-}
-
 // The failures of one run that probably have the same cause.
 pub data Group {
   id: GroupId,
@@ -79,8 +67,7 @@ pub type History {
   // How each stack recursed when it was first seen. A history from an older version has none.
   outlines: Map<Signature, Outline> = Map(),
   joins: Joins = Map(),
-  // The positions in `kept_apart` of the decisions that divided nothing, since their failures were
-  // in two parts already. A history from an older version doesn't list them.
+  // Which decisions divided nothing. See `Decision`.
   already_apart: Set<Size> = Set(),
 }
   claim every at, group in @groups { group.id == at + 1 }, "must number its groups from 1"
@@ -233,62 +220,10 @@ pub fn History.mark_fixed(edit self, id: Int) fails UnknownGroup {
   share_marks(edit @groups, @joins)
 }
 
-// Records a person's decision that two failures have different causes. If they share a part, each
-// of its stacks goes with the one that it's more like, judged as a new stack would be, and the side
-// that lacks the part's example becomes a group with a new number. If they're in two parts of one
-// group, the higher-numbered is taken out. From then on, both failures are examples for stacks that
-// are yet to be seen.
-pub fn History.keep_apart(edit self, first: Report, second: Report, options: Options = Options {})
-    fails CantKeepApart {
-  claim fails
-    == ((old self).group_of(first) is none
-      or (old self).group_of(second) is none
-      or first.signature() == second.signature())
-  claim if fails { identical(self, old self) } else { @are_apart(first, second) }
-  claim if (old self).part_of(first) is some(id) { @only_divides(old self, id) }
-  spec share_a_part = (old self).part_of(first) == (old self).part_of(second)
-  claim if not share_a_part { identical(@homes, old @homes) and @groups == old @groups }
-  claim (old @groups).is_prefix_of(@groups) and identical(@outlines, old @outlines)
-
-  // A join is only undone to part the two, and then just the higher of their parts is taken out.
-  claim match ((old self).part_of(first), (old self).part_of(second)) {
-    (some(a), some(b)) if a != b and (old self).current_id(a) == (old self).current_id(b) =>
-      @takes_out(old self, max(a, b))
-    else => identical(@joins, old @joins)
-  }
-
-  // The decision is recorded once, beside the earlier ones.
-  claim if succeeds {
-    @kept_apart
-      == old @kept_apart
-        + if (old @kept_apart).has((first, second)) { [] } else { [(first, second)] }
-  }
-
-  claim if succeeds and share_a_part {
-    framework = (old self).framework_of_all_stacks(options)
-    criteria = Criteria { framework, max_distance: options.max_distance() }
-    @divides(old self, first, second, criteria) or @divides(old self, second, first, criteria)
-  }
-
-  first_id = @part_of(first) else fail :never_seen
-  second_id = @part_of(second) else fail :never_seen
-  if first.signature() == second.signature() { fail :same_but_for_recursion }
-
-  if first_id == second_id {
-    framework = @framework_of_all_stacks(options)
-    @split(first_id, first, second, Criteria { framework, max_distance: options.max_distance() })
-  } else {
-    if not @are_apart(first, second) { @separate(max(first_id, second_id)) }
-    if not @kept_apart.has((first, second)) { @already_apart.add(@kept_apart.size) }
-  }
-
-  @kept_apart.push_unique((first, second))
-}
-
 // The examples stand in for earlier runs, so that a small run is judged as well as a large one.
 // Those that a division made are left out, since they share a bug's frames as often as a helper's.
 fn History.framework_among(self, reports: [Report], options: Options) -> Framework {
-  divided = @made_by_division()
+  divided = @parts_made_by_divisions()
   examples = @groups.filter(group => not divided.has(group.id)).map(group => group.example)
   decided = @kept_apart.flat_map(((first, second)) => [first, second])
   find_framework(distinct_reports(reports + examples).values(), examples, decided, options)
@@ -296,21 +231,6 @@ fn History.framework_among(self, reports: [Report], options: Options) -> Framewo
 
 fn History.framework_of_all_stacks(self, options: Options) -> Framework {
   @framework_among(@homes.map((signature, _) => signature.remembered_report(@outlines)), options)
-}
-
-fn History.are_apart(self, first: Report, second: Report) -> Bool {
-  have_two_groups(@homes, @joins, first, second)
-}
-
-fn have_two_groups(
-  homes: Map<Signature, GroupId>,
-  joins: Joins,
-  first: Report,
-  second: Report,
-) -> Bool {
-  homes.get(first.signature()) is some(first_id)
-    and homes.get(second.signature()) is some(second_id)
-    and group_of_part(joins, first_id) != group_of_part(joins, second_id)
 }
 
 // Every stack is in the part that it was in, and every part has the group and example that it had.

@@ -2,8 +2,9 @@
 
 part of failure_groups
 
-// The reader tests each history against the claims on its type. One that has no joins is written
-// without that field, so that the version before joins can still read it.
+// The reader tests each history against the claims on its type. `outlines`, `joins` and
+// `already_apart` are each left out when they're empty, and read as empty when they're missing. So
+// an older history loads, and an older version only refuses one that uses a field that it lacks.
 History is Json {
   is_saved = true
   omits_defaults = true
