@@ -42,7 +42,8 @@ pub fn History.keep_apart(edit self, first: Report, second: Report, options: Opt
   claim if not share_a_part { identical(@homes, old @homes) and @groups == old @groups }
   claim (old @groups).is_prefix_of(@groups) and identical(@outlines, old @outlines)
 
-  // A join is only undone to part the two, and then just the higher of their parts is taken out.
+  // A join is only undone to keep the two apart, and then just the higher of their parts is taken
+  // out.
   claim match ((old self).part_of(first), (old self).part_of(second)) {
     (some(a), some(b)) if a != b and (old self).current_id(a) == (old self).current_id(b) =>
       @takes_out(old self, max(a, b))
@@ -68,7 +69,7 @@ pub fn History.keep_apart(edit self, first: Report, second: Report, options: Opt
 
   if first_id == second_id {
     framework = @framework_of_all_stacks(options)
-    @split(first_id, first, second, Criteria { framework, max_distance: options.max_distance() })
+    @divide(first_id, first, second, Criteria { framework, max_distance: options.max_distance() })
   } else if not @are_apart(first, second) {
     @separate(max(first_id, second_id))
   }

@@ -70,8 +70,8 @@ fn members_by_group(ids: [GroupId]) -> Map<GroupId, List<Size>> {
   by_group
 }
 
-fn status_of(group: KnownGroup, known_count: Size) -> Status {
-  if group.id > known_count { :new } else if group.is_fixed { :back } else { :continuing }
+fn status_of(part: KnownGroup, known_count: Size) -> Status {
+  if part.id > known_count { :new } else if part.is_fixed { :back } else { :continuing }
 }
 
 fn describe(

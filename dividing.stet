@@ -1,9 +1,9 @@
-// Divides a group between two failures that a person has chosen to keep apart.
+// Divides a part between two failures that a person has chosen to keep apart.
 
 part of failure_groups
 
-// Divides a group between two of its failures.
-fn History.split(edit self, id: GroupId, first: Report, second: Report, criteria: Criteria) {
+// Divides a part between two of its failures.
+fn History.divide(edit self, id: GroupId, first: Report, second: Report, criteria: Criteria) {
   proved require @part_of(first) == id and @part_of(second) == id
   proved require first.signature() != second.signature()
   claim @are_apart(first, second) and @only_divides(old self, id)
@@ -14,7 +14,7 @@ fn History.split(edit self, id: GroupId, first: Report, second: Report, criteria
   is_second_staying = sides.nearer_to([example], @outlines, second, first, criteria).has(example)
   (staying, leaving) = if is_second_staying { (second, first) } else { (first, second) }
 
-  // The example doesn't leave, so the group that keeps the number still holds it.
+  // The example doesn't leave, so the part that keeps the number still holds it.
   prove not sides.prefers(example, @outlines, leaving, staying, criteria)
 
   @move_out(id, leaving, staying, criteria)
@@ -38,7 +38,7 @@ fn History.move_out(edit self, id: GroupId, leaving: Report, staying: Report, cr
   followers = sides.nearer_to(members, @outlines, leaving, staying, criteria)
   prove every signature: Signature { members.has(signature) == (@homes.get(signature) == id) }
   prove followers.has(leaving.signature()) and not followers.has(staying.signature())
-  prove every group in @groups { not followers.has(group.example.signature()) }
+  prove every part in @groups { not followers.has(part.example.signature()) }
 
   new_id = @groups.size + 1
   @groups.push(KnownGroup { id: new_id, example: leaving, is_fixed: @groups[id - 1].is_fixed })
@@ -54,8 +54,8 @@ fn move_all(edit homes: Map<Signature, GroupId>, signatures: [Signature], id: Gr
   for signature in signatures { homes[signature] = id }
 }
 
-// The group that two failures shared has lost just the stacks that are more like `leaving` than
-// `staying`, to one new group that has the same mark.
+// The part that two failures shared has lost just the stacks that are more like `leaving` than
+// `staying`, to one new part that has the same mark.
 spec fn History.divides(
   self,
   earlier: History,
@@ -75,7 +75,7 @@ spec fn History.divides(
     }
 }
 
-// A stack either has the group that it had, or has left group `id` for one that's new.
+// A stack either has the part that it had, or has left part `id` for one that's new.
 spec fn History.only_divides(self, earlier: History, id: Int) -> Bool {
   every signature, home in earlier.homes {
     @homes.get(signature) is some(now)

@@ -1,4 +1,8 @@
 // Groups failure reports by their likely cause, and keeps the groups from one run to the next.
+//
+// Each stack is in a *part*. A new stack *lands in* the part with the nearest *example*, or
+// *starts* one. A *group* is what a user sees, and is one part until a person *joins* it to others.
+// A person's *decision* to keep two failures apart *divides* their part, if they share one.
 
 pub module
 
@@ -22,12 +26,11 @@ pub type Options = options.Options
 pub type Percent = options.Percent
 pub type SharedFrame = summary.SharedFrame
 
-// Groups are numbered from 1 in the order that they were made. One that's joined to others keeps
-// its number as a part of that group, and one that isn't is its own only part.
+// The number of a part or a group. Parts are numbered from 1 in the order that they were made, and
+// a group goes by the number of its lowest part.
 pub type GroupId = Int where it >= 1
 
-// What's remembered of a group as it was made, which may now be a part of a joined one. The example
-// is the failure that it was made for, and the mark is the whole group's.
+// One part. The example is the failure that it was made for, and the mark is its whole group's.
 pub data KnownGroup { id: GroupId, example: Report, is_fixed: Bool = false }
 
 // A group is `new` in the run that makes it, and `back` in its first run since `mark_fixed`.
@@ -56,9 +59,9 @@ pub data Group {
 // The lowest part of a joined group, for each of its other parts.
 type Joins = Map<GroupId, GroupId>
 
-// The groups from earlier runs, and which of them each stack that has been seen is in.
+// The parts from earlier runs, and which of them each stack that has been seen is in.
 pub type History {
-  // Every number that has been given out. `current_groups` lists a joined group just once.
+  // Every part, by number. `current_groups` lists a joined group just once.
   pub readonly groups: List<KnownGroup>,
   // Each pair of failures that a person chose to keep apart.
   pub readonly kept_apart: List<(Report, Report)>,
@@ -138,8 +141,8 @@ pub fn History.add_run(edit self, run: [Report], options: Options = Options {}) 
         and not any group in result { group.id == @current_id(known.id) })
   }
 
-  // A stack that hasn't been seen joins the nearest group, and only starts one if none is near. Its
-  // shallowest report in the run stands for it.
+  // A stack that hasn't been seen lands in the nearest part, and only starts one if none is near.
+  // Its shallowest report in the run stands for it.
   spec distinct_in_run = distinct_reports(run)
   spec discounted = (old self).framework_among(distinct_in_run.values(), options)
   spec judged_by = Criteria { framework: discounted, max_distance: options.max_distance() }
@@ -147,8 +150,8 @@ pub fn History.add_run(edit self, run: [Report], options: Options = Options {}) 
     (old @homes).has(signature) or @is_well_placed(report, judged_by)
   }
 
-  claim @starts_only_needed_groups(old self, judged_by)
-  claim every group in @groups[old @groups.size..] { run.has(group.example) }
+  claim @starts_only_needed_parts(old self, judged_by)
+  claim every part in @groups[old @groups.size..] { run.has(part.example) }
   claim every signature, _ in @homes {
     (old @homes).has(signature) or any report in run { report.signature() == signature }
   }
@@ -197,8 +200,8 @@ fn History.clear_fixes(edit self, ids: [GroupId]) {
   proved require every id in ids { id <= @groups.size and not @joins.has(id) }
   claim identical(@homes, old @homes)
   claim @only_adds_to(old self) and @groups.size == old @groups.size
-  claim every at, group in @groups {
-    group.is_fixed == ((old @groups)[at].is_fixed and not ids.has(group_of_part(@joins, group.id)))
+  claim every at, part in @groups {
+    part.is_fixed == ((old @groups)[at].is_fixed and not ids.has(group_of_part(@joins, part.id)))
   }
 
   for id in ids { @groups[id - 1].is_fixed = false }
@@ -211,8 +214,8 @@ pub fn History.mark_fixed(edit self, id: Int) fails UnknownGroup {
   claim fails == (id < 1 or id > @groups.size)
   claim identical(@outlines, old @outlines)
   claim @only_adds_to(old self) and @groups.size == old @groups.size
-  claim every at, group in @groups {
-    group.is_fixed == (@current_id(group.id) == @current_id(id) or (old @groups)[at].is_fixed)
+  claim every at, part in @groups {
+    part.is_fixed == (@current_id(part.id) == @current_id(id) or (old @groups)[at].is_fixed)
   }
 
   lowest = @current_id(id) else fail UnknownGroup { id }
@@ -224,7 +227,7 @@ pub fn History.mark_fixed(edit self, id: Int) fails UnknownGroup {
 // Those that a division made are left out, since they share a bug's frames as often as a helper's.
 fn History.framework_among(self, reports: [Report], options: Options) -> Framework {
   divided = @parts_made_by_divisions()
-  examples = @groups.filter(group => not divided.has(group.id)).map(group => group.example)
+  examples = @groups.filter(part => not divided.has(part.id)).map(part => part.example)
   decided = @kept_apart.flat_map(((first, second)) => [first, second])
   find_framework(distinct_reports(reports + examples).values(), examples, decided, options)
 }
@@ -239,5 +242,5 @@ spec fn History.only_adds_to(self, earlier: History) -> Bool {
     and identical(@joins, earlier.joins)
     and (every signature, id in earlier.homes { @homes.get(signature) == id })
     and @groups.size >= earlier.groups.size
-    and every at, group in earlier.groups { @groups[at].example == group.example }
+    and every at, part in earlier.groups { @groups[at].example == part.example }
 }

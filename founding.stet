@@ -4,7 +4,7 @@ import ./nearness { Criteria, Profiled, is_near }
 import ./ranking { most_typical_first }
 import ./reports { Report }
 
-// Picks the reports that need groups of their own, and returns their positions.
+// Picks the reports that need parts of their own, and returns their positions.
 internal fn founders(reports: [Report], examples: [Example], criteria: Criteria) -> List<Size> {
   claim every position in result { position < reports.size }
 
@@ -29,7 +29,7 @@ internal fn founders(reports: [Report], examples: [Example], criteria: Criteria)
   known = profiles_of(examples, criteria.framework)
   var chosen = List<Size>(), founded = List<Profiled>()
 
-  // A group that's built around an odd stack would leave out half of its bug's failures.
+  // A part that's built around an odd stack would leave out half of its bug's failures.
   order = most_typical_first(reports, criteria.framework)
   for done, position in order {
     invariant founded.size == chosen.size

@@ -51,7 +51,7 @@ spec fn Framework.may_spare(self, frame: Text) -> Bool {
   @lone_frames.has(frame) or is_in_layer(@layers, frame)
 }
 
-// `reports` has one report for each signature, and `examples` has the known groups' examples. The
+// `reports` has one report for each signature, and `examples` has the known parts' examples. The
 // failures that were `decided` on aren't counted, but their frames may be declared in the options.
 internal fn find_framework(
   reports: [Report],

@@ -48,8 +48,8 @@ pub fn History.current_groups(self) -> List<CurrentGroup> {
 
   parts = @parts_by_group()
   @groups
-    .filter(group => not @joins.has(group.id))
-    .map(group => CurrentGroup { id: group.id, is_fixed: group.is_fixed, parts: parts[group.id] })
+    .filter(part => not @joins.has(part.id))
+    .map(part => CurrentGroup { id: part.id, is_fixed: part.is_fixed, parts: parts[part.id] })
 }
 
 // Makes one group of those that the numbers lead to, and returns its number, which is its lowest
@@ -120,12 +120,12 @@ fn History.named_parts(self, ids: [Int]) -> Set<GroupId> {
   }
 
   var parts = Set<GroupId>()
-  for done, group in @groups {
+  for done, part in @groups {
     invariant every id: GroupId {
       parts.has(id) == (id <= done and named.has(group_of_part(@joins, id)))
     }
 
-    if named.has(group_of_part(@joins, group.id)) { parts.add(group.id) }
+    if named.has(group_of_part(@joins, part.id)) { parts.add(part.id) }
   }
 
   parts
@@ -206,11 +206,11 @@ fn History.separate(edit self, id: GroupId) {
 }
 
 fn History.parts_by_group(self) -> Map<GroupId, List<GroupId>> {
-  claim every group in @groups { result.has(group_of_part(@joins, group.id)) }
+  claim every part in @groups { result.has(group_of_part(@joins, part.id)) }
   claim every id, parts in result { @has_parts(id, parts) }
 
   var parts = Map<GroupId, List<GroupId>>()
-  for done, group in @groups {
+  for done, part in @groups {
     invariant every known in @groups[..done] {
       parts.get(group_of_part(@joins, known.id)) is some(so_far) and so_far.has(known.id)
     }
@@ -220,7 +220,7 @@ fn History.parts_by_group(self) -> Map<GroupId, List<GroupId>> {
         and every one in so_far { one <= done and group_of_part(@joins, one) == id }
     }
 
-    parts.get_or_insert(group_of_part(@joins, group.id), []).push(group.id)
+    parts.get_or_insert(group_of_part(@joins, part.id), []).push(part.id)
   }
 
   parts
@@ -306,7 +306,7 @@ spec fn History.takes_out(self, earlier: History, id: Int) -> Bool {
 }
 
 spec fn have_same_examples(groups: [KnownGroup], earlier: [KnownGroup]) -> Bool {
-  groups.size == earlier.size and every at, group in groups {
-    group.id == earlier[at].id and group.example == earlier[at].example
+  groups.size == earlier.size and every at, part in groups {
+    part.id == earlier[at].id and part.example == earlier[at].example
   }
 }

@@ -4,35 +4,29 @@ import ./framework { Framework }
 import ./nearness { Criteria, Profiled, distance, is_near }
 import ./reports { Report }
 
-// A failure that new stacks are compared with, and the number of its group.
-internal data Example { report: Report, group: Int }
+// A failure that new stacks are compared with, and the number of its part.
+internal data Example { report: Report, part: Int }
 
-// Returns, for each report, the group of the nearest example of its kind.
-internal fn nearest_groups(
-  reports: [Report],
-  examples: [Example],
-  criteria: Criteria,
-) -> List<Int> {
+// Returns, for each report, the part of the nearest example of its kind.
+internal fn nearest_parts(reports: [Report], examples: [Example], criteria: Criteria) -> List<Int> {
   proved require every report in reports { is_near_example(report, examples, criteria) }
 
   claim result.size == reports.size
-  claim every at, report in reports { is_nearest_group(result[at], report, examples, criteria) }
+  claim every at, report in reports { is_nearest_part(result[at], report, examples, criteria) }
 
   known = profiles_of(examples, criteria.framework)
-  var groups = List<Int>()
+  var parts = List<Int>()
   for done, report in reports {
-    invariant groups.size == done
-    invariant every at in 0..done {
-      is_nearest_group(groups[at], reports[at], examples, criteria)
-    }
+    invariant parts.size == done
+    invariant every at in 0..done { is_nearest_part(parts[at], reports[at], examples, criteria) }
 
-    groups.push(nearest_group(Profiled(report, criteria.framework), examples, known, criteria))
+    parts.push(nearest_part(Profiled(report, criteria.framework), examples, known, criteria))
   }
 
-  groups
+  parts
 }
 
-fn nearest_group(
+fn nearest_part(
   candidate: Profiled,
   examples: [Example],
   known: [Profiled],
@@ -42,7 +36,7 @@ fn nearest_group(
   proved require candidate.is_profiled_with(criteria.framework)
     and are_profiles(known, examples, criteria.framework)
   proved require is_near_example(report, examples, criteria)
-  claim is_nearest_group(result, report, examples, criteria)
+  claim is_nearest_part(result, report, examples, criteria)
 
   var nearest: Size? = none, least = 0.0
   for at, example in examples {
@@ -56,14 +50,14 @@ fn nearest_group(
 
     found = candidate.distance_if_near(known[at], criteria) else continue
     if nearest is some(best)
-        and (least < found or (least == found and examples[best].group <= example.group)) {
+        and (least < found or (least == found and examples[best].part <= example.part)) {
       continue
     }
 
     (nearest, least) = (at, found)
   }
 
-  examples[nearest else never].group
+  examples[nearest else never].part
 }
 
 internal fn profiles_of(examples: [Example], framework: Framework) -> List<Profiled> {
@@ -86,21 +80,21 @@ internal spec fn is_near_example(report: Report, examples: [Example], criteria: 
   any example in examples { is_near(report, example.report, criteria) }
 }
 
-// The group has an example that's near enough, and that no other example beats.
-internal spec fn is_nearest_group(
-  group: Int,
+// The part has an example that's near enough, and that no other example beats.
+internal spec fn is_nearest_part(
+  part: Int,
   report: Report,
   examples: [Example],
   criteria: Criteria,
 ) -> Bool {
   any example in examples {
-    example.group == group
+    example.part == part
       and is_near(report, example.report, criteria)
       and every other in examples { not beats(other, example, report, criteria) }
   }
 }
 
-// An example that's near enough beats another if it's nearer, or as near and in an older group.
+// An example that's near enough beats another if it's nearer, or as near and in an older part.
 internal spec fn beats(
   rival: Example,
   example: Example,
@@ -112,5 +106,5 @@ internal spec fn beats(
     distance(report, example.report, criteria.framework),
   )
   is_near(report, rival.report, criteria)
-    and (to_rival < to_example or (to_rival == to_example and rival.group < example.group))
+    and (to_rival < to_example or (to_rival == to_example and rival.part < example.part))
 }

@@ -4,7 +4,7 @@ pub type Percent = Int where 0 <= it <= 100
 
 // These only affect stacks as they're first seen or divided, so they can change from run to run.
 pub data Options {
-  // How alike a stack and a group's example have to be for it to join. At 62, two innermost
+  // How alike a stack and a part's example have to be for it to land there. At 62, two innermost
   // frames in common are about enough, and a different innermost frame is about too much.
   min_similarity: Percent = 62,
   // Frames that start with one of these are discounted, however few stacks they're in.

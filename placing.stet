@@ -1,8 +1,8 @@
-// Finds a group for each stack that a run has and the history hasn't seen.
+// Finds a part for each stack that a run has and the history hasn't seen.
 
 part of failure_groups
 
-// Finds a group for each stack that hasn't been seen before.
+// Finds a part for each stack that hasn't been seen before.
 fn History.place(edit self, distinct: Map<Signature, Report>, criteria: Criteria) {
   proved require every signature, report in distinct { report.signature() == signature }
   claim @only_adds_to(old self) and @has_fixes_of(old self)
@@ -11,24 +11,24 @@ fn History.place(edit self, distinct: Map<Signature, Report>, criteria: Criteria
     @homes.has(signature) and ((old @homes).has(signature) or @is_well_placed(report, criteria))
   }
 
-  claim @starts_only_needed_groups(old self, criteria)
-  claim every group in @groups[old @groups.size..] {
-    distinct.get(group.example.signature()) == group.example
+  claim @starts_only_needed_parts(old self, criteria)
+  claim every part in @groups[old @groups.size..] {
+    distinct.get(part.example.signature()) == part.example
   }
 
   unseen = distinct.filter((signature, _) => not @homes.has(signature)).values()
   prove every report in unseen { distinct.get(report.signature()) == report }
   prove every signature, report in distinct { @homes.has(signature) or unseen.has(report) }
   prove have_own_signatures(unseen)
-  @start_groups(unseen, criteria)
+  @start_parts(unseen, criteria)
 
   spec founded = self
   others = unseen.filter(report => @part_of(report) is none)
   prove every report in others { unseen.has(report) }
   prove have_own_signatures(others)
   @add_to_nearest(others, criteria)
-  prove every report in unseen { others.has(report) or founded.is_group_example(report) }
-  prove every report in unseen { others.has(report) or @is_group_example(report) }
+  prove every report in unseen { others.has(report) or founded.is_part_example(report) }
+  prove every report in unseen { others.has(report) or @is_part_example(report) }
   prove every report in unseen { @is_well_placed(report, criteria) } by {
     either_is_well_placed(self, report, criteria)
   }
@@ -41,21 +41,21 @@ fn History.place(edit self, distinct: Map<Signature, Report>, criteria: Criteria
   }
 }
 
-// Starts groups for some of the reports, so that each of the others is near an example.
-fn History.start_groups(edit self, unseen: [Report], criteria: Criteria) {
+// Starts parts for some of the reports, so that each of the others is near an example.
+fn History.start_parts(edit self, unseen: [Report], criteria: Criteria) {
   proved require have_own_signatures(unseen) and every report in unseen { @part_of(report) is none }
   claim @only_adds_to(old self) and @has_fixes_of(old self)
   claim every signature, _ in @homes {
     (old @homes).has(signature) or any report in unseen { report.signature() == signature }
   }
 
-  claim @starts_only_needed_groups(old self, criteria)
-  claim every group in @groups[old @groups.size..] { unseen.has(group.example) }
+  claim @starts_only_needed_parts(old self, criteria)
+  claim every part in @groups[old @groups.size..] { unseen.has(part.example) }
   claim every report in unseen {
     if @part_of(report) is none {
       @has_example_near(report, criteria)
     } else {
-      @is_group_example(report)
+      @is_part_example(report)
     }
   }
 
@@ -72,16 +72,16 @@ fn History.start_groups(edit self, unseen: [Report], criteria: Criteria) {
         or any at in 0..done { unseen[founders[at]].signature() == signature }
     }
 
-    @start_group(unseen[founder])
+    @start_part(unseen[founder])
   }
 
   prove every example in examples { @has_example(example) }
   prove every at, founder in founders {
-    @has_example(Example { report: unseen[founder], group: old @groups.size + at + 1 })
+    @has_example(Example { report: unseen[founder], part: old @groups.size + at + 1 })
   }
 
   prove every founder in founders {
-    @is_group_example(unseen[founder]) and @part_of(unseen[founder]) is not none
+    @is_part_example(unseen[founder]) and @part_of(unseen[founder]) is not none
   }
 
   prove every position, report in unseen {
@@ -89,7 +89,7 @@ fn History.start_groups(edit self, unseen: [Report], criteria: Criteria) {
   }
 }
 
-fn History.start_group(edit self, example: Report) {
+fn History.start_part(edit self, example: Report) {
   proved require @part_of(example) is none
   claim @groups == old @groups + [KnownGroup { id: @groups.size, example }]
   claim @kept_apart == old @kept_apart
@@ -107,7 +107,7 @@ fn History.start_group(edit self, example: Report) {
   @homes[example.signature()] = id
 }
 
-// Puts each report in the group of the nearest example.
+// Puts each report in the part of the nearest example.
 fn History.add_to_nearest(edit self, others: [Report], criteria: Criteria) {
   proved require have_own_signatures(others)
   proved require every report in others {
@@ -119,10 +119,10 @@ fn History.add_to_nearest(edit self, others: [Report], criteria: Criteria) {
     (old @homes).has(signature) or any report in others { report.signature() == signature }
   }
 
-  claim every report in others { @is_in_nearest_group(report, criteria) }
+  claim every report in others { @is_in_nearest_part(report, criteria) }
 
   examples = @examples()
-  ids = matching.nearest_groups(others, examples, criteria)
+  ids = matching.nearest_parts(others, examples, criteria)
   for done, report in others {
     invariant @only_adds_to(old self) and @groups == old @groups
     invariant every at in 0..done { @part_of(others[at]) == ids[at] }
@@ -131,7 +131,7 @@ fn History.add_to_nearest(edit self, others: [Report], criteria: Criteria) {
     }
 
     prove any example in examples {
-      example.group == ids[done] and example.report.kind == report.kind
+      example.part == ids[done] and example.report.kind == report.kind
     }
 
     prove 1 <= ids[done] <= @groups.size and @groups[ids[done] - 1].example.kind == report.kind
@@ -157,34 +157,31 @@ fn History.add_stack(edit self, report: Report, id: GroupId) {
 fn History.examples(self) -> List<Example> {
   claim every example: Example { result.has(example) == @has_example(example) }
 
-  var examples = @groups.map(group => Example { report: group.example, group: group.id })
+  var examples = @groups.map(part => Example { report: part.example, part: part.id })
   for done, (first, second) in @kept_apart {
     invariant every example: Example {
       examples.has(example)
-        == ((any group in @groups {
-          group.example == example.report and group.id == example.group
-        })
+        == ((any part in @groups { part.example == example.report and part.id == example.part })
           or (is_in_pairs(example.report, @kept_apart[..done])
-            and @part_of(example.report) == example.group))
+            and @part_of(example.report) == example.part))
     }
 
-    examples.push(Example { report: first, group: @part_of(first) else never })
-    examples.push(Example { report: second, group: @part_of(second) else never })
+    examples.push(Example { report: first, part: @part_of(first) else never })
+    examples.push(Example { report: second, part: @part_of(second) else never })
   }
 
   examples
 }
 
-// The examples are the failures that groups were made for, and both failures of each decision.
+// The examples are the failures that parts were made for, and both failures of each decision.
 spec fn History.has_example(self, example: Example) -> Bool {
   opaque
-  (any group in @groups {
-    group.example == example.report and group.id == example.group
-  }) or (is_in_pairs(example.report, @kept_apart) and @part_of(example.report) == example.group)
+  (any part in @groups { part.example == example.report and part.id == example.part })
+    or (is_in_pairs(example.report, @kept_apart) and @part_of(example.report) == example.part)
 }
 
-spec fn History.is_group_example(self, report: Report) -> Bool {
-  any group in @groups { group.example == report }
+spec fn History.is_part_example(self, report: Report) -> Bool {
+  any part in @groups { part.example == report }
 }
 
 spec fn is_in_pairs(report: Report, pairs: [(Report, Report)]) -> Bool {
@@ -199,20 +196,20 @@ spec fn History.has_example_near(self, report: Report, criteria: Criteria) -> Bo
 
 spec fn History.is_well_placed(self, report: Report, criteria: Criteria) -> Bool {
   opaque
-  @is_group_example(report) or @is_in_nearest_group(report, criteria)
+  @is_part_example(report) or @is_in_nearest_part(report, criteria)
 }
 
 proof fn either_is_well_placed(history: History, report: Report, criteria: Criteria) {
-  require history.is_group_example(report) or history.is_in_nearest_group(report, criteria)
+  require history.is_part_example(report) or history.is_in_nearest_part(report, criteria)
 
   claim history.is_well_placed(report, criteria)
 }
 
-// The report's group has an example that's near enough, and that no other example beats.
-spec fn History.is_in_nearest_group(self, report: Report, criteria: Criteria) -> Bool {
+// The report's part has an example that's near enough, and that no other example beats.
+spec fn History.is_in_nearest_part(self, report: Report, criteria: Criteria) -> Bool {
   any example: Example {
     @has_example(example)
-      and @part_of(report) == example.group
+      and @part_of(report) == example.part
       and nearness.is_near(report, example.report, criteria)
       and every other: Example {
         not (@has_example(other) and matching.beats(other, example, report, criteria))
@@ -220,8 +217,8 @@ spec fn History.is_in_nearest_group(self, report: Report, criteria: Criteria) ->
   }
 }
 
-// No new group's example is near an example that there was before, or that of an older group.
-spec fn History.starts_only_needed_groups(self, earlier: History, criteria: Criteria) -> Bool {
+// No new part's example is near an example that there was before, or that of an older part.
+spec fn History.starts_only_needed_parts(self, earlier: History, criteria: Criteria) -> Bool {
   every at in earlier.groups.size..@groups.size {
     not earlier.has_example_near(@groups[at].example, criteria)
       and every older in earlier.groups.size..at {
@@ -237,7 +234,7 @@ spec fn have_own_signatures(reports: [Report]) -> Bool {
 }
 
 spec fn History.has_fixes_of(self, earlier: History) -> Bool {
-  every at, group in @groups {
-    group.is_fixed == (at < earlier.groups.size and earlier.groups[at].is_fixed)
+  every at, part in @groups {
+    part.is_fixed == (at < earlier.groups.size and earlier.groups[at].is_fixed)
   }
 }

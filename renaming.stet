@@ -42,8 +42,8 @@ pub fn History.rename_frame(edit self, old_name: Str, new_name: Str) fails CantR
   claim identical(@joins, earlier.joins)
   claim @groups.size == earlier.groups.size and @kept_apart.size == earlier.kept_apart.size
   claim if succeeds {
-    every at, group in earlier.groups {
-      @groups[at] == KnownGroup { ..group, example: group.example.renamed(old_name, new_name) }
+    every at, part in earlier.groups {
+      @groups[at] == KnownGroup { ..part, example: part.example.renamed(old_name, new_name) }
     }
   }
 
@@ -61,13 +61,13 @@ pub fn History.rename_frame(edit self, old_name: Str, new_name: Str) fails CantR
 
   rename_homes(edit @homes, old_name, new_name)
   rename_outlines(edit @outlines, old_name, new_name)
-  for at, edit group in @groups {
+  for at, edit part in @groups {
     invariant every done in 0..at {
       earlier.groups[done].example.signature() returns _
         and @groups[done].example.signature() returns _
     }
 
-    rename_example(edit group.example, old_name, new_name)
+    rename_example(edit part.example, old_name, new_name)
   }
 
   for at, edit pair in @kept_apart {

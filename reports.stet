@@ -4,7 +4,7 @@
 // Kinds and frames are compared exactly as they're spelled.
 pub data Report { kind: Text, message: Text, stack: List<Text> }
 
-// Failures with the same signature are always in the same group. `calls` has each of the stack's
+// Failures with the same signature are always in the same part. `calls` has each of the stack's
 // frames once, in the order that they were first entered.
 internal data Signature { kind: Text, calls: List<Text> }
 
