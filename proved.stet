@@ -7,24 +7,8 @@ pub proof fn kinds_never_share_a_group(history: History, a: Report, b: Report) {
   claim if history.group_of(a) is some(id) and history.group_of(b) == id { a.kind == b.kind }
 }
 
-// One more turn of any cycle, anywhere in the stack, makes no difference. Nor does the message.
-pub proof fn depth_never_parts_stacks(
-  history: History,
-  shallow: Report,
-  deep: Report,
-  inner: [Text],
-  cycle: [Text],
-  outer: [Text],
-) {
-  require shallow.kind == deep.kind
-  require shallow.stack == inner + cycle + outer, deep.stack == inner + cycle + cycle + outer
-
-  claim history.group_of(shallow) == history.group_of(deep)
-
-  reports.repeats_are_ignored(inner, cycle, cycle + outer)
-}
-
-// Nor does part of a turn, or any other call to a function that's already on the stack.
+// Calls to functions that are already on the stack make no difference, wherever they are. That
+// covers one more turn of any cycle, or some of a turn. Nor does the message matter.
 pub proof fn repeated_calls_never_part_stacks(
   history: History,
   shallow: Report,
@@ -161,11 +145,7 @@ pub fn rename_a_frame(edit history: History, old_name: Text, new_name: Text, rep
   history.rename_frame(old_name, new_name)
 }
 
-pub proof fn saving_changes_nothing(history: History) {
-  claim if History.from_json(history.to_json()) returns loaded { loaded == history }
-}
-
-// No history is ever refused after it's saved.
+// A history that was saved is never refused, and loads as it was.
 pub fn save_and_load(history: History) -> History {
   claim succeeds and result == history
 
