@@ -5,7 +5,8 @@
 // - A frame is *above* its callers, and they're *under* it.
 // - A *common* frame is in most of the stacks, and a *rare* one is in too few to be common in any
 //   run.
-// - A stack's *top* is its innermost series of common frames, here `parse read`.
+// - A stack's *top* is the common frames that it starts with, apart from a leaf or two. Here that's
+//   `parse read`.
 // - A *leaf* is a frame that isn't common, and is above the top or in the middle of it, as `alloc`
 //   is. It's one of several functions that the same code may fail in.
 // - A bug's *own* frames are those that its failures are known by.
