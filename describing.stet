@@ -37,9 +37,11 @@ fn History.describe_groups(
   parts = @parts_by_group()
   var groups = List<Group>()
   for id, members in by_group {
-    // Each number that has been visited has exactly one group.
+    // No number has two groups.
     invariant groups.all_distinct(group => group.id)
       and every group in groups { not _rest.has(group.id) }
+
+    // Each number that has been visited has a group, with all of its members.
     invariant every done, its_members in by_group {
       _rest.has(done) or any group in groups { group.id == done and group.members == its_members }
     }
